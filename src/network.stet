@@ -1,0 +1,117 @@
+// What the vehicles did: each run's arrivals in order, and the runs that reached each stop.
+import csv
+import ./stops { Code, StopId, Stops }
+
+// Feeds often use a run's id again each day. Without this split, today's rider could be given an
+// exit on tomorrow's bus.
+const longest_gap_in_run = 3h
+
+pub data ArrivalRow { run_id: Code, route_id: Code, stop_id: Code, arrival_time: Moment }
+
+pub ArrivalRow is csv.Csv
+
+pub data Arrival { stop: StopId, time: Moment }
+
+// One trip of one vehicle. Its arrivals are in order of time.
+pub data Run { code: Text, route: Text, arrivals: List<Arrival> }
+pub type RunId = index of Network.runs
+
+// One of a run's arrivals. A run that loops has several calls at the same stop.
+pub data Call { run: RunId, position: Size }
+
+pub type Network {
+  pub readonly stops: Stops,
+  pub readonly runs: List<Run>,
+  calls_by_stop: SideTable<StopId, List<Call>>,  // Each list is in order of time.
+  runs_by_code: Map<Text, List<RunId>>,          // So is each of these.
+}
+
+// Collects arrivals, which may come in any order.
+pub type Builder { stops: Stops, runs: Map<Text, Run> = Map() }
+
+pub type BadArrival = unknown_stop(Text) | two_routes(run: Text, Text, Text)
+
+pub BadArrival is Shown {
+  fn text(self) -> LogLine {
+    match self {
+      :unknown_stop(code) => "stop {code} isn't in the list of stops"
+      :two_routes(run, first, second) => "run {run} is on both route {first} and route {second}"
+    }
+  }
+}
+
+pub fn Builder.new(take stops: Stops) -> Builder { Builder { stops } }
+
+pub fn Builder.add(edit self, row: ArrivalRow) {
+  stop = @stops.find(row.stop_id) else fail BadArrival.unknown_stop(row.stop_id)
+  edit run = @runs.get_or_insert_by(row.run_id, () => Run {
+    code: row.run_id,
+    route: row.route_id,
+    arrivals: [],
+  })
+
+  if run.route != row.route_id {
+    fail BadArrival.two_routes(run.code, run.route, row.route_id)
+  }
+
+  run.arrivals.push(Arrival { stop, time: row.arrival_time })
+}
+
+pub fn Builder.finish(take self) -> Network {
+  Builder { stops, runs: recorded } = take self
+  var runs = List<Run>()
+  for _, run in recorded { runs.append(separate_trips(run)) }
+
+  calls_by_stop = SideTable<StopId, List<Call>>.filled(stops.all, [])
+  var network = Network { stops, runs, calls_by_stop, runs_by_code: Map() }
+  for id: RunId, run in network.runs {
+    network.runs_by_code.get_or_insert(run.code, []).push(id)
+    for position, arrival in run.arrivals {
+      network.calls_by_stop[arrival.stop].push(Call { run: id, position })
+    }
+  }
+
+  for edit calls in network.calls_by_stop.items {
+    calls.sort_by(call => network.runs[call.run].arrivals[call.position].time)
+  }
+
+  network
+}
+
+// A vehicle that reports the same stop several times in a row reached it at the first of them.
+fn separate_trips(recorded: Run) -> List<Run> {
+  var trips = List<List<Arrival>>(), previous: Arrival? = none
+  for arrival in recorded.arrivals.sorted_by(each => each.time) {
+    if previous is some(last) and arrival.time - last.time <= longest_gap_in_run {
+      if arrival.stop != last.stop { trips[trips.size - 1].push(arrival) }
+    } else {
+      trips.push([arrival])
+    }
+
+    previous = arrival
+  }
+
+  trips.map(arrivals => Run { code: recorded.code, route: recorded.route, arrivals })
+}
+
+pub fn Network.arrival(self, call: Call) -> Arrival { @runs[call.run].arrivals[call.position] }
+
+pub fn Network.route(self, call: Call) -> Str { @runs[call.run].route }
+
+// The arrivals that the run still had ahead of it.
+pub fn Network.arrivals_after(self, call: Call) -> [Arrival] {
+  @runs[call.run].arrivals[call.position + 1..]
+}
+
+// The calls at a stop from `earliest` to `latest`, both included, in order of time.
+pub fn Network.calls_at(self, stop: StopId, earliest: Moment, latest: Moment) -> [Call] {
+  calls = @calls_by_stop[stop][..]
+  from_earliest = calls[calls.partition_point(call => @arrival(call).time < earliest)..]
+  from_earliest[..from_earliest.partition_point(call => @arrival(call).time <= latest)]
+}
+
+// The last run with this code that had begun by the given time.
+pub fn Network.run_begun_by(self, code: Str, time: Moment) -> RunId? {
+  ids = try @runs_by_code.get(code)
+  ids[..ids.partition_point(id => @runs[id].arrivals[0].time <= time)].last()
+}

@@ -1,0 +1,58 @@
+// A town for tests, laid out like a chessboard with 500 m between corners. Stop b1 is east of a1,
+// a2 is north of it, and a1x is 30 m north of it, across the street.
+import time
+import ./network { ArrivalRow, Builder, Network }
+import ./stops { StopId, StopRow, Stops }
+
+const meters_per_degree = 111_195.0
+
+pub fn town_stops() -> Stops {
+  var all = Stops()
+  for column, letter in "abcdefghi".char_list() {
+    for row in 0..5 {
+      for (suffix, offset) in [("", 0), ("x", 30)] {
+        stop = StopRow {
+          stop_id: "{letter}{row + 1}{suffix}",
+          stop_lat: F64(row * 500 + offset) / meters_per_degree,
+          stop_lon: F64(column * 500) / meters_per_degree,
+          district: ["West", "Center", "East"][column / 3],
+        }
+
+        all.add(stop) catch _ { panic("the codes differ") }
+      }
+    }
+  }
+
+  all
+}
+
+// Reads 8:05 or 8:05:30. The hours go on past 24 into the next day.
+pub fn at(clock: Str) -> Moment {
+  parts = clock.split(':').map(part => part.to_int() else panic("not a time: {clock}"))
+  midnight = time.parse("2027-01-04T00:00:00Z") else panic("that's a time")
+  midnight + 1h * parts[0] + 1m * parts[1] + 1s * (parts.get(2) else 0)
+}
+
+// Each run is its code, and then its arrivals, as in "E1 a1@8:00 b1@8:02". Its route is the first
+// letter of its code.
+pub fn town(runs: [Str]) -> Network {
+  var builder = Builder(town_stops())
+  for run in runs {
+    words = run.words().list()
+    for word in words[1..] {
+      (stop_id, some(clock)) = word.cut('@') else panic("not an arrival: {word}")
+      builder.add(ArrivalRow {
+        run_id: words[0],
+        route_id: words[0][..1],
+        stop_id,
+        arrival_time: at(clock),
+      })
+    }
+  }
+
+  builder.finish()
+}
+
+pub fn stop_id(city: Network, code: Str) -> StopId {
+  city.stops.find(code) else panic("not a stop: {code}")
+}
