@@ -3,6 +3,7 @@
 import time
 import ./network { ArrivalRow, Builder, Network }
 import ./stops { StopId, StopRow, Stops }
+import ./taps { TapRow }
 
 const meters_per_degree = 111_195.0
 
@@ -55,4 +56,11 @@ pub fn town(runs: [Str]) -> Network {
 
 pub fn stop_id(city: Network, code: Str) -> StopId {
   city.stops.find(code) else panic("not a stop: {code}")
+}
+
+// A tap is its run and time, and perhaps its stop, as in "E1@8:00" or "E1@8:00 a1".
+pub fn tap_row(card_id: Str, tap: Str) -> TapRow {
+  (boarding, stop_id) = tap.cut(' ')
+  (run_id, some(clock)) = boarding.cut('@') else panic("not a tap: {tap}")
+  TapRow { card_id, tap_time: at(clock), run_id, stop_id }
 }

@@ -1,0 +1,85 @@
+// Matches each tap to the place where the rider boarded, and gathers the taps of each card.
+import csv
+import ./network { Call, Network, RunId }
+import ./stops { Code, StopId }
+
+// A tap can be this far from its bus's arrival, since a bus may stand at a terminal.
+const longest_stand = 30m
+
+// A fare box's clock may be this far behind the clock that records arrivals.
+const clock_error = 15s
+
+pub data TapRow { card_id: Code, tap_time: Moment, run_id: Text?, stop_id: Text? = none }
+
+pub TapRow is csv.Csv
+
+// As much as the records say about where a rider boarded.
+pub type Boarding = on_run(Call) | at_stop(StopId) | unknown
+
+// `line` is the tap's line in its file.
+pub data Tap { line: Int, time: Moment, boarding: Boarding }
+
+pub fn Tap.call(self) -> Call? {
+  if @boarding is :on_run(call) { call } else { none }
+}
+
+pub fn Tap.stop(self, city: Network) -> StopId? {
+  match @boarding {
+    :on_run(call) => city.arrival(call).stop
+    :at_stop(stop) => stop
+    :unknown => none
+  }
+}
+
+// Every tap that was read, by card, in the order of the file.
+pub type Cards { pub readonly taps: Map<Text, List<Tap>> = Map() }
+
+pub fn Cards.new() -> Cards { Cards {} }
+
+pub spec fn Cards.tap_count(self) -> Int { @taps.values().sum(taps => taps.size) }
+
+pub fn Cards.add(edit self, city: Network, row: TapRow, line: Int) {
+  // A tap is kept under its own card, even if it matches no run or stop.
+  claim @tap_count() == (old self).tap_count() + 1
+  claim @taps.get(row.card_id) is some(taps) and taps.last() is some(tap) and tap.line == line
+
+  tap = Tap { line, time: row.tap_time, boarding: locate(city, row) }
+  @taps.get_or_insert(row.card_id, []).push(tap)
+}
+
+pub fn locate(city: Network, row: TapRow) -> Boarding {
+  run = if row.run_id is some(code) {
+    city.run_begun_by(code, row.tap_time + longest_stand)
+  } else {
+    none
+  }
+
+  stop_code = row.stop_id else {
+    return if run is some(id) and call_by_time(city, id, row.tap_time) is some(call) {
+      :on_run(call)
+    } else {
+      :unknown
+    }
+  }
+
+  stop = city.stops.find(stop_code) else return :unknown
+  if run is some(id) and call_at_stop(city, id, stop, row.tap_time) is some(call) {
+    :on_run(call)
+  } else {
+    :at_stop(stop)
+  }
+}
+
+// The last stop that the run had reached, or its first if it hadn't begun.
+fn call_by_time(city: Network, run: RunId, time: Moment) -> Call? {
+  reached = city.runs[run].arrivals.partition_point(arrival => arrival.time <= time + clock_error)
+  call = Call { run, position: if reached == 0 { 0 } else { reached - 1 } }
+  if (city.arrival(call).time - time).abs() <= longest_stand { call } else { none }
+}
+
+// If the run loops, this is the visit that's closest in time.
+fn call_at_stop(city: Network, run: RunId, stop: StopId, time: Moment) -> Call? {
+  city.calls_at(stop, time - longest_stand, time + longest_stand)
+    .filter(call => call.run == run)
+    .min_by(call => (city.arrival(call).time - time).abs())
+}
