@@ -3,7 +3,7 @@
 import time
 import ./network { ArrivalRow, Builder, Network }
 import ./stops { StopId, StopRow, Stops }
-import ./taps { TapRow }
+import ./taps { Tap, TapRow, locate }
 
 const meters_per_degree = 111_195.0
 
@@ -63,4 +63,9 @@ pub fn tap_row(card_id: Str, tap: Str) -> TapRow {
   (boarding, stop_id) = tap.cut(' ')
   (run_id, some(clock)) = boarding.cut('@') else panic("not a tap: {tap}")
   TapRow { card_id, tap_time: at(clock), run_id, stop_id }
+}
+
+pub fn tap_at(city: Network, tap: Str, line: Int = 0) -> Tap {
+  row = tap_row("ann", tap)
+  Tap { line, time: row.tap_time, boarding: locate(city, row) }
 }

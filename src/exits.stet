@@ -1,0 +1,83 @@
+// Estimates where a rider got off from where they boarded next.
+import ./limits { Limits }
+import ./network { Call, Network }
+import ./taps { Tap }
+
+// Riders mind a minute on foot about twice as much as a minute on the bus.
+const walking_weight = 2
+
+pub type Exit = at(Call) | unknown(Reason)
+
+pub table Reason | meaning: Str {
+  no_run         | "the tap matches no recorded run"
+  last_tap       | "the card has no later tap"
+  next_unplaced  | "the next tap matches no stop"
+  too_far        | "no later stop leads to the next boarding"
+  too_late       | "there was no time to walk to the next boarding"
+}
+
+pub fn Exit.call(self) -> Call? {
+  if self is :at(call) { call } else { none }
+}
+
+// Whether the rider who made `tap` could have got off at `exit`, and gone on to make `next`.
+pub spec fn is_plausible(city: Network, limits: Limits, tap: Tap, next: Tap, exit: Call) -> Bool {
+  boarded = tap.call() else return false
+  target = next.stop(city) else return false
+  if exit.run != boarded.run or exit.position <= boarded.position { return false }
+  if exit.position >= city.runs[exit.run].arrivals.size { return false }
+
+  arrival = city.arrival(exit)
+  meters = city.stops.meters_between(arrival.stop, target)
+  arrival.time > tap.time
+    and meters <= limits.max_walk
+    and meters < city.stops.meters_between(city.arrival(boarded).stop, target)
+    and arrival.time + limits.walk_time(meters) <= next.time
+}
+
+// `following` is the same card's next tap.
+pub fn infer_exit(city: Network, limits: Limits, tap: Tap, following: Tap?) -> Exit {
+  claim if result is :at(exit) {
+    following is some(next) and is_plausible(city, limits, tap, next, exit)
+  }
+
+  claim if result is :unknown(_) and following is some(next) {
+    every exit: Call { not is_plausible(city, limits, tap, next, exit) }
+  }
+
+  boarded = tap.call() else return :unknown(:no_run)
+  next = following else return :unknown(:last_tap)
+  target = next.stop(city) else return :unknown(:next_unplaced)
+  meters_at_start = city.stops.meters_between(city.arrival(boarded).stop, target)
+
+  var best: (Call, Moment)? = none, reason = Reason.too_far
+  arrivals = city.runs[boarded.run].arrivals[..]
+  for position in boarded.position + 1..arrivals.size {
+    invariant if best is none {
+      every exit: Call {
+        exit.position >= position or not is_plausible(city, limits, tap, next, exit)
+      }
+    }
+
+    arrival = arrivals[position]
+    if arrival.time <= tap.time { continue }
+
+    meters = city.stops.meters_between(arrival.stop, target)
+
+    // Someone who boards at the same stop each morning didn't ride one stop and walk back.
+    if meters > limits.max_walk or meters >= meters_at_start { continue }
+
+    walk = limits.walk_time(meters)
+    if arrival.time + walk > next.time {
+      reason = :too_late
+      continue
+    }
+
+    // The nearest stop isn't the likeliest if the bus takes a long way round to it.
+    felt_arrival = arrival.time + walk * walking_weight
+    if best is some((_, earliest)) and earliest <= felt_arrival { continue }
+    best = (Call { run: boarded.run, position }, felt_arrival)
+  }
+
+  if best is some((exit, _)) { :at(exit) } else { :unknown(reason) }
+}

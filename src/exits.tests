@@ -1,0 +1,60 @@
+import ./town { tap_at, town }
+
+const east = "E1 a1@8:00 b1@8:02 c1@8:04 d1@8:06 e1@8:08"
+
+// The next tap names its stop and is on no run, since only its place and time matter.
+fn exit_from(run: Str, tap: Str, next: Str?, limits: Limits = Limits {}) -> Text {
+  city = town([run])
+  match infer_exit(city, limits, tap_at(city, tap), next.map(each => tap_at(city, each))) {
+    :at(call) => city.stops.all[city.arrival(call).stop].code
+    :unknown(reason) => reason.name
+  }
+}
+
+test "the exit is the stop nearest the next boarding" {
+  expect exit_from(east, "E1@8:00", "X@17:00 c1x") == "c1"
+  expect exit_from(east, "E1@8:00", "X@17:00 d2") == "d1"
+  expect exit_from(east, "E1@8:00", "X@32:00 f1") == "e1"
+}
+
+test "a rider walks rather than sit through a long loop" {
+  expect exit_from("L1 a1@8:00 c1@8:04 c4@8:15 c1x@8:30", "L1@8:00", "X@17:00 c1x") == "c1"
+}
+
+test "of two equally good stops, the first is taken" {
+  expect exit_from("E1 a1@8:00 d1@8:05 e1@8:05 d1@8:05 c1@8:05", "E1@8:00", "X@9:00 d1") == "d1"
+}
+
+test "the exit leaves time for the walk, to the second" {
+  // 500 m takes 7 min 9 s.
+  expect exit_from(east, "E1@8:00", "X@8:11:09 c2") == "c1"
+  expect exit_from(east, "E1@8:00", "X@8:11:08 c2") == "too_late"
+  expect exit_from(east, "E1@8:00", "X@8:11:08 c2", Limits { walk_speed: 71 }) == "c1"
+}
+
+test "an earlier stop is taken if the nearest one comes too late" {
+  expect exit_from("E1 a1@8:00 c1@8:04 d1@8:30", "E1@8:00", "X@8:15 d1") == "c1"
+}
+
+test "a stop that's behind the rider is never the exit" {
+  expect exit_from(east, "E1@8:04", "X@17:00 a1") == "too_far"
+  expect exit_from(east, "E1@8:07 a1", "X@17:00 b2") == "too_far"
+}
+
+test "a ride that gets no closer to the next boarding stays unknown" {
+  expect exit_from(east, "E1@8:00", "X@32:00 a1") == "too_far"
+  expect exit_from(east, "E1@8:00", "X@32:00 a1x") == "too_far"
+}
+
+test "the walk has a limit" {
+  expect exit_from(east, "E1@8:00", "X@17:00 c3") == "too_far"
+  expect exit_from(east, "E1@8:00", "X@17:00 c3", Limits { max_walk: 1000 }) == "c1"
+  expect exit_from(east, "E1@8:00", "X@17:00 c3", Limits { max_walk: 999 }) == "too_far"
+}
+
+test "with nothing to go by, the exit stays unknown" {
+  expect exit_from(east, "X@8:00 a1", "X@17:00 c1") == "no_run"
+  expect exit_from(east, "E1@8:00", none) == "last_tap"
+  expect exit_from(east, "E1@8:00", "X@17:00") == "next_unplaced"
+  expect exit_from(east, "E1@8:08", "X@17:00 e1") == "too_far"
+}

@@ -1,0 +1,21 @@
+// What a rider is assumed to be willing and able to do.
+import ./geo { Meters }
+
+pub type MetersPerMinute = Int where it >= 1
+
+pub data Limits {
+  // Both of these are measured in a straight line, so they're lower than along the streets.
+  max_walk: Meters = 800,
+  walk_speed: MetersPerMinute = 70,
+}
+
+// Rounded up to a whole second, so that nobody is assumed to walk faster than the limit.
+pub fn Limits.walk_time(self, meters: Meters) -> Duration {
+  claim result.micros() * @walk_speed >= meters * 60_000_000
+  claim (result.micros() - 1_000_000) * @walk_speed < meters * 60_000_000
+
+  1s * (meters * 60).ceil_div(@walk_speed)
+}
+
+expect Limits {}.walk_time(0) == 0s and Limits {}.walk_time(70) == 1m
+expect Limits {}.walk_time(71) == 61s
