@@ -25,7 +25,7 @@ pub spec fn is_plausible(city: Network, limits: Limits, tap: Tap, next: Tap, exi
   boarded = tap.call() else return false
   target = next.stop(city) else return false
   if exit.run != boarded.run or exit.position <= boarded.position { return false }
-  if exit.position >= city.runs[exit.run].arrivals.size { return false }
+  if not city.has(exit) { return false }
 
   arrival = city.arrival(exit)
   meters = city.stops.meters_between(arrival.stop, target)

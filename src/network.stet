@@ -94,6 +94,10 @@ fn separate_trips(recorded: Run) -> List<Run> {
   trips.map(arrivals => Run { code: recorded.code, route: recorded.route, arrivals })
 }
 
+pub spec fn Network.has(self, call: Call) -> Bool {
+  0 <= Int(call.run) < @runs.size and call.position < @runs[call.run].arrivals.size
+}
+
 pub fn Network.arrival(self, call: Call) -> Arrival { @runs[call.run].arrivals[call.position] }
 
 pub fn Network.route(self, call: Call) -> Str { @runs[call.run].route }

@@ -1,0 +1,25 @@
+import ./town { tap_at, town }
+
+// Each ride's number of taps, and its exit.
+fn described(taps: [Str]) -> List<Text> {
+  city = town(["E1 a1@8:00 b1@8:02 c1@8:04", "W1 c1x@17:00 b1x@17:02 a1x@17:04"])
+  rides_of(city, Limits {}, taps.map(tap => tap_at(city, tap))).map(ride => match ride.exit {
+    :at(call) => "{ride.taps.size} {city.stops.all[city.arrival(call).stop].code}"
+    :unknown(reason) => "{ride.taps.size} {reason}"
+  })
+}
+
+test "each ride's exit comes from the ride after it" {
+  expect described([]).is_empty()
+  expect described(["E1@8:00", "W1@17:00"]) == ["1 c1", "1 last_tap"]
+  expect described(["E1@8:00", "W1@17:00", "X@32:00 a1"]) == ["1 c1", "1 a1x", "1 no_run"]
+}
+
+test "taps on one bus at one stop are one ride" {
+  expect described(["E1@8:00", "E1@8:00:05", "W1@17:00", "W1@17:00"]) == ["2 c1", "2 last_tap"]
+}
+
+test "taps that match no run aren't taken for repeats, or skipped" {
+  expect described(["E1@8:00", "X@12:00", "X@13:00", "W1@17:00"])
+    == ["1 next_unplaced", "1 no_run", "1 no_run", "1 last_tap"]
+}
