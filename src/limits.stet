@@ -2,11 +2,16 @@
 import ./geo { Meters }
 
 pub type MetersPerMinute = Int where it >= 1
+pub type Span = Duration where it >= 0s, "can't be negative"
 
 pub data Limits {
   // Both of these are measured in a straight line, so they're lower than along the streets.
   max_walk: Meters = 800,
   walk_speed: MetersPerMinute = 70,
+
+  // A rider who just misses a bus didn't let it pass. Those near misses are the costliest
+  // transfers.
+  margin: Span = 2m,
 }
 
 // Rounded up to a whole second, so that nobody is assumed to walk faster than the limit.
