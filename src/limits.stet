@@ -12,6 +12,12 @@ pub data Limits {
   // A rider who just misses a bus didn't let it pass. Those near misses are the costliest
   // transfers.
   margin: Span = 2m,
+
+  // How long a rider goes on waiting after they let a bus pass, perhaps because it was full.
+  patience: Span = 10m,
+
+  // A longer wait is a stay, such as a day at work, and neither a transfer nor a short errand.
+  max_wait: Span = 1h,
 }
 
 // Rounded up to a whole second, so that nobody is assumed to walk faster than the limit.

@@ -1,0 +1,81 @@
+// Tells a transfer from a short errand.
+import ./connections { Connection, connect }
+import ./limits { Limits }
+import ./network { Network }
+import ./rides { Ride }
+import ./stops { StopId }
+
+// Nobody who's only passing through goes more than this many times the direct distance.
+const longest_detour = 3
+
+// What the rider did after a ride.
+pub type Link = transfer(Connection) | errand(Connection, Sign) | stay | unknown
+
+// What gave an errand away.
+pub table Sign | meaning: Str {
+  turned_back  | "the rider turned back"
+  let_pass     | "the rider let a connection pass, and stayed on"
+  same_route   | "the rider left a bus for a later one on its route"
+}
+
+// `earlier` has the journey's rides before `ride`.
+pub fn link(city: Network, limits: Limits, earlier: [Ride], ride: Ride, next: Ride) -> Link {
+  // A transfer starts at the ride's exit, and ends at the next boarding.
+  claim if result is :transfer(connection) {
+    ride.exit == :at(connection.exit) and next.taps[0].boarding == :on_run(connection.boarding)
+  }
+
+  // A long wait, or one that went on well after a useful bus had come, is never a transfer's cost.
+  claim if result is :transfer(connection) {
+    is_prompt(city, limits, connection, next.taps[0].time)
+  }
+
+  connection = connect(city, limits, ride, next) else return :unknown
+  if connection.wait > limits.max_wait { return :stay }
+
+  if turns_back(city, limits, ride, next)
+      or earlier.any(each => turns_back(city, limits, each, next)) {
+    :errand(connection, :turned_back)
+  } else if lingered(city, limits, connection, next.first_tap().time) {
+    :errand(connection, :let_pass)
+  } else if left_own_route(city, connection) {
+    :errand(connection, :same_route)
+  } else {
+    :transfer(connection)
+  }
+}
+
+spec fn is_prompt(city: Network, limits: Limits, connection: Connection, tapped: Moment) -> Bool {
+  connection.wait <= limits.max_wait
+    and every call in connection.passed { tapped - city.arrival(call).time <= limits.patience }
+}
+
+fn lingered(city: Network, limits: Limits, connection: Connection, tapped: Moment) -> Bool {
+  connection.passed.any(call => tapped - city.arrival(call).time > limits.patience)
+}
+
+// If the first bus went no further, the rider had to change.
+fn left_own_route(city: Network, connection: Connection) -> Bool {
+  city.route(connection.exit) == city.route(connection.boarding)
+    and not city.arrivals_after(connection.exit).is_empty()
+}
+
+// Whether `next` heads back to where `ride` began. If its exit is unknown, as on a card's last
+// ride, it does if it could have taken the rider back to within a walk of there.
+fn turns_back(city: Network, limits: Limits, ride: Ride, next: Ride) -> Bool {
+  start = ride.first_tap().stop(city) else panic("a ride with an exit has a stop")
+  boarding = next.first_tap().call() else panic("a connection leads to a run")
+  turn = city.arrival(boarding).stop
+  match next.exit {
+    :at(exit) => is_detour(city, start, turn, city.arrival(exit).stop)
+    :unknown(_) => city.arrivals_after(boarding).any(arrival => {
+      city.stops.meters_between(start, arrival.stop) <= limits.max_walk
+        and is_detour(city, start, turn, arrival.stop)
+    })
+  }
+}
+
+fn is_detour(city: Network, start: StopId, turn: StopId, end: StopId) -> Bool {
+  by_turn = city.stops.meters_between(start, turn) + city.stops.meters_between(turn, end)
+  by_turn > longest_detour * city.stops.meters_between(start, end)
+}
