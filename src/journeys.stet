@@ -15,6 +15,19 @@ pub type Journey { pub readonly legs: List<Leg> }
 
 pub spec fn Journey.taps(self) -> [Tap] { @legs.flat_map(leg => leg.ride.taps) }
 
+pub fn Journey.tap_count(self) -> Int {
+  claim result == @taps().size
+
+  var count = 0
+  for i, leg in @legs {
+    invariant count == @legs[..i].flat_map(each => each.ride.taps).size
+
+    count += leg.ride.taps.size
+  }
+
+  count
+}
+
 pub fn Journey.origin(self, city: Network) -> StopId? { @legs[0].ride.first_tap().stop(city) }
 
 pub fn Journey.destination(self, city: Network) -> StopId? {
