@@ -11,14 +11,21 @@ pub type Flows { pub readonly by_pair: Map<Pair, Flow> = Map() }
 
 pub fn Flows.new() -> Flows { Flows {} }
 
-pub fn Flows.journeys(self) -> Int { @by_pair.values().sum(flow => flow.journeys) }
+pub spec fn Flows.journey_count(self) -> Int { @by_pair.values().sum(flow => flow.journeys) }
 
-pub fn Flows.taps(self) -> Int { @by_pair.values().sum(flow => flow.taps) }
+pub spec fn Flows.tap_count(self) -> Int { @by_pair.values().sum(flow => flow.taps) }
+
+pub fn Flows.total(self) -> Flow {
+  claim result.journeys == @journey_count() and result.taps == @tap_count()
+
+  flows = @by_pair.values()
+  Flow { journeys: flows.sum(flow => flow.journeys), taps: flows.sum(flow => flow.taps) }
+}
 
 pub fn Flows.add(edit self, city: Network, journey: Journey) {
   // Each journey and each of its taps is counted once, even if its ends are unknown.
-  claim @journeys() == (old self).journeys() + 1
-  claim @taps() == (old self).taps() + journey.taps().size
+  claim @journey_count() == (old self).journey_count() + 1
+  claim @tap_count() == (old self).tap_count() + journey.taps().size
 
   pair = Pair {
     from: district(city, journey.origin(city)),

@@ -17,7 +17,7 @@ test "journeys are added up by district, with the unknown ones last" {
     }
   }
 
-  expect flows.journeys() == 9 and flows.taps() == 10
+  expect flows.total() == Flow { journeys: 9, taps: 10 }
   rows = flows.ranked().map(((pair, flow)) => {
     "{pair.from else "?"}-{pair.to else "?"} {flow.journeys} {flow.taps}"
   })

@@ -1,0 +1,59 @@
+// Infers every card's journeys, and adds them all up.
+import ./districts { Flows }
+import ./exits { Reason }
+import ./journeys { Journey, Leg, journeys_of }
+import ./limits { Limits }
+import ./links { Sign }
+import ./network { Network }
+import ./taps { Cards, Tap }
+import ./transfers { Costs }
+
+pub data Counts {
+  rides: Int = 0,
+  exits: Int = 0,
+  unknown_exits: Map<Reason, Int> = Map(),
+  errands: Map<Sign, Int> = Map(),
+}
+
+pub data Totals { cards: Int, counts: Counts, flows: Flows, costs: Costs }
+
+pub fn add_up(city: Network, limits: Limits, cards: Cards) -> Totals {
+  // The district totals have exactly as many taps as were read.
+  claim result.flows.tap_count() == cards.tap_count()
+
+  var totals = Totals { cards: cards.taps.size, counts: Counts {}, flows: Flows(), costs: Costs() }
+  for _, taps in cards.taps {
+    invariant totals.flows.tap_count() + _rest.entry_list().sum(entry => entry.value.size)
+      == cards.tap_count()
+
+    totals.add_card(city, limits, taps)
+  }
+
+  totals
+}
+
+fn Totals.add_card(edit self, city: Network, limits: Limits, taps: [Tap]) {
+  claim @flows.tap_count() == (old self).flows.tap_count() + taps.size
+
+  journeys = journeys_of(city, limits, taps)
+  for i, journey in journeys {
+    invariant @flows.tap_count()
+      == (old self).flows.tap_count() + journeys[..i].flat_map(each => each.taps()).size
+
+    @flows.add(city, journey)
+    for leg in journey.legs {
+      @counts.add(leg)
+      @costs.add(city, leg.then)
+    }
+  }
+}
+
+fn Counts.add(edit self, leg: Leg) {
+  @rides += 1
+  match leg.ride.exit {
+    :at(_) => @exits += 1
+    :unknown(reason) => @unknown_exits.increment(reason)
+  }
+
+  if leg.then is :errand(_, sign) { @errands.increment(sign) }
+}
