@@ -4,6 +4,7 @@
 import cli
 import io
 import system
+import ./export
 import ./geo { Meters }
 import ./input { BadInput, read_network, read_taps }
 import ./limits { Limits, MetersPerMinute, Span }
@@ -12,11 +13,15 @@ import ./totals { add_up }
 
 const usual = Limits {}
 
+type Table = districts | transfers | taps
+
 // Infers where bus riders got off, and the journeys that they made, from their boarding taps.
 data Options {
   stops: cli.File,  // CSV with stop_id, stop_lat, stop_lon, district and perhaps stop_name
   arrivals: cli.File,  // CSV with run_id, route_id, stop_id and arrival_time
   taps: cli.File,  // CSV with card_id, tap_time, run_id and perhaps stop_id
+  csv: Table?,  // print one whole table as CSV, in place of the report
+  top: Size = 20,  // the most rows in each of the report's tables
   max_walk: Meters = usual.max_walk,  // the longest walk to the next boarding, in a straight line
   walk_speed: MetersPerMinute = usual.walk_speed,  // meters a minute, in a straight line
   max_wait: Span = usual.max_wait,  // the longest wait that can be a transfer
@@ -28,6 +33,8 @@ Options is cli.Cli {
   stops as "STOPS",
   arrivals as "ARRIVALS",
   taps as "TAPS",
+  csv as "--csv TABLE",
+  top as "--top N",
   max_walk as "--max-walk METERS",
   walk_speed as "--walk-speed METERS",
   max_wait as "--max-wait TIME",
@@ -50,7 +57,13 @@ type OutputLost { reason: Text }
 fn run(options: Options) {
   city = read_network(options.stops.path(), options.arrivals.path())
   cards = read_taps(city, options.taps.path())
-  io.with_stdout(add => add(report.summary(add_up(city, options.limits(), cards)))) catch e {
+  limits = options.limits()
+  io.with_stdout(add => match options.csv {
+    none => add(report.text(city, add_up(city, limits, cards), options.top))
+    some(:districts) => add(export.districts(add_up(city, limits, cards).flows))
+    some(:transfers) => add(export.transfers(city, add_up(city, limits, cards).costs))
+    some(:taps) => export.each_tap(city, limits, cards, add)
+  }) catch e {
     fail OutputLost { reason: "{e}" }
   }
 }

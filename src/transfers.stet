@@ -10,6 +10,13 @@ pub data Cost { count: Int = 0, walk: Duration = 0s, wait: Duration = 0s, let_pa
 
 pub fn Cost.total(self) -> Duration { @walk + @wait }
 
+pub fn Cost.add(edit self, other: Cost) {
+  @count += other.count
+  @walk += other.walk
+  @wait += other.wait
+  @let_pass += other.let_pass
+}
+
 pub type Costs { pub readonly by_transfer: Map<Transfer, Cost> = Map() }
 
 pub fn Costs.new() -> Costs { Costs {} }
@@ -32,11 +39,9 @@ pub fn Costs.add(edit self, city: Network, link: Link) {
     boarding: city.arrival(connection.boarding).stop,
   }
 
-  edit cost = @by_transfer.get_or_insert(transfer, Cost {})
-  cost.count += 1
-  cost.walk += connection.walk
-  cost.wait += connection.wait
-  if not connection.passed.is_empty() { cost.let_pass += 1 }
+  let_pass = if connection.passed.is_empty() { 0 } else { 1 }
+  cost = Cost { count: 1, walk: connection.walk, wait: connection.wait, let_pass }
+  @by_transfer.get_or_insert(transfer, Cost {}).add(cost)
 }
 
 // Those that cost all their riders the most time come first.

@@ -1,0 +1,160 @@
+// The results as CSV, for other programs. Ids are written as they were read, so that they can be
+// joined to the authority's own tables, and whatever is unknown is blank.
+import csv
+import io
+import time
+import ./connections { Connection }
+import ./districts { Flows }
+import ./journeys { Leg, journeys_of }
+import ./limits { Limits }
+import ./network { Network }
+import ./stops { StopId }
+import ./taps { Cards, Tap }
+import ./transfers { Costs }
+
+data DistrictRecord { from_district: Text?, to_district: Text?, journeys: Int, taps: Int }
+
+data TransferRecord {
+  from_route_id: Text,
+  exit_stop_id: Text,
+  to_route_id: Text,
+  boarding_stop_id: Text,
+  transfers: Int,
+  total_seconds: Int,
+  walk_seconds: Int,
+  wait_seconds: Int,
+  let_pass: Int,
+}
+
+data TapRecord {
+  line: Int,
+  card_id: Text,
+  tap_time: Text,
+  journey: Int,
+  ride: Int,
+  run_id: Text?,
+  stop_id: Text?,
+  exit_stop_id: Text? = none,
+  exit_time: Text? = none,
+  why_no_exit: Text? = none,
+  then: Text = "repeat",
+  errand_sign: Text? = none,
+  walk_seconds: Int? = none,
+  wait_seconds: Int? = none,
+  runs_let_pass: Text? = none,
+}
+
+DistrictRecord is csv.Csv
+TransferRecord is csv.Csv
+TapRecord is csv.Csv
+
+pub fn districts(flows: Flows) -> Text {
+  var out = writer<DistrictRecord>()
+  for (pair, flow) in flows.ranked() {
+    write(edit out, DistrictRecord {
+      from_district: pair.from,
+      to_district: pair.to,
+      journeys: flow.journeys,
+      taps: flow.taps,
+    })
+  }
+
+  out.take_text()
+}
+
+pub fn transfers(city: Network, costs: Costs) -> Text {
+  var out = writer<TransferRecord>()
+  for (transfer, cost) in costs.ranked(city) {
+    record = TransferRecord {
+      from_route_id: transfer.from_route,
+      exit_stop_id: code(city, transfer.exit),
+      to_route_id: transfer.to_route,
+      boarding_stop_id: code(city, transfer.boarding),
+      transfers: cost.count,
+      total_seconds: cost.total().seconds(),
+      walk_seconds: cost.walk.seconds(),
+      wait_seconds: cost.wait.seconds(),
+      let_pass: cost.let_pass,
+    }
+
+    write(edit out, record)
+  }
+
+  out.take_text()
+}
+
+// Writes a row for every tap, a card at a time, since there may be millions.
+pub fn each_tap(city: Network, limits: Limits, cards: Cards, add: fn([u8]) fails io.Error) {
+  var out = writer<TapRecord>(), journey_number = 0
+  add(out.take_text())
+  for card, taps in cards.taps {
+    for journey in journeys_of(city, limits, taps) {
+      journey_number += 1
+      for ride_index, leg in journey.legs {
+        for i, tap in leg.ride.taps {
+          var record = tap_record(city, card, tap, journey_number, ride_index + 1)
+
+          // The outcome goes on a ride's last tap alone, so that a column can be added up.
+          if i == leg.ride.taps.size - 1 { record.set_outcome(city, leg) }
+          write(edit out, record)
+        }
+      }
+    }
+
+    add(out.take_text())
+  }
+}
+
+fn tap_record(city: Network, card: Str, tap: Tap, journey: Int, ride: Int) -> TapRecord {
+  TapRecord {
+    line: tap.line,
+    card_id: card,
+    tap_time: time.format(tap.time),
+    journey,
+    ride,
+    run_id: tap.call().map(call => copy city.runs[call.run].code),
+    stop_id: tap.stop(city).map(stop => code(city, stop)),
+  }
+}
+
+fn TapRecord.set_outcome(edit self, city: Network, leg: Leg) {
+  match leg.ride.exit {
+    :at(call) => {
+      @exit_stop_id = code(city, city.arrival(call).stop)
+      @exit_time = time.format(city.arrival(call).time)
+    }
+    :unknown(reason) => @why_no_exit = reason.name
+  }
+
+  match leg.then {
+    :transfer(connection) => {
+      @then = "transfer"
+      @set_connection(city, connection)
+    }
+    :errand(connection, sign) => {
+      @then = "errand"
+      @errand_sign = sign.name
+      @set_connection(city, connection)
+    }
+    :stay => @then = "stay"
+    :unknown => @then = "unknown"
+  }
+}
+
+fn TapRecord.set_connection(edit self, city: Network, connection: Connection) {
+  @walk_seconds = connection.walk.seconds()
+  @wait_seconds = connection.wait.seconds()
+  @runs_let_pass = connection.passed.map(call => city.runs[call.run].code[..]).join(";")
+}
+
+fn code(city: Network, stop: StopId) -> Text { city.stops.all[stop].code }
+
+fn writer<T: csv.Csv>() -> csv.Writer {
+  var out = csv.Writer.for_programs(',', line_ending: :lf)
+  out.write_header<T>()
+  out
+}
+
+fn write<T: csv.Csv>(edit out: csv.Writer, record: T) {
+  out.write_record(record) catch _ { panic("each field of these records fits in a cell") }
+}
