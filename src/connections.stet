@@ -11,9 +11,6 @@ pub data Connection {
   passed: List<Call>,  // The buses that the rider let pass, in order of time.
 }
 
-// From getting off to tapping again.
-pub fn Connection.cost(self) -> Duration { @walk + @wait }
-
 // Returns none unless the first ride's exit and the second one's run are both known.
 pub fn connect(city: Network, limits: Limits, ride: Ride, next: Ride) -> Connection? {
   // A bus that was let pass came after the rider could have walked there, and before they tapped.

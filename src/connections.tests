@@ -18,7 +18,7 @@ fn passed(others: [Str], exit_known: Bool = true) -> List<Text> {
 
 test "a connection is a walk and then a wait" {
   (_, connection) = connection_among([])
-  expect connection.walk == 26s and connection.wait == 15m + 34s and connection.cost() == 16m
+  expect connection.walk == 26s and connection.wait == 15m + 34s
   expect connection.passed.is_empty()
 }
 
