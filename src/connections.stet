@@ -11,11 +11,13 @@ pub data Connection {
   passed: List<Call>,  // The buses that the rider let pass, in order of time.
 }
 
-// Returns none unless the first ride's exit and the second one's run are both known.
-pub fn connect(city: Network, limits: Limits, ride: Ride, next: Ride) -> Connection? {
+// It's unknown unless the first ride's exit and the second one's run are both known.
+pub type Gap = short(Connection) | long | unknown
+
+pub fn connect(city: Network, limits: Limits, ride: Ride, next: Ride) -> Gap {
   // A bus that was let pass came after the rider could have walked there, and before they tapped.
   // A proof would need Network to claim that its index of calls is in order.
-  tested claim if result is some(connection) {
+  tested claim if result is :short(connection) {
     every call in connection.passed {
       city.arrival(connection.exit).time + connection.walk + limits.margin
           <= city.arrival(call).time
@@ -23,17 +25,20 @@ pub fn connect(city: Network, limits: Limits, ride: Ride, next: Ride) -> Connect
     }
   }
 
-  exit = try ride.exit.call()
-  boarding = try next.first_tap().call()
+  exit = ride.exit.call() else return :unknown
+  boarding = next.first_tap().call() else return :unknown
   got_off = city.arrival(exit)
   boarded = city.arrival(boarding)
   walk = limits.walk_time(city.stops.meters_between(got_off.stop, boarded.stop))
   ready = got_off.time + walk
   tapped = next.first_tap().time
 
+  // This comes before the search below, since a stay can span weeks of buses.
+  if tapped - ready > limits.max_wait { return :long }
+
   passed = city.calls_at(boarded.stop, ready + limits.margin, tapped)
     .filter(other => would_have_served(city, other, boarding, next.exit.call()))
-  Connection { exit, boarding, walk, wait: tapped - ready, passed }
+  :short(Connection { exit, boarding, walk, wait: tapped - ready, passed })
 }
 
 // Whether another bus came first, and would have got the rider there sooner. If their exit is

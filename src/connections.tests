@@ -7,7 +7,7 @@ fn connection_among(others: [Str], exit_known: Bool = true) -> (Network, Connect
   city = town(["E1 a1@8:00 c1@8:04", "N9 c1x@8:20 c3@8:25 c5@8:30"][..] + others)
   taps = ["E1@8:00", "N9@8:20", "X@17:00 c3"][..if exit_known { 3 } else { 2 }]
   trips = rides_of(city, Limits {}, taps.map(tap => tap_at(city, tap)))
-  connection = connect(city, Limits {}, trips[0], trips[1]) else panic("they connect")
+  :short(connection) = connect(city, Limits {}, trips[0], trips[1]) else panic("they connect")
   (city, connection)
 }
 

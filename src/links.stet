@@ -30,8 +30,11 @@ pub fn link(city: Network, limits: Limits, earlier: [Ride], ride: Ride, next: Ri
     is_prompt(city, limits, connection, next.taps[0].time)
   }
 
-  connection = connect(city, limits, ride, next) else return :unknown
-  if connection.wait > limits.max_wait { return :stay }
+  connection = match connect(city, limits, ride, next) {
+    :short(short) => short
+    :long => return :stay
+    :unknown => return :unknown
+  }
 
   if turns_back(city, limits, ride, next)
       or earlier.any(each => turns_back(city, limits, each, next)) {
