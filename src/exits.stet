@@ -45,6 +45,11 @@ pub fn infer_exit(city: Network, limits: Limits, tap: Tap, following: Tap?) -> E
     every exit: Call { not is_plausible(city, limits, tap, next, exit) }
   }
 
+  // Whatever counts as plausible, nobody gets off before they got on, or is on two buses at once.
+  claim if result is :at(exit) and following is some(next) {
+    tap.time < city.arrival(exit).time <= next.time
+  }
+
   boarded = tap.call() else return :unknown(:no_run)
   next = following else return :unknown(:last_tap)
   target = next.stop(city) else return :unknown(:next_unplaced)

@@ -39,6 +39,10 @@ pub fn journeys_of(city: Network, limits: Limits, taps: [Tap]) -> List<Journey> 
   // Every tap is in exactly one journey.
   claim is_permutation(result.flat_map(journey => journey.taps()), taps)
 
+  // What's claimed of the exits in `rides_of` holds for the journeys too.
+  claim result.flat_map(journey => journey.legs.map(leg => leg.ride))
+    == rides_of(city, limits, taps.sorted_by(tap => tap.time))
+
   join(city, limits, rides_of(city, limits, taps.sorted_by(tap => tap.time)))
 }
 

@@ -1,7 +1,7 @@
 // Turns one card's taps into rides, each with its exit.
 import ./exits { Exit, infer_exit, is_plausible }
 import ./limits { Limits }
-import ./network { Network }
+import ./network { Call, Network }
 import ./taps { Tap }
 
 // A card is tapped more than once on a ride if it pays for a companion, or by mistake.
@@ -11,14 +11,21 @@ pub data Ride { taps: RideTaps, exit: Exit }
 
 pub fn Ride.first_tap(self) -> Tap { @taps[0] }
 
+// A ride has a plausible exit if there is one, and otherwise none.
+spec fn is_sound(city: Network, limits: Limits, ride: Ride, following: Tap?) -> Bool {
+  tap = ride.taps[ride.taps.size - 1]
+  next = following else return ride.exit is :unknown(_)
+  match ride.exit {
+    :at(exit) => is_plausible(city, limits, tap, next, exit)
+    :unknown(_) => every exit: Call { not is_plausible(city, limits, tap, next, exit) }
+  }
+}
+
 // The taps have to be in order of time.
 pub fn rides_of(city: Network, limits: Limits, taps: [Tap]) -> List<Ride> {
   claim result.flat_map(ride => ride.taps) == taps
   claim every i, ride in result {
-    if ride.exit is :at(exit) {
-      i + 1 < result.size
-        and is_plausible(city, limits, ride.taps[ride.taps.size - 1], result[i + 1].taps[0], exit)
-    }
+    is_sound(city, limits, ride, result.get(i + 1).map(next => next.taps[0]))
   }
 
   boardings = group_repeats(taps)
@@ -27,22 +34,14 @@ pub fn rides_of(city: Network, limits: Limits, taps: [Tap]) -> List<Ride> {
     invariant rides.size == i
     invariant every done in 0..i { rides[done].taps == boardings[done] }
     invariant every done in 0..i {
-      if rides[done].exit is :at(exit) {
-        done + 1 < boardings.size
-          and is_plausible(
-            city,
-            limits,
-            boardings[done][boardings[done].size - 1],
-            boardings[done + 1][0],
-            exit,
-          )
-      }
+      is_sound(city, limits, rides[done], boardings.get(done + 1).map(following => following[0]))
     }
 
     next = boardings.get(i + 1).map(following => following[0])
     rides.push(Ride { taps: group, exit: infer_exit(city, limits, group[group.size - 1], next) })
   }
 
+  proof flat_map_same(rides, ride => ride.taps, boardings, group => group)
   rides
 }
 

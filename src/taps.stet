@@ -42,6 +42,11 @@ pub fn Cards.add(edit self, city: Network, row: TapRow, line: Int) {
   // A tap is kept under its own card, even if it matches no run or stop.
   claim @tap_count() == (old self).tap_count() + 1
   claim @taps.get(row.card_id) is some(taps) and taps.last() is some(tap) and tap.line == line
+  claim @taps.get(row.card_id) is some(taps)
+    and taps[..taps.size - 1] == ((old @taps).get(row.card_id) else [])
+  claim every other: Text {
+    other == row.card_id or @taps.get(other) == (old @taps).get(other)
+  }
 
   tap = Tap { line, time: row.tap_time, boarding: locate(city, row) }
   @taps.get_or_insert(row.card_id, []).push(tap)
