@@ -175,3 +175,47 @@ test "a missing file or a wrong option exits with 2" with scenarios {
     expect run_command("stops arrivals taps --margin=-1s").exit_code == 2
   })
 }
+
+test "the ends of the calendar and of each limit are handled" with scenarios {
+  with_example(() => {
+    (first, last) = ("0000-01-01T00:00:00Z", "9999-12-31T23:59:59Z")
+    write_file(
+      "runs",
+      "run_id,route_id,stop_id,arrival_time\na,1,elm,{first}\na,1,market,0000-01-01T00:10:00Z\nb,2,station,{last}\n",
+    )
+    write_file("far", "card_id,tap_time,run_id\nann,{last},b\nann,{first},a\n")
+    limits = "--max-walk 13000000 --walk-speed {Int.max_value()} --max-wait 100000000h"
+    result = run_command("stops runs far --csv taps {limits}")
+    expect result.exit_code == 0
+      and result.stdout.contains(",market,0000-01-01T00:10:00.000Z,,transfer,")
+  })
+}
+
+type Input = stops | arrivals | taps
+
+// Changes one byte of an input, or cuts the input off there.
+test "damaged input is either refused with a reason or counted" (
+  input: Input,
+  position: u16,
+  new_byte: u8?,
+) with scenarios {
+  var damaged = copy match input {
+    :stops => stops
+    :arrivals => arrivals
+    :taps => taps
+  }
+
+  index = Int(position) % damaged.size
+  if new_byte is some(byte) { damaged[index] = byte } else { damaged.truncate(index) }
+  with_example(() => {
+    write_file(input.name, damaged)
+    result = run_command("stops arrivals taps --csv taps")
+    if result.exit_code == 0 {
+      rows = (if input is :taps { damaged[..] } else { taps }).split('\n')
+        .filter(line => not line.is_empty() and line != "\r")
+      expect result.stdout.lines().size == rows.size and result.stderr == ""
+    } else {
+      expect result.exit_code == 1 and result.stdout == "" and result.stderr.starts_with("riders: ")
+    }
+  })
+}
