@@ -17,3 +17,23 @@
 5. The district totals add up to all the journeys and all the taps, unknown ones included.
 6. Time spent on an errand is never reported as the cost of a transfer.
 7. A rider is only said to have let a connection pass if they could have caught it.
+
+## Other rules
+- A run's arrivals are ordered by time, and equal times keep the file's order. So do a card's taps.
+- A run's id can come back: a gap of over 3 hours between its arrivals starts another run.
+- An id that's on two routes is refused, as is an arrival at an unlisted stop or a stop listed twice.
+- A stop that a run reports several times in a row was reached at the first of those times.
+- A tap with no stop is at the last stop that its run had reached, allowing 15 seconds for a slow
+  clock, or at the first if the run hadn't begun. A tap that names a stop is at the run's visit
+  there that's nearest in time. Either way, the arrival has to be within 30 minutes of the tap.
+- A tap that matches no run is a journey of its own. If it names a listed stop, that gives it an
+  origin, and the ride before it an exit. A tap that names an unlisted stop matches nothing.
+- The next boarding is always the card's very next ride, however many days later that is.
+- Spaces around a cell are dropped. A row of over 1 MiB is refused, as a quote that was never closed.
+- District pairs are listed by their journeys, with unknown ends last. Ties go by name, as do those
+  between transfers.
+- In CSV output, times are in UTC, and what's unknown is blank, including a run or a stop that
+  matched nothing. Ids are written as they were read, even if a spreadsheet would take one for a
+  formula.
+- In `--csv taps`, `line` is the tap's line in its file, and `ride` counts within the journey. A ride
+  with repeated taps has its exit on the last, and `repeat` in the `then` column of the others.
