@@ -81,7 +81,7 @@ Proved, for all data, provided that the program doesn't stop on a failed check o
 
 Only tested:
 - Reading the files, matching taps to runs and stops, finding repeated taps, measuring distances,
-  choosing a journey's districts, adding up and ranking the transfers' times, and printing.
+  choosing a journey's districts, working out and ranking the transfers' times, and printing.
 - Choosing among plausible exits, finding the connections that were let pass, and telling errands
   from transfers. These are compared with a slow model in random towns.
 - Accuracy. In the simulated city of test/city.py, 89% of rides get an exit, 97% of transfers are

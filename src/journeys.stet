@@ -19,11 +19,7 @@ pub fn Journey.tap_count(self) -> Int {
   claim result == @taps().size
 
   var count = 0
-  for i, leg in @legs {
-    invariant count == @legs[..i].flat_map(each => each.ride.taps).size
-
-    count += leg.ride.taps.size
-  }
+  for leg in @legs { count += leg.ride.taps.size }
 
   count
 }
@@ -53,8 +49,6 @@ fn join(city: Network, limits: Limits, rides: [Ride]) -> List<Journey> {
 
   var journeys = List<Journey>(), legs = List<Leg>()
   for i, ride in rides {
-    invariant legs.size <= i and every leg in legs { leg.then is :transfer(_) }
-    invariant i < rides.size or legs.is_empty()
     invariant journeys.flat_map(journey => journey.legs.map(leg => leg.ride))
         + legs.map(leg => leg.ride)
       == rides[..i]

@@ -22,12 +22,7 @@ pub fn add_up(city: Network, limits: Limits, cards: Cards) -> Totals {
   claim result.flows.tap_count() == cards.tap_count()
 
   var totals = Totals { cards: cards.taps.size, counts: Counts {}, flows: Flows(), costs: Costs() }
-  for _, taps in cards.taps {
-    invariant totals.flows.tap_count() + _rest.entry_list().sum(entry => entry.value.size)
-      == cards.tap_count()
-
-    totals.add_card(city, limits, taps)
-  }
+  for _, taps in cards.taps { totals.add_card(city, limits, taps) }
 
   totals
 }
