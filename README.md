@@ -30,7 +30,8 @@ row for every tap, with its journey, its exit or why it has none, and the runs t
 pass, as in [example/inferred.csv](example/inferred.csv).
 
 ## Input
-Three CSV files with headers. Rows and columns can be in any order, and other columns are ignored.
+Three CSV files with headers. Columns can be in any order, and other columns are ignored. Rows can be
+in any order too, unless their times are equal.
 
 | File | Columns | Optional |
 |-|-|-|
@@ -40,6 +41,12 @@ Three CSV files with headers. Rows and columns can be in any order, and other co
 
 A run is one trip of one vehicle. Times need an offset, as in `2027-01-04T08:00:00-05:00`. A card's
 last ride has no next boarding, so give several days at once, with card ids that stay the same.
+
+**If two of a run's arrivals have the same time, list them in the order that the bus made them,**
+since the file's order is all that says which came first. Say that a run reaches b and then c, both
+recorded as 08:02, and the file lists c first. A rider who taps at c at 08:01:55 can then be given b
+as their exit, though the bus had already left it, and a tap at 08:02 that names no stop is put at
+b. A card's taps with the same time also keep the file's order.
 
 The exit code is 1 for a row that can't be used, with its file and line, 2 for a wrong option or a
 file that can't be read, and 3 if output was lost. Ten million taps took about 14 s and 500 MB.
