@@ -24,7 +24,8 @@
 
 ## Other rules
 - A run's arrivals are ordered by time, and equal times keep the file's order. So do a card's taps.
-- A run's id can come back: a gap of over 3 hours between its arrivals starts another run.
+- A run's id can come back: an arrival over 3 hours after it last reached a stop starts another run,
+  even if the bus kept reporting that stop in between.
 - An id that's on two routes is refused, as is an arrival at an unlisted stop or a stop listed twice.
 - A stop that a run reports several times in a row was reached at the first of those times.
 - A tap with no stop is at the last stop that its run had reached, allowing 15 seconds for a slow

@@ -48,6 +48,12 @@ test "of two stops that were reached at the same time, the one that's listed sec
   expect exit_from("E1 a1@8:00 c1@8:02 b1@8:02", "E1@8:02 c1", "X@17:00 b1") == "too_far"
 }
 
+test "a bus that reports its terminal all night doesn't carry a rider into the next day" {
+  night = List.filled_by(23, hour => "c1@{9 + hour}:00").join(" ")
+  run = "E1 a1@8:00 b1@8:02 c1@8:04 {night} a1@32:00 b1@32:02 c1@32:04"
+  expect exit_from(run, "E1@8:02", "X@33:00 a1") == "too_far"
+}
+
 test "a ride that gets no closer to the next boarding stays unknown" {
   expect exit_from(east, "E1@8:00", "X@32:00 a1") == "too_far"
   expect exit_from(east, "E1@8:00", "X@32:00 a1x") == "too_far"

@@ -16,6 +16,14 @@ pub data Arrival { stop: StopId, time: Moment }
 pub data Run { code: Text, route: Text, arrivals: List<Arrival> }
 pub type RunId = index of Network.runs
 
+// Whether the run goes from stop to stop in order of time, with at most three hours between them.
+pub spec fn Run.is_one_trip(self) -> Bool {
+  @arrivals.size > 0 and every i in 1..@arrivals.size {
+    @arrivals[i].stop != @arrivals[i - 1].stop
+      and 0s <= @arrivals[i].time - @arrivals[i - 1].time <= 3h
+  }
+}
+
 // One of a run's arrivals. A run that loops has several calls at the same stop.
 pub data Call { run: RunId, position: Size }
 
@@ -25,6 +33,7 @@ pub type Network {
   calls_by_stop: SideTable<StopId, List<Call>>,  // Each list is in order of time.
   runs_by_code: Map<Text, List<RunId>>,          // So is each of these.
 }
+  claim every run in @runs { run.is_one_trip() }
 
 // Collects arrivals, which may come in any order.
 pub type Builder { stops: Stops, runs: Map<Text, Run> = Map() }
@@ -78,20 +87,29 @@ pub fn Builder.finish(take self) -> Network {
   network
 }
 
-// A vehicle that reports the same stop several times in a row reached it at the first of them.
+// A vehicle that reports the same stop several times in a row reached it at the first of them. A
+// gap counts from then, or one that reported its terminal all night would join two days' trips.
 fn separate_trips(recorded: Run) -> List<Run> {
-  var trips = List<List<Arrival>>(), previous: Arrival? = none
-  for arrival in recorded.arrivals.sorted_by(each => each.time) {
-    if previous is some(last) and arrival.time - last.time <= longest_gap_in_run {
-      if arrival.stop != last.stop { trips[trips.size - 1].push(arrival) }
-    } else {
-      trips.push([arrival])
+  claim every trip in result { trip.is_one_trip() }
+
+  var trips = List<Run>()
+  in_order = recorded.arrivals.sorted_by(arrival => arrival.time)
+  for i, arrival in in_order {
+    invariant every trip in trips { trip.is_one_trip() }
+    invariant if trips.last() is some(trip) and trip.arrivals.last() is some(last) {
+      i > 0 and last.time <= in_order[i - 1].time
     }
 
-    previous = arrival
+    if edit trips.last() is some(trip)
+        and trip.arrivals.last() is some(last)
+        and arrival.time - last.time <= longest_gap_in_run {
+      if arrival.stop != last.stop { trip.arrivals.push(arrival) }
+    } else {
+      trips.push(Run { code: recorded.code, route: recorded.route, arrivals: [arrival] })
+    }
   }
 
-  trips.map(arrivals => Run { code: recorded.code, route: recorded.route, arrivals })
+  trips
 }
 
 pub spec fn Network.has(self, call: Call) -> Bool {

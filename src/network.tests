@@ -25,6 +25,12 @@ test "an id that comes back after more than three hours is another run" {
   expect city.run_begun_by("E2", at("32:00")) is none
 }
 
+test "the three hours count from when the bus reached a stop, however often it reports it" {
+  expect town(["E1 a1@8:00 a1@10:00 b1@11:00"]).paths() == ["a1 b1"]
+  expect town(["E1 a1@8:00 a1@10:00 b1@11:00:01"]).paths() == ["a1", "b1"]
+  expect town(["E1 a1@8:00 a1@10:00 a1@12:00 b1@12:02"]).paths() == ["a1", "a1 b1"]
+}
+
 test "a stop's calls are found by time" {
   city = town(["E3 a1@8:20", "E1 a1@8:00 b1@8:10", "E4 a1@8:30", "E2 a1@8:10"])
   calls = city.calls_at(stop_id(city, "a1"), at("8:10"), at("8:20"))
