@@ -24,6 +24,12 @@ pub spec fn Run.is_one_trip(self) -> Bool {
   }
 }
 
+spec fn Run.is_part_of(self, whole: Run) -> Bool {
+  @code == whole.code
+    and @route == whole.route
+    and every arrival in @arrivals { whole.arrivals.has(arrival) }
+}
+
 // One of a run's arrivals. A run that loops has several calls at the same stop.
 pub data Call { run: RunId, position: Size }
 
@@ -37,6 +43,7 @@ pub type Network {
 
 // Collects arrivals, which may come in any order.
 pub type Builder { stops: Stops, runs: Map<Text, Run> = Map() }
+  claim every code, run in @runs { run.code == code }
 
 pub type BadArrival = unknown_stop(Text) | two_routes(run: Text, Text, Text)
 
@@ -52,6 +59,20 @@ pub BadArrival is Shown {
 pub fn Builder.new(take stops: Stops) -> Builder { Builder { stops } }
 
 pub fn Builder.add(edit self, row: ArrivalRow) {
+  // An arrival is recorded under its own run's id, and no other.
+  claim if succeeds {
+    @runs.get(row.run_id) is some(run)
+      and run.route == row.route_id
+      and @stops.find(row.stop_id) is some(stop)
+      and run.arrivals
+        == ((old @runs).get(row.run_id)?.arrivals else [])
+          + [Arrival { stop, time: row.arrival_time }]
+  }
+
+  claim every other: Text {
+    other == row.run_id or @runs.get(other) == (old @runs).get(other)
+  }
+
   stop = @stops.find(row.stop_id) else fail BadArrival.unknown_stop(row.stop_id)
   edit run = @runs.get_or_insert_by(row.run_id, () => Run {
     code: row.run_id,
@@ -67,6 +88,11 @@ pub fn Builder.add(edit self, row: ArrivalRow) {
 }
 
 pub fn Builder.finish(take self) -> Network {
+  // A run has only the arrivals that were recorded under its id.
+  claim every run in result.runs {
+    (old self).runs.get(run.code) is some(whole) and run.is_part_of(whole)
+  }
+
   Builder { stops, runs: recorded } = take self
   var runs = List<Run>()
   for _, run in recorded { runs.append(separate_trips(run)) }
@@ -90,12 +116,12 @@ pub fn Builder.finish(take self) -> Network {
 // A vehicle that reports the same stop several times in a row reached it at the first of them. A
 // gap counts from then, or one that reported its terminal all night would join two days' trips.
 fn separate_trips(recorded: Run) -> List<Run> {
-  claim every trip in result { trip.is_one_trip() }
+  claim every trip in result { trip.is_one_trip() and trip.is_part_of(recorded) }
 
   var trips = List<Run>()
   in_order = recorded.arrivals.sorted_by(arrival => arrival.time)
   for i, arrival in in_order {
-    invariant every trip in trips { trip.is_one_trip() }
+    invariant every trip in trips { trip.is_one_trip() and trip.is_part_of(recorded) }
     invariant if trips.last() is some(trip) and trip.arrivals.last() is some(last) {
       i > 0 and last.time <= in_order[i - 1].time
     }

@@ -17,7 +17,10 @@ pub StopRow is csv.Csv
 
 pub type StopId = index of Stops.all
 pub data Stop { code: Text, name: Text?, district: Text, point: Point }
+
 pub type Stops { pub readonly all: List<Stop> = [], by_code: Map<Text, StopId> = Map() }
+  claim every code, id in @by_code { Int(id) < @all.size and @all[id].code == code }
+  claim every i, stop in @all { @by_code.get(stop.code) is some(id) and Int(id) == i }
 
 pub data RepeatedStop { code: Text }
 
@@ -28,6 +31,14 @@ pub RepeatedStop is Shown {
 pub fn Stops.new() -> Stops { Stops {} }
 
 pub fn Stops.add(edit self, row: StopRow) {
+  claim fails == (old @all).any(stop => stop.code == row.stop_id)
+  claim if succeeds {
+    @all.last() is some(stop)
+      and stop.code == row.stop_id
+      and stop.district == row.district
+      and identical(@all[..@all.size - 1], old @all)
+  }
+
   if @by_code.has(row.stop_id) { fail RepeatedStop { code: row.stop_id } }
 
   point = Point(row.stop_lat, row.stop_lon)
@@ -35,7 +46,14 @@ pub fn Stops.add(edit self, row: StopRow) {
   @by_code[row.stop_id] = StopId.at(@all, @all.size - 1)
 }
 
-pub fn Stops.find(self, code: Str) -> StopId? { @by_code.get(code) }
+pub fn Stops.find(self, code: Str) -> StopId? {
+  claim match result {
+    some(id) => Int(id) < @all.size and @all[id].code == code
+    none => every stop in @all { stop.code != code }
+  }
+
+  @by_code.get(code)
+}
 
 pub fn Stops.meters_between(self, from: StopId, to: StopId) -> Meters {
   @all[from].point.meters_to(@all[to].point)
