@@ -40,6 +40,32 @@ pub type Network {
   runs_by_code: Map<Text, List<RunId>>,          // So is each of these.
 }
   claim every run in @runs { run.is_one_trip() }
+  claim every stop, calls in @calls_by_stop.items {
+    are_calls_at(@runs, stop, calls) and are_in_order(@runs, calls)
+  }
+
+spec fn is_call_at(runs: [Run], stop: Int, call: Call) -> Bool {
+  Int(call.run) < runs.size
+    and call.position < runs[Int(call.run)].arrivals.size
+    and Int(runs[Int(call.run)].arrivals[call.position].stop) == stop
+}
+
+// Whether these are all of the stop's calls, and no others.
+spec fn are_calls_at(runs: [Run], stop: Int, calls: [Call]) -> Bool {
+  (every call in calls { is_call_at(runs, stop, call) }) and every call: Call {
+    if is_call_at(runs, stop, call) { calls.has(call) }
+  }
+}
+
+spec fn are_in_order(runs: [Run], calls: [Call]) -> Bool {
+  every i in 0..calls.size {
+    every j in 0..i { time_of(runs, calls[j]) <= time_of(runs, calls[i]) }
+  }
+}
+
+spec fn time_of(runs: [Run], call: Call) -> Moment {
+  runs[Int(call.run)].arrivals[call.position].time
+}
 
 // Collects arrivals, which may come in any order.
 pub type Builder { stops: Stops, runs: Map<Text, Run> = Map() }
@@ -97,20 +123,55 @@ pub fn Builder.finish(take self) -> Network {
   var runs = List<Run>()
   for _, run in recorded { runs.append(separate_trips(run)) }
 
-  calls_by_stop = SideTable<StopId, List<Call>>.filled(stops.all, [])
+  calls_by_stop = index_by_stop(stops, runs)
   var network = Network { stops, runs, calls_by_stop, runs_by_code: Map() }
-  for id: RunId, run in network.runs {
-    network.runs_by_code.get_or_insert(run.code, []).push(id)
+  for id: RunId, run in network.runs { network.runs_by_code.get_or_insert(run.code, []).push(id) }
+
+  network
+}
+
+fn index_by_stop(stops: Stops, runs: [Run]) -> SideTable<StopId, List<Call>> {
+  claim every stop, calls in result.items {
+    are_calls_at(runs, stop, calls) and are_in_order(runs, calls)
+  }
+
+  var index = group_by_stop(stops, runs)
+  for done, edit calls in index.items {
+    invariant every stop, each in index.items { are_calls_at(runs, stop, each) }
+    invariant every stop in 0..done { are_in_order(runs, index.items[stop]) }
+
+    calls.sort_by(call => runs[Int(call.run)].arrivals[call.position].time)
+  }
+
+  index
+}
+
+fn group_by_stop(stops: Stops, runs: [Run]) -> SideTable<StopId, List<Call>> {
+  claim every stop, calls in result.items { are_calls_at(runs, stop, calls) }
+
+  var index = SideTable<StopId, List<Call>>.filled(stops.all, [])
+  for id, run in runs {
+    invariant every stop, calls in index.items { is_grouped_until(runs, stop, calls, id, 0) }
+
     for position, arrival in run.arrivals {
-      network.calls_by_stop[arrival.stop].push(Call { run: id, position })
+      invariant every stop, calls in index.items {
+        is_grouped_until(runs, stop, calls, id, position)
+      }
+
+      index[arrival.stop].push(Call { run: RunId(id), position })
     }
   }
 
-  for edit calls in network.calls_by_stop.items {
-    calls.sort_by(call => network.runs[call.run].arrivals[call.position].time)
-  }
+  index
+}
 
-  network
+spec fn is_grouped_until(runs: [Run], stop: Int, calls: [Call], run: Int, position: Int) -> Bool {
+  (every call in calls { is_call_at(runs, stop, call) }) and every call: Call {
+    if is_call_at(runs, stop, call)
+        and (Int(call.run) < run or (Int(call.run) == run and call.position < position)) {
+      calls.has(call)
+    }
+  }
 }
 
 // A vehicle that reports the same stop several times in a row reached it at the first of them. A
@@ -153,6 +214,16 @@ pub fn Network.arrivals_after(self, call: Call) -> [Arrival] {
 
 // The calls at a stop from `earliest` to `latest`, both included, in order of time.
 pub fn Network.calls_at(self, stop: StopId, earliest: Moment, latest: Moment) -> [Call] {
+  claim every call in result {
+    @has(call) and @arrival(call).stop == stop and earliest <= @arrival(call).time <= latest
+  }
+
+  claim every call: Call {
+    if @has(call) and @arrival(call).stop == stop and earliest <= @arrival(call).time <= latest {
+      result.has(call)
+    }
+  }
+
   calls = @calls_by_stop[stop][..]
   from_earliest = calls[calls.partition_point(call => @arrival(call).time < earliest)..]
   from_earliest[..from_earliest.partition_point(call => @arrival(call).time <= latest)]
