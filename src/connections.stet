@@ -14,14 +14,73 @@ pub data Connection {
 // It's unknown unless the first ride's exit and the second one's run are both known.
 pub type Gap = short(Connection) | long | unknown
 
+// Whether the rider could have boarded `other`, with the margin to spare, before they tapped.
+spec fn could_have_caught(
+  city: Network,
+  limits: Limits,
+  connection: Connection,
+  next: Ride,
+  other: Call,
+) -> Bool {
+  city.has(other)
+    and city.arrival(other).stop == city.arrival(connection.boarding).stop
+    and city.arrival(connection.exit).time + connection.walk + limits.margin
+      <= city.arrival(other).time
+    and city.arrival(other).time <= next.taps[0].time
+}
+
+// README.md's rule for a bus that was worth catching, which `would_have_served` has to follow.
+spec fn was_useful(city: Network, other: Call, boarding: Call, exit: Call?) -> Bool {
+  if other.run == boarding.run or city.arrival(other).time >= city.arrival(boarding).time {
+    return false
+  }
+
+  own = city.runs[boarding.run]
+  rival = city.runs[other.run]
+  if exit is none and (rival.route != own.route or boarding.position == own.arrivals.size - 1) {
+    return false
+  }
+
+  goal = if exit is some(call) { city.arrival(call) } else { own.arrivals[own.arrivals.size - 1] }
+  any position in other.position + 1..rival.arrivals.size {
+    rival.arrivals[position].stop == goal.stop and rival.arrivals[position].time < goal.time
+  }
+}
+
 pub fn connect(city: Network, limits: Limits, ride: Ride, next: Ride) -> Gap {
-  // A bus that was let pass came after the rider could have walked there, and before they tapped.
-  // A proof would need Network to claim that its index of calls is in order.
-  tested claim if result is :short(connection) {
-    every call in connection.passed {
-      city.arrival(connection.exit).time + connection.walk + limits.margin
-          <= city.arrival(call).time
-        and city.arrival(call).time <= next.first_tap().time
+  claim (result is :unknown)
+    == (ride.exit is :unknown(_) or next.taps[0].boarding is not :on_run(_))
+
+  // The time from the exit to the next tap is a walk and then a wait, which may be a long one.
+  claim if ride.exit is :at(exit) and next.taps[0].boarding is :on_run(boarding) {
+    walk = limits.walk_time(
+      city.stops.meters_between(city.arrival(exit).stop, city.arrival(boarding).stop)
+    )
+    wait = next.taps[0].time - (city.arrival(exit).time + walk)
+    if wait > limits.max_wait {
+      result is :long
+    } else {
+      result is :short(connection)
+        and connection.exit == exit
+        and connection.boarding == boarding
+        and connection.walk == walk
+        and connection.wait == wait
+    }
+  }
+
+  // A bus was let pass exactly when the rider could have caught it, and it was worth catching.
+  claim if result is :short(connection) {
+    every other: Call {
+      connection.passed.has(other)
+        == (could_have_caught(city, limits, connection, next, other)
+          and was_useful(city, other, connection.boarding, next.exit.call()))
+    }
+  }
+
+  // Whatever the limits, nobody lets a bus pass while they're still on the one before.
+  claim if result is :short(connection) {
+    every other in connection.passed {
+      city.arrival(other).time >= city.arrival(connection.exit).time
     }
   }
 
@@ -44,6 +103,8 @@ pub fn connect(city: Network, limits: Limits, ride: Ride, next: Ride) -> Gap {
 // Whether another bus came first, and would have got the rider there sooner. If their exit is
 // unknown, it has to be on the same route and go all the way to where theirs did.
 fn would_have_served(city: Network, other: Call, boarding: Call, exit: Call?) -> Bool {
+  claim result == was_useful(city, other, boarding, exit)
+
   if other.run == boarding.run { return false }
   if city.arrival(other).time >= city.arrival(boarding).time { return false }
   if exit is none and city.route(other) != city.route(boarding) { return false }
