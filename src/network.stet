@@ -20,7 +20,8 @@ pub type RunId = index of Network.runs
 pub spec fn Run.is_one_trip(self) -> Bool {
   @arrivals.size > 0 and every i in 1..@arrivals.size {
     @arrivals[i].stop != @arrivals[i - 1].stop
-      and 0s <= @arrivals[i].time - @arrivals[i - 1].time <= 3h
+      and @arrivals[i].time - @arrivals[i - 1].time <= 3h
+      and every earlier in 0..i { @arrivals[earlier].time <= @arrivals[i].time }
   }
 }
 
@@ -40,9 +41,38 @@ pub type Network {
   runs_by_code: Map<Text, List<RunId>>,          // So is each of these.
 }
   claim every run in @runs { run.is_one_trip() }
+  claim are_apart(@runs)
+  claim is_index_by_code(@runs_by_code, @runs)
   claim every stop, calls in @calls_by_stop.items {
     are_calls_at(@runs, stop, calls) and are_in_order(@runs, calls)
   }
+
+// Whether the runs that share a code are in order of time, and over three hours apart.
+pub spec fn are_apart(runs: [Run]) -> Bool {
+  every i in 0..runs.size {
+    every j in 0..i {
+      runs[j].code != runs[i].code or runs[j].ends_long_before(runs[i])
+    }
+  }
+}
+
+pub spec fn Run.ends_long_before(self, later: Run) -> Bool {
+  @arrivals.last() is some(end)
+    and later.arrivals.first() is some(start)
+    and start.time - end.time > 3h
+}
+
+// Whether each code has all of its runs, in order, and no others.
+spec fn is_index_by_code(index: Map<Text, List<RunId>>, runs: [Run]) -> Bool {
+  (every code, ids in index {
+    every i, id in ids {
+      Int(id) < runs.size and runs[Int(id)].code == code and every j in 0..i { ids[j] < id }
+    }
+  })
+    and every id: RunId {
+      if runs.get(Int(id)) is some(run) { index.get(run.code) is some(ids) and ids.has(id) }
+    }
+}
 
 spec fn is_call_at(runs: [Run], stop: Int, call: Call) -> Bool {
   Int(call.run) < runs.size
@@ -121,13 +151,29 @@ pub fn Builder.finish(take self) -> Network {
 
   Builder { stops, runs: recorded } = take self
   var runs = List<Run>()
-  for _, run in recorded { runs.append(separate_trips(run)) }
+  for _, run in recorded {
+    invariant every trip in runs { not _rest.has(trip.code) }
+    invariant are_apart(runs)
+
+    runs.append(separate_trips(run))
+  }
 
   calls_by_stop = index_by_stop(stops, runs)
-  var network = Network { stops, runs, calls_by_stop, runs_by_code: Map() }
-  for id: RunId, run in network.runs { network.runs_by_code.get_or_insert(run.code, []).push(id) }
+  runs_by_code = index_by_code(runs)
+  Network { stops, runs, calls_by_stop, runs_by_code }
+}
 
-  network
+fn index_by_code(runs: [Run]) -> Map<Text, List<RunId>> {
+  claim is_index_by_code(result, runs)
+
+  var index = Map<Text, List<RunId>>()
+  for id, run in runs {
+    invariant is_index_by_code(index, runs[..id])
+
+    index.get_or_insert(run.code, []).push(RunId(id))
+  }
+
+  index
 }
 
 fn index_by_stop(stops: Stops, runs: [Run]) -> SideTable<StopId, List<Call>> {
@@ -178,11 +224,13 @@ spec fn is_grouped_until(runs: [Run], stop: Int, calls: [Call], run: Int, positi
 // gap counts from then, or one that reported its terminal all night would join two days' trips.
 fn separate_trips(recorded: Run) -> List<Run> {
   claim every trip in result { trip.is_one_trip() and trip.is_part_of(recorded) }
+  claim are_apart(result)
 
   var trips = List<Run>()
   in_order = recorded.arrivals.sorted_by(arrival => arrival.time)
   for i, arrival in in_order {
     invariant every trip in trips { trip.is_one_trip() and trip.is_part_of(recorded) }
+    invariant are_apart(trips)
     invariant if trips.last() is some(trip) and trip.arrivals.last() is some(last) {
       i > 0 and last.time <= in_order[i - 1].time
     }
@@ -229,8 +277,17 @@ pub fn Network.calls_at(self, stop: StopId, earliest: Moment, latest: Moment) ->
   from_earliest[..from_earliest.partition_point(call => @arrival(call).time <= latest)]
 }
 
+pub spec fn Network.has_begun(self, id: RunId, code: Str, time: Moment) -> Bool {
+  Int(id) < @runs.size and @runs[id].code == code and @runs[id].arrivals[0].time <= time
+}
+
 // The last run with this code that had begun by the given time.
 pub fn Network.run_begun_by(self, code: Str, time: Moment) -> RunId? {
+  claim if result is some(id) { @has_begun(id, code, time) }
+  claim every other: RunId {
+    if @has_begun(other, code, time) { result is some(id) and other <= id }
+  }
+
   ids = try @runs_by_code.get(code)
   ids[..ids.partition_point(id => @runs[id].arrivals[0].time <= time)].last()
 }
