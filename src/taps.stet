@@ -41,7 +41,9 @@ pub spec fn Cards.tap_count(self) -> Int { @taps.values().sum(taps => taps.size)
 pub fn Cards.add(edit self, city: Network, row: TapRow, line: Int) {
   // A tap is kept under its own card, even if it matches no run or stop.
   claim @tap_count() == (old self).tap_count() + 1
-  claim @taps.get(row.card_id) is some(taps) and taps.last() is some(tap) and tap.line == line
+  claim @taps.get(row.card_id) is some(taps)
+    and taps.last() is some(tap)
+    and tap == Tap { line, time: row.tap_time, boarding: locate(city, row) }
   claim @taps.get(row.card_id) is some(taps)
     and taps[..taps.size - 1] == ((old @taps).get(row.card_id) else [])
   claim every other: Text {
@@ -52,7 +54,50 @@ pub fn Cards.add(edit self, city: Network, row: TapRow, line: Int) {
   @taps.get_or_insert(row.card_id, []).push(tap)
 }
 
+// Whether a call has the row's run id and any stop that it names, and is within 30 minutes of it.
+spec fn fits(city: Network, row: TapRow, call: Call) -> Bool {
+  if not city.has(call) { return false }
+
+  arrival = city.arrival(call)
+  row.run_id == city.runs[call.run].code
+    and -30m <= arrival.time - row.tap_time <= 30m
+    and if row.stop_id is some(code) { city.stops.find(code) == arrival.stop }
+}
+
+// Whether a call was its run's latest by this time, or its first if the run hadn't begun.
+spec fn is_latest(city: Network, call: Call, time: Moment) -> Bool {
+  arrivals = city.runs[call.run].arrivals
+  (call.position == 0 or arrivals[call.position].time <= time)
+    and every later in call.position + 1..arrivals.size { arrivals[later].time > time }
+}
+
 pub fn locate(city: Network, row: TapRow) -> Boarding {
+  // A rider is never put on a bus that doesn't fit their tap.
+  claim if result is :on_run(call) { fits(city, row, call) }
+
+  // A tap that names a stop is at the nearest call that fits, or else just at that stop.
+  claim if row.stop_id is not none {
+    every other: Call {
+      if fits(city, row, other) {
+        result is :on_run(call)
+          and (city.arrival(call).time - row.tap_time).abs()
+            <= (city.arrival(other).time - row.tap_time).abs()
+      }
+    }
+  }
+
+  claim if row.stop_id is some(code) and result is not :on_run(_) {
+    result == if city.stops.find(code) is some(stop) { :at_stop(stop) } else { :unknown }
+  }
+
+  // A tap that names none is at its run's latest call, if that fits, or else unknown.
+  claim if row.stop_id is none {
+    result is not :at_stop(_) and every call: Call {
+      (result == :on_run(call))
+        == (fits(city, row, call) and is_latest(city, call, row.tap_time + 15s))
+    }
+  }
+
   run = if row.run_id is some(code) {
     city.run_begun_by(code, row.tap_time + longest_stand)
   } else {
