@@ -1,6 +1,7 @@
 // Estimates where a rider got off from where they boarded next.
 import ./limits { Limits }
 import ./network { Call, Network }
+import ./stops { StopId }
 import ./taps { Tap }
 
 // Riders mind a minute on foot about twice as much as a minute on the bus.
@@ -35,6 +36,12 @@ pub spec fn is_plausible(city: Network, limits: Limits, tap: Tap, next: Tap, exi
     and arrival.time + limits.walk_time(meters) <= next.time
 }
 
+// The arrival at `exit`, plus twice the walk from there to the next boarding.
+spec fn felt_time(city: Network, limits: Limits, exit: Call, target: StopId) -> Moment {
+  arrival = city.arrival(exit)
+  arrival.time + limits.walk_time(city.stops.meters_between(arrival.stop, target)) * 2
+}
+
 // `following` is the same card's next tap.
 pub fn infer_exit(city: Network, limits: Limits, tap: Tap, following: Tap?) -> Exit {
   claim if result is :at(exit) {
@@ -45,9 +52,26 @@ pub fn infer_exit(city: Network, limits: Limits, tap: Tap, following: Tap?) -> E
     every exit: Call { not is_plausible(city, limits, tap, next, exit) }
   }
 
+  // No plausible exit is better than the one that's picked.
+  claim if result is :at(exit) and following is some(next) and next.stop(city) is some(target) {
+    every other: Call {
+      if is_plausible(city, limits, tap, next, other) {
+        felt_time(city, limits, exit, target) <= felt_time(city, limits, other, target)
+      }
+    }
+  }
+
   // Whatever counts as plausible, nobody gets off before they got on, or is on two buses at once.
   claim if result is :at(exit) and following is some(next) {
     tap.time < city.arrival(exit).time <= next.time
+  }
+
+  // Nor do they get off another bus, or at a call that theirs had already made.
+  claim if result is :at(exit) {
+    tap.boarding is :on_run(start)
+      and exit.run == start.run
+      and exit.position > start.position
+      and city.arrival(exit).time >= city.arrival(start).time
   }
 
   boarded = tap.call() else return :unknown(:no_run)
@@ -62,6 +86,16 @@ pub fn infer_exit(city: Network, limits: Limits, tap: Tap, following: Tap?) -> E
       every exit: Call {
         exit.position >= position or not is_plausible(city, limits, tap, next, exit)
       }
+    }
+
+    invariant if best is some((exit, earliest)) {
+      is_plausible(city, limits, tap, next, exit)
+        and earliest == felt_time(city, limits, exit, target)
+        and every other: Call {
+          if other.position < position and is_plausible(city, limits, tap, next, other) {
+            earliest <= felt_time(city, limits, other, target)
+          }
+        }
     }
 
     arrival = arrivals[position]

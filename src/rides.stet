@@ -21,12 +21,35 @@ spec fn is_sound(city: Network, limits: Limits, ride: Ride, following: Tap?) -> 
   }
 }
 
+// Whether this is a single tap, or several at one call of one run.
+spec fn is_one_boarding(taps: [Tap]) -> Bool {
+  every i in 1..taps.size { is_repeat(taps[0], taps[i]) }
+}
+
+spec fn is_repeat(first: Tap, second: Tap) -> Bool {
+  first.boarding is :on_run(_) and second.boarding == first.boarding
+}
+
 // The taps have to be in order of time.
 pub fn rides_of(city: Network, limits: Limits, taps: [Tap]) -> List<Ride> {
   claim result.flat_map(ride => ride.taps) == taps
   claim every i, ride in result {
     is_sound(city, limits, ride, result.get(i + 1).map(next => next.taps[0]))
   }
+
+  // All that's claimed of `infer_exit` holds for each ride.
+  claim every i, ride in result {
+    ride.exit == infer_exit(
+      city,
+      limits,
+      ride.taps[ride.taps.size - 1],
+      result.get(i + 1).map(next => next.taps[0]),
+    )
+  }
+
+  // Taps share a ride exactly when they're repeats.
+  claim every ride in result { is_one_boarding(ride.taps) }
+  claim every i in 1..result.size { not is_repeat(result[i - 1].taps[0], result[i].taps[0]) }
 
   boardings = group_repeats(taps)
   var rides = List<Ride>()
@@ -46,6 +69,8 @@ pub fn rides_of(city: Network, limits: Limits, taps: [Tap]) -> List<Ride> {
 
 fn group_repeats(taps: [Tap]) -> List<RideTaps> {
   claim result.flat_map(group => group) == taps
+  claim every group in result { is_one_boarding(group) }
+  claim every i in 1..result.size { not is_repeat(result[i - 1][0], result[i][0]) }
 
   var groups = List<RideTaps>()
   for i, tap in taps {
