@@ -30,6 +30,24 @@ pub fn Journey.destination(self, city: Network) -> StopId? {
   city.arrival(try @legs[@legs.size - 1].ride.exit.call()).stop
 }
 
+// Whether each leg has the right link to the ride after it. `following` comes after the last leg.
+spec fn are_linked(city: Network, limits: Limits, legs: [Leg], following: Ride?) -> Bool {
+  every i, leg in legs {
+    match legs.get(i + 1)?.ride else following {
+      some(next) =>
+        known_link(city, limits, legs[..i].map(each => each.ride), leg.ride, next) == leg.then
+      none => leg.then is :unknown
+    }
+  }
+}
+
+// To a proof, this is none if `link` doesn't return, so a spec function can call it.
+fn known_link(city: Network, limits: Limits, earlier: [Ride], ride: Ride, next: Ride) -> Link? {
+  link(city, limits, earlier, ride, next)
+}
+
+spec fn first_ride(journeys: [Journey], n: Int) -> Ride? { (try journeys.get(n)).legs[0].ride }
+
 // The taps may be in any order. Those at the same instant are taken as they come.
 pub fn journeys_of(city: Network, limits: Limits, taps: [Tap]) -> List<Journey> {
   // Every tap is in exactly one journey.
@@ -37,15 +55,30 @@ pub fn journeys_of(city: Network, limits: Limits, taps: [Tap]) -> List<Journey> 
 
   // What's claimed of the exits in `rides_of` holds for the journeys too.
   claim result.flat_map(journey => journey.legs.map(leg => leg.ride))
-    == rides_of(city, limits, taps.sorted_by(tap => tap.time))
+    == rides_of(city, limits, in_time_order(taps))
 
-  join(city, limits, rides_of(city, limits, taps.sorted_by(tap => tap.time)))
+  // So does what's claimed of transfers, errands and the buses let pass.
+  claim every n, journey in result {
+    are_linked(city, limits, journey.legs, first_ride(result, n + 1))
+  }
+
+  join(city, limits, rides_of(city, limits, in_time_order(taps)))
+}
+
+fn in_time_order(taps: [Tap]) -> List<Tap> {
+  claim is_permutation(result, taps)
+  claim every i in 1..result.size { result[i - 1].time <= result[i].time }
+
+  taps.sorted_by(tap => tap.time)
 }
 
 fn join(city: Network, limits: Limits, rides: [Ride]) -> List<Journey> {
   // The rides are kept in order, and with the exits that they came with.
   claim result.flat_map(journey => journey.legs.map(leg => leg.ride)) == rides
   claim result.flat_map(journey => journey.taps()) == rides.flat_map(ride => ride.taps)
+  claim every n, journey in result {
+    are_linked(city, limits, journey.legs, first_ride(result, n + 1))
+  }
 
   var journeys = List<Journey>(), legs = List<Leg>()
   for i, ride in rides {
@@ -54,6 +87,16 @@ fn join(city: Network, limits: Limits, rides: [Ride]) -> List<Journey> {
       == rides[..i]
     invariant journeys.flat_map(journey => journey.taps()) + legs.flat_map(leg => leg.ride.taps)
       == rides[..i].flat_map(each => each.taps)
+    invariant legs.size <= i and legs.map(leg => leg.ride) == rides[i - legs.size..i]
+    invariant are_linked(city, limits, legs, rides.get(i))
+    invariant every n, journey in journeys {
+      are_linked(
+        city,
+        limits,
+        journey.legs,
+        first_ride(journeys, n + 1) else rides.get(i - legs.size),
+      )
+    }
 
     then = if rides.get(i + 1) is some(next) {
       link(city, limits, rides[i - legs.size..i], ride, next)

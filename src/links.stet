@@ -18,8 +18,66 @@ pub table Sign | meaning: Str {
   same_route   | "the rider left a bus for a later one on its route"
 }
 
+// Whether a link is the one that README.md's rules give for what happened between two rides.
+spec fn is_link(
+  city: Network,
+  limits: Limits,
+  earlier: [Ride],
+  ride: Ride,
+  next: Ride,
+  then: Link,
+) -> Bool {
+  match connect(city, limits, ride, next) {
+    :unknown => then is :unknown
+    :long => then is :stay
+    :short(connection) => if is_errand(city, limits, earlier, ride, next, connection) {
+      then is :errand(same, _) and same == connection
+    } else {
+      then == :transfer(connection)
+    }
+  }
+}
+
+spec fn is_errand(
+  city: Network,
+  limits: Limits,
+  earlier: [Ride],
+  ride: Ride,
+  next: Ride,
+  connection: Connection,
+) -> Bool {
+  left = city.runs[connection.exit.run]
+  goes_back(city, limits, ride, next)
+    or (any each in earlier { goes_back(city, limits, each, next) })
+    or not is_prompt(city, limits, connection, next.taps[0].time)
+    or (left.route == city.runs[connection.boarding.run].route
+      and connection.exit.position < left.arrivals.size - 1)
+}
+
+spec fn goes_back(city: Network, limits: Limits, ride: Ride, next: Ride) -> Bool {
+  start = ride.taps[0].stop(city) else return false
+  :on_run(boarding) = next.taps[0].boarding else return false
+  arrivals = city.runs[boarding.run].arrivals
+  turn = arrivals[boarding.position].stop
+  if next.exit is :at(exit) {
+    return is_roundabout(city, start, turn, city.arrival(exit).stop)
+  }
+
+  any arrival in arrivals[boarding.position + 1..] {
+    city.stops.meters_between(start, arrival.stop) <= limits.max_walk
+      and is_roundabout(city, start, turn, arrival.stop)
+  }
+}
+
+spec fn is_roundabout(city: Network, start: StopId, turn: StopId, end: StopId) -> Bool {
+  city.stops.meters_between(start, turn) + city.stops.meters_between(turn, end)
+    > 3 * city.stops.meters_between(start, end)
+}
+
 // `earlier` has the journey's rides before `ride`.
 pub fn link(city: Network, limits: Limits, earlier: [Ride], ride: Ride, next: Ride) -> Link {
+  claim is_link(city, limits, earlier, ride, next, result)
+
   // A transfer starts at the ride's exit, and ends at the next boarding.
   claim if result is :transfer(connection) {
     ride.exit == :at(connection.exit) and next.taps[0].boarding == :on_run(connection.boarding)

@@ -55,6 +55,16 @@ pub fn rides_of(city: Network, limits: Limits, taps: [Tap]) -> List<Ride> {
   var rides = List<Ride>()
   for i, group in boardings {
     invariant rides.size == i
+    invariant every done in 0..i { rides[done].taps == boardings[done] }
+    invariant every done, ride in rides {
+      ride.exit == infer_exit(
+        city,
+        limits,
+        ride.taps[ride.taps.size - 1],
+        boardings.get(done + 1).map(following => following[0]),
+      )
+    }
+
     invariant every done in 0..i {
       is_sound(city, limits, rides[done], boardings.get(done + 1).map(following => following[0]))
     }
