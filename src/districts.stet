@@ -9,11 +9,49 @@ pub data Flow { journeys: Int = 0, taps: Int = 0 }
 
 pub type Flows { pub readonly by_pair: Map<Pair, Flow> = Map() }
 
-pub fn Flows.new() -> Flows { Flows {} }
+pub fn Flows.new() -> Flows {
+  claim result.by_pair.is_empty()
+
+  Flows {}
+}
 
 pub spec fn Flows.journey_count(self) -> Int { @by_pair.values().sum(flow => flow.journeys) }
 
 pub spec fn Flows.tap_count(self) -> Int { @by_pair.values().sum(flow => flow.taps) }
+
+spec fn Flows.between(self, pair: Pair) -> Flow { @by_pair.get(pair) else Flow {} }
+
+// Whether these totals are `before` plus just these journeys, overall and for each pair.
+pub spec fn Flows.has_gained(self, city: Network, before: Flows, journeys: [Journey]) -> Bool {
+  @journey_count() == before.journey_count() + journeys.size and every pair: Pair {
+    gained = journeys.filter(journey => goes_between(city, journey, pair))
+    @between(pair).journeys == before.between(pair).journeys + gained.size
+      and @between(pair).taps
+        == before.between(pair).taps + gained.sum(journey => journey.taps().size)
+  }
+}
+
+// Whether a journey's first tap is in the pair's first district, and its last exit in the second.
+spec fn goes_between(city: Network, journey: Journey, pair: Pair) -> Bool {
+  start: StopId? = match journey.legs[0].ride.taps[0].boarding {
+    :on_run(call) => city.stop_of(call)
+    :at_stop(stop) => stop
+    :unknown => none
+  }
+
+  end = if journey.legs[journey.legs.size - 1].ride.exit is :at(exit) {
+    city.stop_of(exit)
+  } else {
+    none
+  }
+
+  is_in(city, start, pair.from) and is_in(city, end, pair.to)
+}
+
+spec fn is_in(city: Network, stop: StopId?, name: Text?) -> Bool {
+  id = stop else return name is none
+  city.stops.all.get(Int(id)) is some(listed) and name == listed.district
+}
 
 pub fn Flows.total(self) -> Flow {
   claim result.journeys == @journey_count() and result.taps == @tap_count()
@@ -26,6 +64,17 @@ pub fn Flows.add(edit self, city: Network, journey: Journey) {
   // Each journey and each of its taps is counted once, even if its ends are unknown.
   claim @journey_count() == (old self).journey_count() + 1
   claim @tap_count() == (old self).tap_count() + journey.taps().size
+
+  // They go under the journey's own pair of districts, and no other.
+  claim every each: Pair {
+    before = (old self).between(each)
+    if goes_between(city, journey, each) {
+      @between(each).journeys == before.journeys + 1
+        and @between(each).taps == before.taps + journey.taps().size
+    } else {
+      @between(each) == before
+    }
+  }
 
   pair = Pair {
     from: district(city, journey.origin(city)),
@@ -41,6 +90,11 @@ fn district(city: Network, stop: StopId?) -> Text? { city.stops.all[try stop].di
 
 // The busiest come first, and then those with an unknown end.
 pub fn Flows.ranked(self) -> List<(Pair, Flow)> {
+  // Each pair has one row, with its own totals.
+  claim result.size == @by_pair.size and every pair, flow in @by_pair { result.has((pair, flow)) }
+  claim result.sum(row => row.1.journeys) == @journey_count()
+  claim result.sum(row => row.1.taps) == @tap_count()
+
   @by_pair
     .map((pair, flow) => (pair, flow))
     .sorted_by(

@@ -251,6 +251,10 @@ pub spec fn Network.has(self, call: Call) -> Bool {
   0 <= Int(call.run) < @runs.size and call.position < @runs[call.run].arrivals.size
 }
 
+pub spec fn Network.stop_of(self, call: Call) -> StopId? {
+  if @has(call) { @runs[call.run].arrivals[call.position].stop } else { none }
+}
+
 pub fn Network.arrival(self, call: Call) -> Arrival { @runs[call.run].arrivals[call.position] }
 
 pub fn Network.route(self, call: Call) -> Str { @runs[call.run].route }

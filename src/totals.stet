@@ -17,23 +17,45 @@ pub data Counts {
 
 pub data Totals { cards: Int, counts: Counts, flows: Flows, costs: Costs }
 
+spec fn all_journeys(city: Network, limits: Limits, cards: [List<Tap>]) -> [Journey] {
+  cards.flat_map(taps => known_journeys(city, limits, taps) else [])
+}
+
+// To a proof, this is none if `journeys_of` doesn't return, so a spec function can call it.
+fn known_journeys(city: Network, limits: Limits, taps: [Tap]) -> List<Journey>? {
+  journeys_of(city, limits, taps)
+}
+
 pub fn add_up(city: Network, limits: Limits, cards: Cards) -> Totals {
   // The district totals have exactly as many taps as were read.
   claim result.flows.tap_count() == cards.tap_count()
 
+  // They have every journey of every card, each under its own pair of districts.
+  claim result.flows.has_gained(city, Flows(), all_journeys(city, limits, cards.taps.values()))
+
   var totals = Totals { cards: cards.taps.size, counts: Counts {}, flows: Flows(), costs: Costs() }
-  for _, taps in cards.taps { totals.add_card(city, limits, taps) }
+  for _, taps in cards.taps {
+    invariant totals.flows.has_gained(
+      city,
+      Flows(),
+      all_journeys(city, limits, cards.taps.values()[..cards.taps.size - _rest.size()]),
+    )
+
+    totals.add_card(city, limits, taps)
+  }
 
   totals
 }
 
 fn Totals.add_card(edit self, city: Network, limits: Limits, taps: [Tap]) {
   claim @flows.tap_count() == (old self).flows.tap_count() + taps.size
+  claim @flows.has_gained(city, old @flows, known_journeys(city, limits, taps) else [])
 
   journeys = journeys_of(city, limits, taps)
   for i, journey in journeys {
     invariant @flows.tap_count()
       == (old self).flows.tap_count() + journeys[..i].flat_map(each => each.taps()).size
+    invariant @flows.has_gained(city, old @flows, journeys[..i])
 
     @flows.add(city, journey)
     for leg in journey.legs {
