@@ -1,13 +1,13 @@
 // What happened between getting off one bus and boarding the next.
-import ./limits { Limits }
+import ./limits { Limits, Span }
 import ./network { Call, Network }
 import ./rides { Ride }
 
 pub data Connection {
   exit: Call,
   boarding: Call,
-  walk: Duration,
-  wait: Duration,
+  walk: Span,
+  wait: Span,
   passed: List<Call>,  // The buses that the rider let pass, in order of time.
 }
 
