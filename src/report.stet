@@ -8,6 +8,9 @@ import ./stops { StopId }
 import ./totals { Totals }
 import ./transfers { Cost, Costs }
 
+// A table's row, before its numbers are written out.
+data Row<T> { from: Text, to: Text, amount: T }
+
 // Each table lists at most `top` rows, and then one row for all the rest.
 pub fn text(city: Network, totals: Totals, top: Size) -> Text {
   [
@@ -46,21 +49,39 @@ fn summary(totals: Totals) -> Text {
 fn count_row(count: Int, label: Str) -> List<Text> { [count.with_commas(), label] }
 
 fn district_table(flows: Flows, top: Size) -> Text {
-  ranked = flows.ranked()
-  if ranked.is_empty() { return "None\n" }
+  rows = district_rows(flows, top)
+  if rows.is_empty() { return "None\n" }
 
-  var rows: List<List<Text>> = [["From", "To", "Journeys", "Taps"]]
-  for (pair, flow) in ranked.first_items(top) {
-    rows.push(flow_row(pair.from else "(unknown)", pair.to else "(unknown)", flow))
+  var cells: List<List<Text>> = [["From", "To", "Journeys", "Taps"]]
+  cells.append(rows.map(row => flow_row(row.from, row.to, row.amount)))
+  unicode.format_table(cells, [:left, :left, :right, :right])
+}
+
+fn district_rows(flows: Flows, top: Size) -> List<Row<Flow>> {
+  claim result.size == min(flows.by_pair.size, top + 1)
+  claim every i, (pair, flow) in flows.ranked().first_items(top) {
+    result[i]
+      == Row { from: pair.from else "(unknown)", to: pair.to else "(unknown)", amount: flow }
   }
+
+  // However few rows are asked for, no journey or tap is left out.
+  claim result.sum(row => row.amount.journeys) == flows.journey_count()
+  claim result.sum(row => row.amount.taps) == flows.tap_count()
+
+  ranked = flows.ranked()
+  var rows = ranked.first_items(top).map(((pair, flow)) => Row {
+    from: pair.from else "(unknown)",
+    to: pair.to else "(unknown)",
+    amount: flow,
+  })
 
   if ranked.size > top {
-    rest = ranked[top..].map(((_, flow)) => flow)
-    total = Flow { journeys: rest.sum(flow => flow.journeys), taps: rest.sum(flow => flow.taps) }
-    rows.push(flow_row("({rest.size.with_commas()} more)", "", total))
+    rest = ranked[top..]
+    amount = Flow { journeys: rest.sum(row => row.1.journeys), taps: rest.sum(row => row.1.taps) }
+    rows.push(Row { from: "({rest.size.with_commas()} more)", to: "", amount })
   }
 
-  unicode.format_table(rows, [:left, :left, :right, :right])
+  rows
 }
 
 fn flow_row(from: Str, to: Str, flow: Flow) -> List<Text> {
@@ -68,24 +89,43 @@ fn flow_row(from: Str, to: Str, flow: Flow) -> List<Text> {
 }
 
 fn transfer_table(city: Network, costs: Costs, top: Size) -> Text {
-  ranked = costs.ranked(city)
-  if ranked.is_empty() { return "None\n" }
+  rows = transfer_rows(city, costs, top)
+  if rows.is_empty() { return "None\n" }
 
-  var rows: List<List<Text>> = [
+  var cells: List<List<Text>> = [
     ["Off", "On", "Transfers", "Total", "Mean walk", "Mean wait", "Let pass"],
   ]
-  for (transfer, cost) in ranked.first_items(top) {
-    off = route_at(city, transfer.from_route, transfer.exit)
-    rows.push(cost_row(off, route_at(city, transfer.to_route, transfer.boarding), cost))
-  }
+  cells.append(rows.map(row => cost_row(row.from, row.to, row.amount)))
+  unicode.format_table(cells, [:left, :left, :right, :right, :right, :right, :right])
+}
+
+fn transfer_rows(city: Network, costs: Costs, top: Size) -> List<Row<Cost>> {
+  claim result.size == min(costs.by_transfer.size, top + 1)
+  claim every i, (_, cost) in costs.ranked(city).first_items(top) { result[i].amount == cost }
+
+  // However few rows are asked for, no transfer is left out.
+  claim result.sum(row => row.amount.count) == costs.transfer_count()
+
+  ranked = costs.ranked(city)
+  var rows = ranked.first_items(top).map(((transfer, cost)) => Row {
+    from: route_at(city, transfer.from_route, transfer.exit),
+    to: route_at(city, transfer.to_route, transfer.boarding),
+    amount: cost,
+  })
 
   if ranked.size > top {
-    var rest = Cost {}
-    for (_, cost) in ranked[top..] { rest.add(cost) }
-    rows.push(cost_row("({(ranked.size - top).with_commas()} more)", "", rest))
+    rest = ranked[top..]
+    var amount = Cost {}
+    for i, (_, cost) in rest {
+      invariant amount.count == rest[..i].sum(row => row.1.count)
+
+      amount.add(cost)
+    }
+
+    rows.push(Row { from: "({rest.size.with_commas()} more)", to: "", amount })
   }
 
-  unicode.format_table(rows, [:left, :left, :right, :right, :right, :right, :right])
+  rows
 }
 
 fn route_at(city: Network, route: Str, id: StopId) -> Text {

@@ -25,7 +25,7 @@ pub fn Costs.new() -> Costs {
   Costs {}
 }
 
-spec fn Costs.transfer_count(self) -> Int { @by_transfer.values().sum(cost => cost.count) }
+pub spec fn Costs.transfer_count(self) -> Int { @by_transfer.values().sum(cost => cost.count) }
 
 pub fn Costs.count(self) -> Int {
   claim result == @transfer_count()
@@ -107,6 +107,8 @@ pub fn Costs.ranked(self, city: Network) -> List<(Transfer, Cost)> {
   // Each transfer has one row, with its own totals.
   claim result.size == @by_transfer.size
   claim every transfer, cost in @by_transfer { result.has((transfer, cost)) }
+  claim result.sum(row => row.1.count) == @transfer_count()
+
   claim every i in 1..result.size {
     result[i - 1].1.walk + result[i - 1].1.wait >= result[i].1.walk + result[i].1.wait
   }
