@@ -1,45 +1,76 @@
-// Compares the journeys with a slow model, written from README.md's rules, in small random towns
-// that are full of loops, ties and repeated taps. Of the real code, the model uses only the
-// network's list of runs and the distance between two stops.
+// Compares the runs, the matched taps and the journeys with a slow model, written from the rules in
+// README.md and NOTES.md. Of the real code, the model relies only on the list of stops and the
+// distances between them. It reads the network's runs once they're known to equal its own.
 import random
+import ./connections { Connection }
+import ./exits { Exit }
 import ./journeys { Leg, journeys_of }
 import ./limits { Limits }
-import ./network { Call, Network, RunId }
+import ./links { Link }
+import ./network { Arrival, ArrivalRow, Builder, Call, Network, Run, RunId }
+import ./random_town { Sample, random_town }
+import ./rides { Ride }
 import ./stops { StopId }
-import ./taps { Tap }
-import ./town { town }
+import ./taps { Boarding, Cards, Tap, TapRow }
+import ./town { town_stops }
 
-const corners = ["a1", "b1", "d1", "d1x", "d2", "d4", "g4"]
-
-fn random_town(edit rng: random.Rng) -> Network {
-  runs = List.filled_by(16, number => {
-    var run = "{["A", "B", "C"][rng.below(3)]}{number}", minute = rng.below(80)
-    for _ in 0..1 + rng.below(5) {
-      run += " {corners[rng.below(corners.size)]}@8:{minute}"
-      minute += rng.below(5)
-    }
-
-    run
-  })
-
-  town(runs.map(run => run[..]))
+fn listed_stop(city: Network, code: Str) -> StopId? {
+  StopId(try city.stops.all.find_where(stop => stop.code == code))
 }
 
-fn random_taps(edit rng: random.Rng, city: Network) -> List<Tap> {
-  calls = all_calls(city)
-  var taps = List<Tap>()
-  for line in 0..rng.below(8) {
-    call = calls[rng.below(calls.size)]
-    time = time_of(city, call) + 1m * (rng.below(3) - 1)
-    taps.push(match rng.below(12) {
-      0 => Tap { line, time, boarding: :unknown }
-      1 => Tap { line, time, boarding: :at_stop(stop_of(city, call)) }
-      2 if line > 0 => Tap { ..taps[line - 1], line }
-      else => Tap { line, time, boarding: :on_run(call) }
+fn model_runs(city: Network, rows: [ArrivalRow]) -> List<Run> {
+  var runs = List<Run>()
+  for code, reports in rows.group_by(row => copy row.run_id) {
+    var rest = reports.sorted_by(row => row.arrival_time).map(row => Arrival {
+      stop: listed_stop(city, row.stop_id) else panic("the town's runs use its stops"),
+      time: row.arrival_time,
     })
+
+    while not rest.is_empty() {
+      var size = 1
+      while size < rest.size
+          and reached(rest[..size]).any(each => rest[size].time <= each.time + 3h) {
+        size += 1
+      }
+
+      runs.push(Run { code, route: reports[0].route_id, arrivals: reached(rest[..size]) })
+      rest.remove_range(0, size)
+    }
   }
 
-  taps
+  runs
+}
+
+fn reached(reports: [Arrival]) -> List<Arrival> {
+  reports.chunks_by(report => report.stop).map(stand => stand[0])
+}
+
+fn model_boarding(city: Network, row: TapRow) -> Boarding {
+  calls = all_calls(city).filter(call => row.run_id == city.runs[call.run].code)
+  near = calls.filter(call => (time_of(city, call) - row.tap_time).abs() <= 30m)
+  if row.stop_id is some(code) {
+    stop = listed_stop(city, code) else return :unknown
+    visits = near.filter(call => stop_of(city, call) == stop)
+    nearest =
+      visits.min_by(call => (time_of(city, call) - row.tap_time).abs()) else return :at_stop(stop)
+    return :on_run(nearest)
+  }
+
+  run = near.first()?.run else return :unknown
+  latest = calls.last_where(call => call.run == run and time_of(city, call) <= row.tap_time + 15s)
+    else Call { run, position: 0 }
+  if near.has(latest) { :on_run(latest) } else { :unknown }
+}
+
+// Each card's taps. The first is on line 2 of its file, below the header.
+pub fn model_cards(city: Network, rows: [TapRow]) -> Map<Text, List<Tap>> {
+  var cards = Map<Text, List<Tap>>()
+  for i, row in rows {
+    tap = Tap { line: i + 2, time: row.tap_time, boarding: model_boarding(city, row) }
+    cards.get_or_insert(row.card_id, []).push(tap)
+  }
+
+  cards
 }
 
 fn all_calls(city: Network) -> List<Call> {
@@ -59,36 +90,45 @@ fn later_calls(city: Network, call: Call) -> List<Call> {
   all_calls(city).filter(each => each.run == call.run and each.position > call.position)
 }
 
-fn walk(city: Network, from: StopId, to: StopId) -> Duration {
-  1s * ((city.stops.meters_between(from, to) * 60 + 69) / 70)
+fn walk(city: Network, limits: Limits, from: Call, to: StopId) -> Duration {
+  meters = city.stops.meters_between(stop_of(city, from), to)
+  1s * ((meters * 60 + limits.walk_speed - 1) / limits.walk_speed)
 }
 
-fn model_exit(city: Network, tap: Tap, next: Tap) -> Call? {
-  :on_run(boarded) = tap.boarding else return none
-  target = match next.boarding {
+pub fn tapped_stop(city: Network, tap: Tap) -> StopId? {
+  match tap.boarding {
     :on_run(call) => stop_of(city, call)
     :at_stop(stop) => stop
-    :unknown => return none
+    :unknown => none
   }
-
-  later_calls(city, boarded)
-    .filter(call => {
-      meters = city.stops.meters_between(stop_of(city, call), target)
-      time_of(city, call) > tap.time
-        and meters <= 800
-        and meters < city.stops.meters_between(stop_of(city, boarded), target)
-        and time_of(city, call) + walk(city, stop_of(city, call), target) <= next.time
-    })
-    .min_by(call => time_of(city, call) + walk(city, stop_of(city, call), target) * 2)
 }
 
-fn model_passed(city: Network, ready: Moment, next: Tap, boarded: Call, exit: Call?) -> List<Call> {
+fn model_exit(city: Network, limits: Limits, tap: Tap, following: Tap?) -> Exit {
+  :on_run(boarded) = tap.boarding else return :unknown(:no_run)
+  next = following else return :unknown(:last_tap)
+  target = tapped_stop(city, next) else return :unknown(:next_unplaced)
+  nearby = later_calls(city, boarded).filter(call => {
+    meters = city.stops.meters_between(stop_of(city, call), target)
+    time_of(city, call) > tap.time
+      and meters <= limits.max_walk
+      and meters < city.stops.meters_between(stop_of(city, boarded), target)
+  })
+
+  if nearby.is_empty() { return :unknown(:too_far) }
+
+  in_time =
+    nearby.filter(call => time_of(city, call) + walk(city, limits, call, target) <= next.time)
+  best = in_time.min_by(call => time_of(city, call) + walk(city, limits, call, target) * 2)
+  if best is some(exit) { :at(exit) } else { :unknown(:too_late) }
+}
+
+fn model_passed(city: Network, from: Moment, next: Tap, boarded: Call, exit: Call?) -> List<Call> {
   goal = exit else later_calls(city, boarded).last() else return []
   all_calls(city)
     .filter(call => {
       call.run != boarded.run
         and stop_of(city, call) == stop_of(city, boarded)
-        and ready + 2m <= time_of(city, call) <= next.time
+        and from <= time_of(city, call) <= next.time
         and time_of(city, call) < time_of(city, boarded)
         and (exit is not none or city.runs[call.run].route == city.runs[boarded.run].route)
         and later_calls(city, call).any(later => {
@@ -99,95 +139,113 @@ fn model_passed(city: Network, ready: Moment, next: Tap, boarded: Call, exit: Ca
 }
 
 // `starts` has the stops where the journey's rides began.
-fn model_link(city: Network, starts: [StopId], exit: Call, next: Tap, next_exit: Call?) -> Text {
-  :on_run(boarded) = next.boarding else return "unknown"
+fn model_link(city: Network, limits: Limits, starts: [StopId], exit: Call, onward: Ride) -> Link {
+  next = onward.taps[0]
+  next_exit: Call? = if onward.exit is :at(call) { call } else { none }
+  :on_run(boarded) = next.boarding else return :unknown
   turn = stop_of(city, boarded)
-  ready = time_of(city, exit) + walk(city, stop_of(city, exit), turn)
-  if next.time - ready > 1h { return "stay" }
+  on_foot = walk(city, limits, exit, turn)
+  ready = time_of(city, exit) + on_foot
+  if next.time - ready > limits.max_wait { return :stay }
 
   ends: List<Call> = if next_exit is some(call) { [call] } else { later_calls(city, boarded) }
   turned_back = starts.any(start => ends.any(end => {
     direct = city.stops.meters_between(start, stop_of(city, end))
     by_turn =
       city.stops.meters_between(start, turn) + city.stops.meters_between(turn, stop_of(city, end))
-    by_turn > 3 * direct and (next_exit is not none or direct <= 800)
+    by_turn > 3 * direct and (next_exit is not none or direct <= limits.max_walk)
   }))
 
-  passed = model_passed(city, ready, next, boarded, next_exit)
-  same_route = city.runs[exit.run].route == city.runs[boarded.run].route
-  verdict = if turned_back {
-    "turned_back"
-  } else if passed.size > 0 and next.time > time_of(city, passed[0]) + 10m {
-    "let_pass"
-  } else if same_route and later_calls(city, exit).size > 0 {
-    "same_route"
-  } else {
-    "transfer"
+  passed = model_passed(city, ready + limits.margin, next, boarded, next_exit)
+  connection = Connection {
+    exit,
+    boarding: boarded,
+    walk: on_foot,
+    wait: next.time - ready,
+    passed,
   }
 
-  "{verdict} {next.time - time_of(city, exit)} {passed}"
+  same_route = city.runs[exit.run].route == city.runs[boarded.run].route
+  if turned_back {
+    :errand(connection, :turned_back)
+  } else if passed.size > 0 and next.time > time_of(city, passed[0]) + limits.patience {
+    :errand(connection, :let_pass)
+  } else if same_route and later_calls(city, exit).size > 0 {
+    :errand(connection, :same_route)
+  } else {
+    :transfer(connection)
+  }
 }
 
-// A ride's journey, its taps, its exit, and what came after it.
-type Outcome = (Int, List<Tap>, Call?, Text)
-
-fn model(city: Network, taps: [Tap]) -> List<Outcome> {
-  rides = taps
+// The legs of each of one card's journeys.
+pub fn model_journeys(city: Network, limits: Limits, taps: [Tap]) -> List<List<Leg>> {
+  groups = taps
     .sorted_by(tap => tap.time)
     .chunks_by(tap => (tap.boarding, if tap.boarding is :on_run(_) { -1 } else { tap.line }))
-    .map(ride => copy ride)
-  exits = List.filled_by(rides.size, i => {
-    if i + 1 < rides.size {
-      model_exit(city, rides[i][rides[i].size - 1], rides[i + 1][0])
-    } else {
-      none
-    }
+    .map(group => copy group)
+  rides = List.filled_by(groups.size, i => {
+    group = groups[i]
+    next = groups.get(i + 1).map(following => following[0])
+    Ride { taps: group, exit: model_exit(city, limits, group[group.size - 1], next) }
   })
 
-  var outcomes = List<Outcome>(), journey = 0, starts = List<StopId>()
+  var journeys = List<List<Leg>>(), legs = List<Leg>(), starts = List<StopId>()
   for i, ride in rides {
-    var then = "unknown"
-    if exits[i] is some(exit) and ride[0].boarding is :on_run(boarded) {
+    var then = Link.unknown
+    if ride.exit is :at(exit) and ride.taps[0].boarding is :on_run(boarded) {
       starts.push(stop_of(city, boarded))
-      then = model_link(city, starts, exit, rides[i + 1][0], exits[i + 1])
+      then = model_link(city, limits, starts, exit, rides[i + 1])
     }
 
-    outcomes.push((journey, ride, exits[i], then))
-    if not then.starts_with("transfer") {
-      journey += 1
+    legs.push(Leg { ride, then })
+    if then is not :transfer(_) {
+      journeys.push(replace(edit legs, []))
       starts.clear()
     }
   }
 
-  outcomes
+  journeys
 }
 
-fn outcome(journey: Int, leg: Leg) -> Outcome {
+// The real network, which has to have the model's runs.
+pub fn checked_network(sample: Sample) -> Network {
+  var builder = Builder(town_stops())
+  for row in sample.arrivals { builder.add(row) }
+
+  city = builder.finish()
+  expect city.runs == model_runs(city, sample.arrivals)
+  city
+}
+
+fn kinds_of(leg: Leg) -> List<Text> {
+  exit = if leg.ride.exit is :unknown(reason) { reason.name } else { "exit" }
   then = match leg.then {
-    :transfer(connection) => "transfer {connection.walk + connection.wait} {connection.passed}"
-    :errand(connection, sign) => "{sign} {connection.walk + connection.wait} {connection.passed}"
+    :transfer(connection) => if connection.passed.is_empty() { "first_bus" } else { "later_bus" }
+    :errand(_, sign) => sign.name
     :stay => "stay"
     :unknown => "unknown"
   }
 
-  (journey, leg.ride.taps, leg.ride.exit.call(), then)
+  [exit, then]
 }
 
-test "journeys match the model, in towns that have every kind of link" {
+test "journeys match the model, in towns that have every kind of exit and link" {
   var rng = random.new(1), kinds = Set<Text>()
-  for _ in 0..100 {
-    city = random_town(edit rng)
-    for _ in 0..50 {
-      taps = random_taps(edit rng, city)
-      var outcomes = List<Outcome>()
-      for number, journey in journeys_of(city, Limits {}, taps) {
-        for leg in journey.legs { outcomes.push(outcome(number, leg)) }
-      }
+  for _ in 0..300 {
+    sample = random_town(edit rng)
+    city = checked_network(sample)
+    var cards = Cards()
+    for i, row in sample.taps { cards.add(city, row, i + 2) }
 
-      expect outcomes == model(city, taps)
-      for (_, _, _, then) in outcomes { kinds.add(then.cut(' ').0) }
+    expect cards.taps == model_cards(city, sample.taps)
+    for _, taps in cards.taps {
+      journeys = journeys_of(city, sample.limits, taps).map(journey => copy journey.legs)
+      expect journeys == model_journeys(city, sample.limits, taps)
+      for legs in journeys { kinds.extend(legs.flat_map(leg => kinds_of(leg))) }
     }
   }
 
-  expect kinds == Set.of(["transfer", "turned_back", "let_pass", "same_route", "stay", "unknown"])
+  exits = ["exit", "no_run", "last_tap", "next_unplaced", "too_far", "too_late"]
+  links = ["first_bus", "later_bus", "turned_back", "let_pass", "same_route", "stay", "unknown"]
+  expect kinds == Set.of((exits[..] + links).map(kind => copy kind))
 }
