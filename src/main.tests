@@ -1,5 +1,10 @@
 // These tests run the real main on a simulated machine.
+import random
+import time
 import server/scenarios { CommandResult, run_command, start_command, write_file }
+import ./model_output { Expected }
+import ./random_town { Sample, random_town }
+import ./town { stop_rows }
 
 const stops: [u8] = embed "../example/stops.csv"
 const arrivals: [u8] = embed "../example/arrivals.csv"
@@ -113,6 +118,48 @@ const expected_taps: [u8] = embed "../example/inferred.csv"
 test "every tap is written with its journey" with scenarios {
   with_example(() => {
     expect run_command("stops arrivals taps --csv taps").stdout.bytes == expected_taps
+  })
+}
+
+fn write_csv(file: Str, header: Str, rows: [Text]) {
+  write_file(file, "{header}\n{rows.join("\n")}\n")
+}
+
+// Writes a town's three files, and returns the options that set its limits.
+fn write_town(sample: Sample) -> Text {
+  write_csv("stops", "stop_id,stop_lat,stop_lon,district", stop_rows()
+    .map(row => { "{row.stop_id},{row.stop_lat},{row.stop_lon},{row.district}" }))
+  write_csv("arrivals", "run_id,route_id,stop_id,arrival_time", sample.arrivals.map(row => {
+    "{row.run_id},{row.route_id},{row.stop_id},{time.format(row.arrival_time)}"
+  }))
+
+  write_csv("taps", "card_id,tap_time,run_id,stop_id", sample.taps.map(row => {
+    "{row.card_id},{time.format(row.tap_time)},{row.run_id else ""},{row.stop_id else ""}"
+  }))
+
+  limits = sample.limits
+  "--max-walk {limits.max_walk} --walk-speed {limits.walk_speed} --max-wait {limits.max_wait}"
+    + " --margin {limits.margin} --patience {limits.patience}"
+}
+
+// The lines below the header.
+fn csv_lines(options: Str) -> List<Text> {
+  result = run_command("stops arrivals taps {options}")
+  expect result.exit_code == 0 and result.stderr == ""
+  result.stdout.lines()[1..].map(line => copy line)
+}
+
+test "all that's printed for a random town matches the model" (seed: u32) with scenarios {
+  var rng = random.new(seed)
+  sample = random_town(edit rng)
+  top = rng.below(12)
+  expected = Expected(sample)
+  scenarios.run(main, autostart: false, () => {
+    options = write_town(sample)
+    expect csv_lines("{options} --csv taps") == expected.tap_lines()
+    expect csv_lines("{options} --csv districts") == expected.district_lines()
+    expect csv_lines("{options} --csv transfers") == expected.transfer_lines()
+    expect report_lines("{options} --top {top}") == expected.report_lines(top)
   })
 }
 

@@ -6,7 +6,7 @@ import ./network { ArrivalRow }
 import ./taps { TapRow }
 import ./town { at }
 
-pub const corners = ["a1", "b1", "d1", "d1x", "d2", "d4", "g4"]
+const corners = ["a1", "b1", "d1", "d1x", "d2", "d4", "g4"]
 
 pub data Sample { arrivals: List<ArrivalRow>, taps: List<TapRow>, limits: Limits }
 

@@ -7,21 +7,28 @@ import ./taps { Tap, TapRow, locate }
 
 const meters_per_degree = 111_195.0
 
-pub fn town_stops() -> Stops {
-  var all = Stops()
+pub fn stop_rows() -> List<StopRow> {
+  var rows = List<StopRow>()
   for column, letter in "abcdefghi".char_list() {
     for row in 0..5 {
       for (suffix, offset) in [("", 0), ("x", 30)] {
-        stop = StopRow {
+        rows.push(StopRow {
           stop_id: "{letter}{row + 1}{suffix}",
           stop_lat: F64(row * 500 + offset) / meters_per_degree,
           stop_lon: F64(column * 500) / meters_per_degree,
           district: ["West", "Center", "East"][column / 3],
-        }
-
-        all.add(stop) catch _ { panic("the codes differ") }
+        })
       }
     }
+  }
+
+  rows
+}
+
+pub fn town_stops() -> Stops {
+  var all = Stops()
+  for row in stop_rows() {
+    all.add(row) catch _ { panic("the codes differ") }
   }
 
   all
