@@ -32,5 +32,17 @@ expect_text err 'no column named stop_id'
 expect_exit 2 "$PROGRAM" missing "$example/arrivals.csv" "$example/taps.csv"
 expect_text err 'no such file or folder'
 
+# A table that was cut short mustn't pass for a whole one.
+if [ -c /dev/full ]; then
+  to_full_disk() {
+    "$PROGRAM" "$example/stops.csv" "$example/arrivals.csv" "$example/taps.csv" "$@" > /dev/full
+  }
+
+  for option in --top=20 --csv=districts --csv=transfers --csv=taps; do
+    expect_exit 3 to_full_disk "$option"
+    expect_text err 'the output is incomplete'
+  done
+fi
+
 expect_exit 0 "$PROGRAM" --help
 expect_text out usage
