@@ -31,6 +31,13 @@ spec fn Run.is_part_of(self, whole: Run) -> Bool {
     and every arrival in @arrivals { whole.arrivals.has(arrival) }
 }
 
+// Whether the run had reached a report's stop by its time, and not over three hours before.
+spec fn Run.covers(self, report: Arrival) -> Bool {
+  any arrival in @arrivals {
+    arrival.stop == report.stop and 0s <= report.time - arrival.time <= 3h
+  }
+}
+
 // One of a run's arrivals. A run that loops has several calls at the same stop.
 pub data Call { run: RunId, position: Size }
 
@@ -149,6 +156,13 @@ pub fn Builder.finish(take self) -> Network {
     (old self).runs.get(run.code) is some(whole) and run.is_part_of(whole)
   }
 
+  // None is lost, though one that repeats a stop may be merged into the first.
+  claim every code, whole in (old self).runs {
+    every report in whole.arrivals {
+      any run in result.runs { run.code == code and run.covers(report) }
+    }
+  }
+
   Builder { stops, runs: recorded } = take self
   var runs = List<Run>()
   for _, run in recorded {
@@ -225,12 +239,19 @@ spec fn is_grouped_until(runs: [Run], stop: Int, calls: [Call], run: Int, positi
 fn separate_trips(recorded: Run) -> List<Run> {
   claim every trip in result { trip.is_one_trip() and trip.is_part_of(recorded) }
   claim are_apart(result)
+  claim every report in recorded.arrivals {
+    any trip in result { trip.covers(report) }
+  }
 
   var trips = List<Run>()
   in_order = recorded.arrivals.sorted_by(arrival => arrival.time)
   for i, arrival in in_order {
     invariant every trip in trips { trip.is_one_trip() and trip.is_part_of(recorded) }
     invariant are_apart(trips)
+    invariant every report in in_order[..i] {
+      any trip in trips { trip.covers(report) }
+    }
+
     invariant if trips.last() is some(trip) and trip.arrivals.last() is some(last) {
       i > 0 and last.time <= in_order[i - 1].time
     }

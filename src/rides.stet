@@ -73,6 +73,12 @@ pub fn rides_of(city: Network, limits: Limits, taps: [Tap]) -> List<Ride> {
     rides.push(Ride { taps: group, exit: infer_exit(city, limits, group[group.size - 1], next) })
   }
 
+  // This shows that the claims' next tap is the one that the loop used.
+  prove every i in 0..rides.size {
+    rides.get(i + 1).map(next => next.taps[0])
+      == boardings.get(i + 1).map(following => following[0])
+  }
+
   proof flat_map_same(rides, ride => ride.taps, boardings, group => group)
   rides
 }
