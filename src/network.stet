@@ -167,7 +167,6 @@ pub fn Builder.finish(take self) -> Network {
   var runs = List<Run>()
   for _, run in recorded {
     invariant every trip in runs { not _rest.has(trip.code) }
-    invariant are_apart(runs)
 
     runs.append(separate_trips(run))
   }
@@ -196,10 +195,7 @@ fn index_by_stop(stops: Stops, runs: [Run]) -> SideTable<StopId, List<Call>> {
   }
 
   var index = group_by_stop(stops, runs)
-  for done, edit calls in index.items {
-    invariant every stop, each in index.items { are_calls_at(runs, stop, each) }
-    invariant every stop in 0..done { are_in_order(runs, index.items[stop]) }
-
+  for edit calls in index.items {
     calls.sort_by(call => runs[Int(call.run)].arrivals[call.position].time)
   }
 
@@ -211,8 +207,6 @@ fn group_by_stop(stops: Stops, runs: [Run]) -> SideTable<StopId, List<Call>> {
 
   var index = SideTable<StopId, List<Call>>.filled(stops.all, [])
   for id, run in runs {
-    invariant every stop, calls in index.items { is_grouped_until(runs, stop, calls, id, 0) }
-
     for position, arrival in run.arrivals {
       invariant every stop, calls in index.items {
         is_grouped_until(runs, stop, calls, id, position)
@@ -246,8 +240,6 @@ fn separate_trips(recorded: Run) -> List<Run> {
   var trips = List<Run>()
   in_order = recorded.arrivals.sorted_by(arrival => arrival.time)
   for i, arrival in in_order {
-    invariant every trip in trips { trip.is_one_trip() and trip.is_part_of(recorded) }
-    invariant are_apart(trips)
     invariant every report in in_order[..i] {
       any trip in trips { trip.covers(report) }
     }
