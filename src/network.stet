@@ -17,7 +17,7 @@ pub data Run { code: Text, route: Text, arrivals: List<Arrival> }
 pub type RunId = index of Network.runs
 
 // Whether the run goes from stop to stop in order of time, with at most three hours between them.
-pub spec fn Run.is_one_trip(self) -> Bool {
+spec fn Run.is_one_trip(self) -> Bool {
   @arrivals.size > 0 and every i in 1..@arrivals.size {
     @arrivals[i].stop != @arrivals[i - 1].stop
       and @arrivals[i].time - @arrivals[i - 1].time <= 3h
@@ -55,7 +55,7 @@ pub type Network {
   }
 
 // Whether the runs that share a code are in order of time, and over three hours apart.
-pub spec fn are_apart(runs: [Run]) -> Bool {
+spec fn are_apart(runs: [Run]) -> Bool {
   every i in 0..runs.size {
     every j in 0..i {
       runs[j].code != runs[i].code or runs[j].ends_long_before(runs[i])
@@ -63,7 +63,7 @@ pub spec fn are_apart(runs: [Run]) -> Bool {
   }
 }
 
-pub spec fn Run.ends_long_before(self, later: Run) -> Bool {
+spec fn Run.ends_long_before(self, later: Run) -> Bool {
   @arrivals.last() is some(end)
     and later.arrivals.first() is some(start)
     and start.time - end.time > 3h
@@ -122,7 +122,12 @@ pub BadArrival is Shown {
 pub fn Builder.new(take stops: Stops) -> Builder { Builder { stops } }
 
 pub fn Builder.add(edit self, row: ArrivalRow) {
-  // An arrival is recorded under its own run's id, and no other.
+  // An arrival is only refused for an unlisted stop, or a second route.
+  claim fails
+    == ((old @stops).find(row.stop_id) is none
+      or ((old @runs).get(row.run_id) is some(run) and run.route != row.route_id))
+
+  // Otherwise it's recorded under its own run's id, and no other.
   claim if succeeds {
     @runs.get(row.run_id) is some(run)
       and run.route == row.route_id
@@ -219,6 +224,7 @@ fn group_by_stop(stops: Stops, runs: [Run]) -> SideTable<StopId, List<Call>> {
   index
 }
 
+// Like `are_calls_at`, but the calls from this run's position onward may still be missing.
 spec fn is_grouped_until(runs: [Run], stop: Int, calls: [Call], run: Int, position: Int) -> Bool {
   (every call in calls { is_call_at(runs, stop, call) }) and every call: Call {
     if is_call_at(runs, stop, call)

@@ -109,6 +109,7 @@ pub fn Costs.ranked(self, city: Network) -> List<(Transfer, Cost)> {
   claim every transfer, cost in @by_transfer { result.has((transfer, cost)) }
   claim result.sum(row => row.1.count) == @transfer_count()
 
+  // No row costs more than the one above it.
   claim every i in 1..result.size {
     result[i - 1].1.walk + result[i - 1].1.wait >= result[i].1.walk + result[i].1.wait
   }
