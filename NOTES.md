@@ -40,5 +40,6 @@
 - In CSV output, times are in UTC, and what's unknown is blank, including a run or a stop that
   matched nothing. Ids are written as they were read, even if a spreadsheet would take one for a
   formula.
+- A time that's outside the years 0 to 9999 in UTC is written as the nearest end of that range.
 - In `--csv taps`, `line` is the tap's line in its file, and `ride` counts within the journey. A ride
   with repeated taps has its exit on the last, and `repeat` in the `then` column of the others.

@@ -77,20 +77,41 @@ which ends it too, if any of these holds. Otherwise it's **a transfer.**
 An errand that fits into the wait for the first bus onward looks the same as a transfer.
 
 ## What's proved, and what's tested
-Proved, for all data, provided that the program doesn't stop on a failed check of an index or a sum:
-- An inferred exit is later on the same run, and leaves time to walk to the next boarding.
-- A ride has an exit exactly when a plausible one exists.
-- Every tap that's read is kept under its own card, and is in exactly one of that card's journeys.
-- Adding a journey to the district totals counts it once, and those totals have as many taps as
-  were kept.
-- Only a transfer adds to the transfer totals. Its wait is within `--max-wait`, and ends within
-  `--patience` of every connection that was found to be let pass.
+The proofs begin with rows that have been read, and end with a table's rows before they're written
+out. They hold for all data and limits, provided that the program doesn't stop on a failed check.
+They take the distances as given, and "later" follows the file where a run's times are equal.
+
+Proved:
+- **Runs.** A run has only the arrivals recorded under its id, in order of time and at most 3 hours
+  from one to the next. No arrival is lost, except that repeated reports of a stop are merged.
+- **Boardings.** A tap is only matched to an arrival that has its run id and any stop that it names,
+  and is within 30 minutes. It gets the one that NOTES.md's rule gives, if there is one.
+- **Exits.** An inferred exit is later on the run that was boarded, and leaves time to walk to the
+  next boarding. A ride has an exit exactly when a plausible one exists, and none is better.
+- **Journeys.** Every tap is kept under its own card, and is in exactly one of that card's journeys.
+  Taps share a ride exactly when they follow each other at one arrival of one run.
+- **Connections let pass.** A bus is noted exactly when it meets the rule above, so the rider could
+  have caught it, and none is missed.
+- **Transfers.** Stays, errands and transfers are told apart by the rules above, and a journey goes
+  on only through transfers. A transfer's walk and wait run from its exit to the next tap.
+- **District totals.** Every journey and its taps are counted once, under the districts of its first
+  tap and its last exit. The ranking has one row for each pair, and the report's rows add up to all
+  the journeys and taps, whatever `--top` is.
+- **Transfer totals.** Each row has the count, walk, wait and "let pass" of just the transfers made
+  there, and nothing from an errand or a stay. (A sum of times stops at about 36,000 years.) The
+  ranking keeps every row, costliest first, and the report's rows count every transfer.
+
+Checked as it runs: indexes, counts that might overflow, and that no walk or wait is negative.
 
 Only tested:
-- Reading the files, matching taps to runs and stops, finding repeated taps, measuring distances,
-  choosing a journey's districts, working out and ranking the transfers' times, and printing.
-- Choosing among plausible exits, finding the connections that were let pass, and telling errands
-  from transfers. These are compared with a slow model in random towns.
+- Reading the files and the options, passing each row on, measuring distances, and the exit codes.
+- Writing the report and the CSV tables, including all the rows of `--csv taps`, a transfer's names,
+  the minutes and "let pass" in the row for the rest, and the opening counts.
+- The reason that's given for an errand or an unknown exit, the order of the district pairs and of
+  the buses let pass, and how ties are broken.
+- That it all fits together. For random towns and limits, the report and all three CSV tables are
+  compared with a slow model that starts from the same rows. It shares the code for stops and
+  distances, which test/city.py checks by another formula.
 - Accuracy. In the simulated city of test/city.py, 89% of rides get an exit, 97% of transfers are
   found, and 94% of errands end a journey. Its riders mostly board again where they got off, and its
   records have no gaps, so expect less from real data.
