@@ -41,10 +41,11 @@ test "a stop that's behind the rider is never the exit" {
   expect exit_from(east, "E1@8:07 a1", "X@17:00 b2") == "too_far"
 }
 
-// README.md gives this limit: nothing but the file says which of the two stops came first.
-test "of two stops that were reached at the same time, the one that's listed second is later" {
+// The times don't say which of the two came first, and the file may be sorted by stop.
+test "a stop that was reached at the same time as the boarding stop is never the exit" {
   expect exit_from("E1 a1@8:00 b1@8:02 c1@8:02", "E1@8:01:55 c1", "X@17:00 b1") == "too_far"
-  expect exit_from("E1 a1@8:00 c1@8:02 b1@8:02", "E1@8:01:55 c1", "X@17:00 b1") == "b1"
+  expect exit_from("E1 a1@8:00 c1@8:02 b1@8:02", "E1@8:01:55 c1", "X@17:00 b1") == "too_far"
+  expect exit_from("E1 b1@8:00 a1@8:00 c1@8:02", "E1@7:55", "X@17:00 a1") == "too_far"
   expect exit_from("E1 a1@8:00 c1@8:02 b1@8:02", "E1@8:02 c1", "X@17:00 b1") == "too_far"
 }
 
