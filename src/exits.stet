@@ -66,12 +66,13 @@ pub fn infer_exit(city: Network, limits: Limits, tap: Tap, following: Tap?) -> E
     tap.time < city.arrival(exit).time <= next.time
   }
 
-  // Nor do they get off another bus, or at a call that theirs had already made.
+  // Nor do they get off another bus, or at a call that theirs may have made already. Only the times
+  // can show that, since a position depends on the file's order where they're equal.
   claim if result is :at(exit) {
     tap.boarding is :on_run(start)
       and exit.run == start.run
       and exit.position > start.position
-      and city.arrival(exit).time >= city.arrival(start).time
+      and city.arrival(exit).time > city.arrival(start).time
   }
 
   boarded = tap.call() else return :unknown(:no_run)
