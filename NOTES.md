@@ -8,10 +8,6 @@
   Both taps are counted, in one ride of one journey.
 - **What separates a transfer from an errand?** SPEC.md gives no limits or file formats. Ours are in
   README.md, and haven't been checked against a survey of real riders.
-- **Can an exit have the same recorded time as the boarding stop?** It can, if the file lists it
-  second and the tap came before that time. So rule 1 relies on the file's order for such ties, as
-  README.md says. Refusing them would be safer for a shuffled file, but would lose some real
-  one-stop rides where times are kept to the minute.
 
 ## Rules that must always hold
 1. An inferred exit is later on the same run that the rider boarded.

@@ -43,10 +43,10 @@ A run is one trip of one vehicle. Times need an offset, as in `2027-01-04T08:00:
 last ride has no next boarding, so give several days at once, with card ids that stay the same.
 
 **If two of a run's arrivals have the same time, list them in the order that the bus made them,**
-since the file's order is all that says which came first. Say that a run reaches b and then c, both
-recorded as 08:02, and the file lists c first. A rider who taps at c at 08:01:55 can then be given b
-as their exit, though the bus had already left it, and a tap at 08:02 that names no stop is put at
-b. A card's taps with the same time also keep the file's order.
+since the file's order is all that says which came first. Neither is ever the exit for a rider who
+boarded at the other. But a tap at that time that names no stop is put at the one listed last, and
+the order can decide where a bus ended or whether it was let pass. A card's taps with the same time
+also keep the file's order.
 
 The exit code is 1 for a row that can't be used, with its file and line, 2 for a wrong option or a
 file that can't be read, and 3 if output was lost. Ten million taps took about 14 s and 500 MB.
@@ -54,7 +54,7 @@ file that can't be read, and 3 if output was lost. Ten million taps took about 1
 ## How it decides
 Distances are straight lines. The options' defaults are in parentheses.
 
-**An exit is plausible** if the run reached it after the boarding stop and after the tap, and it's:
+**An exit is plausible** if the run reached it later than both the boarding stop and the tap, and it's:
 - within `--max-walk` meters (800) of the next boarding,
 - closer to the next boarding than the rider was when they got on, and
 - early enough to walk there by the next tap, at `--walk-speed` meters a minute (70).
@@ -79,7 +79,7 @@ An errand that fits into the wait for the first bus onward looks the same as a t
 ## What's proved, and what's tested
 The proofs begin with rows that have been read, and end with a table's rows before they're written
 out. They hold for all data and limits, provided that the program doesn't stop on a failed check.
-They take the distances as given, and "later" follows the file where a run's times are equal.
+They take the distances as given.
 
 Proved:
 - **Runs.** A run has only the arrivals recorded under its id, in order of time and at most 3 hours

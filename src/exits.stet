@@ -31,6 +31,7 @@ pub spec fn is_plausible(city: Network, limits: Limits, tap: Tap, next: Tap, exi
   arrival = city.arrival(exit)
   meters = city.stops.meters_between(arrival.stop, target)
   arrival.time > tap.time
+    and arrival.time > city.arrival(boarded).time
     and meters <= limits.max_walk
     and meters < city.stops.meters_between(city.arrival(boarded).stop, target)
     and arrival.time + limits.walk_time(meters) <= next.time
@@ -79,6 +80,7 @@ pub fn infer_exit(city: Network, limits: Limits, tap: Tap, following: Tap?) -> E
   next = following else return :unknown(:last_tap)
   target = next.stop(city) else return :unknown(:next_unplaced)
   meters_at_start = city.stops.meters_between(city.arrival(boarded).stop, target)
+  aboard_by = max(tap.time, city.arrival(boarded).time)
 
   var best: (Call, Moment)? = none, reason = Reason.too_far
   arrivals = city.runs[boarded.run].arrivals[..]
@@ -100,7 +102,7 @@ pub fn infer_exit(city: Network, limits: Limits, tap: Tap, following: Tap?) -> E
     }
 
     arrival = arrivals[position]
-    if arrival.time <= tap.time { continue }
+    if arrival.time <= aboard_by { continue }
 
     meters = city.stops.meters_between(arrival.stop, target)
 

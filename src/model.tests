@@ -110,6 +110,7 @@ fn model_exit(city: Network, limits: Limits, tap: Tap, following: Tap?) -> Exit 
   nearby = later_calls(city, boarded).filter(call => {
     meters = city.stops.meters_between(stop_of(city, call), target)
     time_of(city, call) > tap.time
+      and time_of(city, call) > time_of(city, boarded)
       and meters <= limits.max_walk
       and meters < city.stops.meters_between(stop_of(city, boarded), target)
   })
