@@ -4,7 +4,10 @@ const east = "E1 a1@8:00 b1@8:02 c1@8:04 d1@8:06 e1@8:08"
 
 // The next tap names its stop and is on no run, since only its place and time matter.
 fn exit_from(run: Str, tap: Str, next: Str?, limits: Limits = Limits {}) -> Text {
-  city = town([run])
+  exit_in(town([run]), tap, next, limits)
+}
+
+fn exit_in(city: Network, tap: Str, next: Str?, limits: Limits = Limits {}) -> Text {
   match infer_exit(city, limits, tap_at(city, tap), next.map(each => tap_at(city, each))) {
     :at(call) => city.stops.all[city.arrival(call).stop].code
     :unknown(reason) => reason.name
@@ -30,6 +33,14 @@ test "the exit leaves time for the walk, to the second" {
   expect exit_from(east, "E1@8:00", "X@8:11:09 c2") == "c1"
   expect exit_from(east, "E1@8:00", "X@8:11:08 c2") == "too_late"
   expect exit_from(east, "E1@8:00", "X@8:11:08 c2", Limits { walk_speed: 71 }) == "c1"
+}
+
+// The rider is at e1x at 8:08:26 at the earliest.
+test "a late tap gives no more time to reach a bus that had gone on to its next stop" {
+  expect exit_in(town([east, "N1 e1x@8:03 e2@8:05"]), "E1@8:00", "N1@8:10 e1x") == "too_late"
+  expect exit_in(town([east, "N1 e1x@8:03 e2@8:08:25"]), "E1@8:00", "N1@8:10 e1x") == "too_late"
+  expect exit_in(town([east, "N1 e1x@8:03 e2@8:08:26"]), "E1@8:00", "N1@8:10 e1x") == "e1"
+  expect exit_in(town([east, "N1 e1x@8:03"]), "E1@8:00", "N1@8:10 e1x") == "e1"
 }
 
 test "an earlier stop is taken if the nearest one comes too late" {
