@@ -76,6 +76,17 @@ pub fn infer_exit(city: Network, limits: Limits, tap: Tap, following: Tap?) -> E
       and city.arrival(exit).time > city.arrival(start).time
   }
 
+  // Whenever they tapped, they reach their next bus before it's known to be somewhere further on.
+  claim if result is :at(exit) and following is some(next) and next.boarding is :on_run(onward) {
+    got_off = city.arrival(exit)
+    meters = city.stops.meters_between(got_off.stop, city.arrival(onward).stop)
+    every later: Call {
+      if city.has(later) and later.run == onward.run and later.position > onward.position {
+        got_off.time + limits.walk_time(meters) <= city.arrival(later).time
+      }
+    }
+  }
+
   boarded = tap.call() else return :unknown(:no_run)
   next = following else return :unknown(:last_tap)
   target = next.stop(city) else return :unknown(:next_unplaced)
