@@ -57,7 +57,8 @@ Distances are straight lines. The options' defaults are in parentheses.
 **An exit is plausible** if the run reached it later than both the boarding stop and the tap, and it's:
 - within `--max-walk` meters (800) of the next boarding,
 - closer to the next boarding than the rider was when they got on, and
-- early enough to walk there by the next tap, at `--walk-speed` meters a minute (70).
+- early enough to walk there at `--walk-speed` meters a minute (70), by the next tap and by the time
+  that its bus reached the following stop.
 
 Of those, it picks the one with the earliest arrival plus twice the walk, since riders would rather
 ride than walk. If there's none, the exit is unknown and the journey ends.

@@ -35,6 +35,14 @@ pub spec fn is_plausible(city: Network, limits: Limits, tap: Tap, next: Tap, exi
     and meters <= limits.max_walk
     and meters < city.stops.meters_between(city.arrival(boarded).stop, target)
     and arrival.time + limits.walk_time(meters) <= next.time
+    and not had_gone_on(city, next, arrival.time + limits.walk_time(meters))
+}
+
+// Whether the tap's bus had reached its following stop before this time.
+spec fn had_gone_on(city: Network, tap: Tap, time: Moment) -> Bool {
+  tap.boarding is :on_run(call)
+    and city.runs[call.run].arrivals.get(call.position + 1) is some(following)
+    and following.time < time
 }
 
 // The arrival at `exit`, plus twice the walk from there to the next boarding.
@@ -91,7 +99,8 @@ pub fn infer_exit(city: Network, limits: Limits, tap: Tap, following: Tap?) -> E
   next = following else return :unknown(:last_tap)
   target = next.stop(city) else return :unknown(:next_unplaced)
   meters_at_start = city.stops.meters_between(city.arrival(boarded).stop, target)
-  aboard_by = max(tap.time, city.arrival(boarded).time)
+  on_board = max(tap.time, city.arrival(boarded).time)
+  deadline = next.boarded_by(city)
 
   var best: (Call, Moment)? = none, reason = Reason.too_far
   arrivals = city.runs[boarded.run].arrivals[..]
@@ -113,7 +122,7 @@ pub fn infer_exit(city: Network, limits: Limits, tap: Tap, following: Tap?) -> E
     }
 
     arrival = arrivals[position]
-    if arrival.time <= aboard_by { continue }
+    if arrival.time <= on_board { continue }
 
     meters = city.stops.meters_between(arrival.stop, target)
 
@@ -121,7 +130,7 @@ pub fn infer_exit(city: Network, limits: Limits, tap: Tap, following: Tap?) -> E
     if meters > limits.max_walk or meters >= meters_at_start { continue }
 
     walk = limits.walk_time(meters)
-    if arrival.time + walk > next.time {
+    if arrival.time + walk > deadline {
       reason = :too_late
       continue
     }

@@ -117,8 +117,12 @@ fn model_exit(city: Network, limits: Limits, tap: Tap, following: Tap?) -> Exit 
 
   if nearby.is_empty() { return :unknown(:too_far) }
 
-  in_time =
-    nearby.filter(call => time_of(city, call) + walk(city, limits, call, target) <= next.time)
+  onward: List<Call> = if next.boarding is :on_run(call) { later_calls(city, call) } else { [] }
+  in_time = nearby.filter(call => {
+    ready = time_of(city, call) + walk(city, limits, call, target)
+    ready <= next.time and onward.all(later => ready <= time_of(city, later))
+  })
+
   best = in_time.min_by(call => time_of(city, call) + walk(city, limits, call, target) * 2)
   if best is some(exit) { :at(exit) } else { :unknown(:too_late) }
 }

@@ -31,6 +31,16 @@ pub fn Tap.stop(self, city: Network) -> StopId? {
   }
 }
 
+// The latest that the rider can have boarded. A tap that names its stop may come after the bus had
+// reached the next one, if the rider paid late or the fare box's clock is fast.
+pub fn Tap.boarded_by(self, city: Network) -> Moment {
+  if @boarding is :on_run(call) and city.arrivals_after(call).first() is some(following) {
+    min(@time, following.time)
+  } else {
+    @time
+  }
+}
+
 // Every tap that was read, by card, in the order of the file.
 pub type Cards { pub readonly taps: Map<Text, List<Tap>> = Map() }
 
