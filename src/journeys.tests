@@ -37,3 +37,9 @@ test "a tap that matches nothing is a journey of its own" {
   expect described([]).is_empty()
   expect described(["E1@8:00", "X@8:10", "N1@8:15"]) == ["a1-? 1", "?-? 1", "e1x-? 1"]
 }
+
+test "a second tap after the bus has moved on is still the same ride" {
+  expect described(["E1@8:00", "E1@8:04:05", "N1@8:15"]) == ["a1-? 2"]
+  expect described(["E1@8:03:40", "E1@8:03:50", "N1@8:15"]) == ["a1-? 2"]
+  expect described(["E1@8:00", "E1@8:09"]) == ["a1-? 1"]
+}

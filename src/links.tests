@@ -61,3 +61,9 @@ test "nothing is linked without an exit and a run" {
   expect links([east, "N1 e5@8:30 i5@8:40"], ["E1@8:00", "N1@8:30"]) == ["unknown"]
   expect links([east], ["E1@8:00", "X@8:15 e1"]) == ["unknown"]
 }
+
+test "a rider who leaves a loop can board the same bus when it comes back" {
+  runs = ["L1 a1@8:00 c1@8:04 c4@8:15 c1x@8:30 a1@8:34"]
+  expect links(runs, ["L1@8:00", "L1@8:30"]) == ["turned_back"]
+  expect links(["L1 a1@8:00 c1@8:04 a1@8:30 c1@8:34"], ["L1@8:00", "L1@8:30"]) == ["unknown"]
+}
