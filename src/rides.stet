@@ -51,6 +51,14 @@ pub fn rides_of(city: Network, limits: Limits, taps: [Tap]) -> List<Ride> {
   claim every ride in result { is_one_boarding(ride.taps) }
   claim every i in 1..result.size { not is_repeat(result[i - 1].taps[0], result[i].taps[0]) }
 
+  // Whatever counts as a repeat, nobody is said to leave a bus that they're next seen on, unless
+  // it's at a later call.
+  claim every i in 1..result.size {
+    if result[i - 1].exit is :at(exit) and result[i].taps[0].boarding is :on_run(again) {
+      again.run != exit.run or again.position > exit.position
+    }
+  }
+
   boardings = group_repeats(taps)
   var rides = List<Ride>()
   for i, group in boardings {
