@@ -4,8 +4,8 @@
 - **Should a card's last ride be assumed to go back to where the day began?** Many studies assume
   so. SPEC.md estimates each exit from the next boarding, and that ride has none, so it stays
   unknown. With several days of taps, the next morning's boarding gives the evening's exit.
-- **Is a second tap on the same bus at the same stop a companion or a slip?** The taps can't say.
-  Both taps are counted, in one ride of one journey.
+- **Is a second tap on the same bus a companion or a slip?** The taps can't say. Both taps are
+  counted, in one ride of one journey.
 - **What separates a transfer from an errand?** SPEC.md gives no limits or file formats. Ours are in
   README.md, and haven't been checked against a survey of real riders.
 
@@ -29,6 +29,9 @@
   there that's nearest in time. Either way, the arrival has to be within 30 minutes of the tap.
 - A tap that matches no run is a journey of its own. If it names a listed stop, that gives it an
   origin, and the ride before it an exit. A tap that names an unlisted stop matches nothing.
+- A card's next tap on the same run, at the same arrival or a later one, repeats the one before. On
+  a loop it's a new ride if the bus has come back to the same stop, or the likeliest exit is before
+  it. A ride begins at its first tap, and its exit is inferred from its last.
 - The next boarding is always the card's very next ride, however many days later that is.
 - Spaces around a cell are dropped. A row of over 1 MiB is refused, as a quote that was never closed.
 - District pairs are listed by their journeys, with unknown ends last. Ties go by name, as do those

@@ -90,7 +90,8 @@ Proved:
 - **Exits.** An inferred exit is later on the run that was boarded, and leaves time to walk to the
   next boarding. A ride has an exit exactly when a plausible one exists, and none is better.
 - **Journeys.** Every tap is kept under its own card, and is in exactly one of that card's journeys.
-  Taps share a ride exactly when they follow each other at one arrival of one run.
+  Taps share a ride exactly when they're repeats on one run, by NOTES.md's rule. Nobody is said to
+  get off a bus and straight back on.
 - **Connections let pass.** A bus is noted exactly when it meets the rule above, so the rider could
   have caught it, and none is missed.
 - **Transfers.** Stays, errands and transfers are told apart by the rules above, and a journey goes

@@ -182,12 +182,24 @@ fn model_link(city: Network, limits: Limits, starts: [StopId], exit: Call, onwar
   }
 }
 
+fn model_is_repeat(city: Network, limits: Limits, tap: Tap, next: Tap) -> Bool {
+  :on_run(first) = tap.boarding else return false
+  :on_run(second) = next.boarding else return false
+  ahead = later_calls(city, first).filter(call => stop_of(city, call) != stop_of(city, first))
+  has_left =
+    model_exit(city, limits, tap, next) is :at(exit) and later_calls(city, exit).has(second)
+  second == first or (ahead.has(second) and not has_left)
+}
+
 // The legs of each of one card's journeys.
 pub fn model_journeys(city: Network, limits: Limits, taps: [Tap]) -> List<List<Leg>> {
-  groups = taps
-    .sorted_by(tap => tap.time)
-    .chunks_by(tap => (tap.boarding, if tap.boarding is :on_run(_) { -1 } else { tap.line }))
-    .map(group => copy group)
+  in_order = taps.sorted_by(tap => tap.time)
+  var groups = List<List<Tap>>()
+  for i, tap in in_order {
+    if i == 0 or not model_is_repeat(city, limits, in_order[i - 1], tap) { groups.push([]) }
+    groups[groups.size - 1].push(tap)
+  }
+
   rides = List.filled_by(groups.size, i => {
     group = groups[i]
     next = groups.get(i + 1).map(following => following[0])

@@ -21,13 +21,43 @@ spec fn is_sound(city: Network, limits: Limits, ride: Ride, following: Tap?) -> 
   }
 }
 
-// Whether this is a single tap, or several at one call of one run.
-spec fn is_one_boarding(taps: [Tap]) -> Bool {
-  every i in 1..taps.size { is_repeat(taps[0], taps[i]) }
+// Whether each tap repeats the one before, so that all are on the last one's run and no further on.
+spec fn is_one_boarding(city: Network, limits: Limits, taps: [Tap]) -> Bool {
+  every i in 1..taps.size {
+    is_repeat(city, limits, taps[i - 1], taps[i])
+      and follow_on_one_run(taps[i - 1], taps[taps.size - 1])
+  }
 }
 
-spec fn is_repeat(first: Tap, second: Tap) -> Bool {
-  first.boarding is :on_run(_) and second.boarding == first.boarding
+spec fn follow_on_one_run(first: Tap, second: Tap) -> Bool {
+  first.boarding is :on_run(start)
+    and second.boarding is :on_run(again)
+    and again.run == start.run
+    and again.position >= start.position
+}
+
+// NOTES.md's rule for a repeat, which `stayed_aboard` has to follow.
+spec fn is_repeat(city: Network, limits: Limits, first: Tap, second: Tap) -> Bool {
+  if not follow_on_one_run(first, second) { return false }
+
+  :on_run(start) = first.boarding else return false
+  :on_run(again) = second.boarding else return false
+  inferred = known_exit(city, limits, first, second) else return true
+  match inferred {
+    :at(exit) => exit.position >= again.position
+    :unknown(_) => start == again or city.stop_of(start) != city.stop_of(again)
+  }
+}
+
+// To a proof, this is none if `infer_exit` doesn't return, so a spec function can call it.
+fn known_exit(city: Network, limits: Limits, tap: Tap, next: Tap) -> Exit? {
+  infer_exit(city, limits, tap, next)
+}
+
+spec fn can_board_after(exit: Exit, next: Tap) -> Bool {
+  if exit is :at(off) and next.boarding is :on_run(on) {
+    on.run != off.run or on.position > off.position
+  }
 }
 
 // The taps have to be in order of time.
@@ -48,18 +78,17 @@ pub fn rides_of(city: Network, limits: Limits, taps: [Tap]) -> List<Ride> {
   }
 
   // Taps share a ride exactly when they're repeats.
-  claim every ride in result { is_one_boarding(ride.taps) }
-  claim every i in 1..result.size { not is_repeat(result[i - 1].taps[0], result[i].taps[0]) }
+  claim every ride in result { is_one_boarding(city, limits, ride.taps) }
+  claim every i in 1..result.size {
+    before = result[i - 1].taps
+    not is_repeat(city, limits, before[before.size - 1], result[i].taps[0])
+  }
 
   // Whatever counts as a repeat, nobody is said to leave a bus that they're next seen on, unless
   // it's at a later call.
-  claim every i in 1..result.size {
-    if result[i - 1].exit is :at(exit) and result[i].taps[0].boarding is :on_run(again) {
-      again.run != exit.run or again.position > exit.position
-    }
-  }
+  claim every i in 1..result.size { can_board_after(result[i - 1].exit, result[i].taps[0]) }
 
-  boardings = group_repeats(taps)
+  boardings = group_repeats(city, limits, taps)
   var rides = List<Ride>()
   for i, group in boardings {
     invariant rides.size == i
@@ -91,18 +120,20 @@ pub fn rides_of(city: Network, limits: Limits, taps: [Tap]) -> List<Ride> {
   rides
 }
 
-fn group_repeats(taps: [Tap]) -> List<RideTaps> {
+fn group_repeats(city: Network, limits: Limits, taps: [Tap]) -> List<RideTaps> {
   claim result.flat_map(group => group) == taps
-  claim every group in result { is_one_boarding(group) }
-  claim every i in 1..result.size { not is_repeat(result[i - 1][0], result[i][0]) }
+  claim every group in result { is_one_boarding(city, limits, group) }
+  claim every i in 1..result.size {
+    (last, next) = (result[i - 1][result[i - 1].size - 1], result[i][0])
+    not is_repeat(city, limits, last, next)
+  }
 
   var groups = List<RideTaps>()
   for i, tap in taps {
     invariant groups.flat_map(group => group) == taps[..i]
 
-    if tap.boarding is :on_run(_)
-        and edit groups.last() is some(group)
-        and group[0].boarding == tap.boarding {
+    if edit groups.last() is some(group)
+        and stayed_aboard(city, limits, group[group.size - 1], tap) {
       group.push(tap)
     } else {
       groups.push([tap])
@@ -110,4 +141,19 @@ fn group_repeats(taps: [Tap]) -> List<RideTaps> {
   }
 
   groups
+}
+
+// A companion's fare may be paid a few stops on. But a run that loops can come back to a rider who
+// has left it, at the stop where they boarded or near one where they could have got off.
+fn stayed_aboard(city: Network, limits: Limits, tap: Tap, next: Tap) -> Bool {
+  claim result == is_repeat(city, limits, tap, next)
+
+  start = tap.call() else return false
+  again = next.call() else return false
+  if again.run != start.run or again.position < start.position { return false }
+
+  match infer_exit(city, limits, tap, next) {
+    :at(exit) => exit.position >= again.position
+    :unknown(_) => again == start or city.arrival(again).stop != city.arrival(start).stop
+  }
 }
