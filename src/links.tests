@@ -67,3 +67,11 @@ test "a rider who leaves a loop can board the same bus when it comes back" {
   expect links(runs, ["L1@8:00", "L1@8:30"]) == ["turned_back"]
   expect links(["L1 a1@8:00 c1@8:04 a1@8:30 c1@8:34"], ["L1@8:00", "L1@8:30"]) == ["unknown"]
 }
+
+test "arrivals that are listed twice change nothing, even where their times are equal" {
+  ended = ["E1 a1@8:00 d1@8:08 e1@8:08", "E2 e1@8:18 g1@8:22"]
+  expect links(ended[..] + ended, ["E1@8:00", "E2@8:18"]) == ["transfer 0"]
+
+  passing = [east, "N1 e1@8:12 e2@8:12 e5@8:20", "N2 e1@8:18 e5@8:26"]
+  expect links(passing[..] + passing, ["E1@8:00", "N2@8:18"]) == ["transfer 1"]
+}
