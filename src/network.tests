@@ -1,3 +1,5 @@
+import random
+import ./random_town { random_town }
 import ./town { at, stop_id, town, town_stops }
 
 fn Network.paths(self) -> List<Text> {
@@ -44,4 +46,23 @@ test "an arrival needs a known stop, and a run keeps to one route" {
   builder.add(row)
   expect builder.add(ArrivalRow { ..row, stop_id: "z9" }) fails :unknown_stop("z9")
   expect builder.add(ArrivalRow { ..row, route_id: "N" }) fails :two_routes("1", "E", "N")
+}
+
+fn runs_from(rows: [ArrivalRow]) -> List<Run> {
+  var builder = Builder(town_stops())
+  for row in rows { builder.add(row) }
+
+  builder.finish().runs
+}
+
+test "no run changes when any of the rows come again, anywhere later in the file" (seed: u32) {
+  var rng = random.new(seed)
+  once = random_town(edit rng).arrivals
+  var rows = List<ArrivalRow>()
+  for i, row in once {
+    rows.push(row)
+    for _ in 0..rng.below(4) { rows.push(once[rng.below(i + 1)]) }
+  }
+
+  expect runs_from(rows) == runs_from(once)
 }
