@@ -23,7 +23,8 @@
 - A run's id can come back: an arrival over 3 hours after it last reached a stop starts another run,
   even if the bus kept reporting that stop in between.
 - An id that's on two routes is refused, as is an arrival at an unlisted stop or a stop listed twice.
-- A stop that a run reports several times in a row was reached at the first of those times.
+- A stop that a run reports several times in a row was reached at the first of those times. An
+  arrival that's listed twice counts once, but a tap counts each time that it's listed.
 - A tap with no stop is at the last stop that its run had reached, allowing 15 seconds for a slow
   clock, or at the first if the run hadn't begun. A tap that names a stop is at the run's visit
   there that's nearest in time. Either way, the arrival has to be within 30 minutes of the tap.

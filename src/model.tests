@@ -21,7 +21,10 @@ fn listed_stop(city: Network, code: Str) -> StopId? {
 fn model_runs(city: Network, rows: [ArrivalRow]) -> List<Run> {
   var runs = List<Run>()
   for code, reports in rows.group_by(row => copy row.run_id) {
-    var rest = reports.sorted_by(row => row.arrival_time).map(row => Arrival {
+    var distinct = List<ArrivalRow>()
+    for row in reports { distinct.push_unique(row) }
+
+    var rest = distinct.sorted_by(row => row.arrival_time).map(row => Arrival {
       stop: listed_stop(city, row.stop_id) else panic("the town's runs use its stops"),
       time: row.arrival_time,
     })

@@ -244,7 +244,9 @@ fn separate_trips(recorded: Run) -> List<Run> {
   }
 
   var trips = List<Run>()
-  in_order = recorded.arrivals.sorted_by(arrival => arrival.time)
+
+  // An arrival that's listed twice needn't sort next to its copy, if another has the same time.
+  in_order = Set.of(recorded.arrivals).keys().sorted_by(arrival => arrival.time)
   for i, arrival in in_order {
     invariant every report in in_order[..i] {
       any trip in trips { trip.covers(report) }
