@@ -2,8 +2,8 @@ import ./town { at, tap_row, town }
 
 const loop_run = "L1 a1@8:00 b1@8:05 b2@8:10 a1@8:15 a2@8:20"
 
-fn located(tap: Str) -> Text {
-  city = town([loop_run])
+fn located(tap: Str, run: Str = loop_run) -> Text {
+  city = town([run])
   match locate(city, tap_row("ann", tap)) {
     :on_run(call) => "call {call.position}"
     :at_stop(stop) => "stop {city.stops.all[stop].code}"
@@ -28,6 +28,11 @@ test "a tap's own stop wins over its time, and a loop's nearest visit is taken" 
   expect located("L1@8:11 b1") == "call 1"
   expect located("L1@8:01 a1") == "call 0"
   expect located("L1@8:14 a1") == "call 3"
+}
+
+test "a rider who boards a loop while it stands at its terminal is at the start of the loop" {
+  expect located("L1@8:19 a1", "L1 a1@8:00 c1@8:22 c3@8:27 a1@8:33") == "call 0"
+  expect located("L1@8:31 a1", "L1 a1@8:00 c1@8:35 c3@8:40 a1@8:45") == "stop a1"
 }
 
 test "a tap that matches no run keeps its stop, if that's a known one" {
