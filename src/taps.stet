@@ -81,9 +81,25 @@ spec fn is_latest(city: Network, call: Call, time: Moment) -> Bool {
     and every later in call.position + 1..arrivals.size { arrivals[later].time > time }
 }
 
+// Whether the call's run was last seen at the stop that the row names, when the rider tapped.
+spec fn is_standing(city: Network, row: TapRow, call: Call) -> Bool {
+  city.has(call)
+    and is_latest(city, call, row.tap_time + 15s)
+    and row.stop_id is some(code)
+    and city.stops.find(code) == city.arrival(call).stop
+}
+
 pub fn locate(city: Network, row: TapRow) -> Boarding {
   // A rider is never put on a bus that doesn't fit their tap.
   claim if result is :on_run(call) { fits(city, row, call) }
+
+  // A rider who taps where their bus is standing isn't put on another of its visits there.
+  claim every call: Call {
+    if is_standing(city, row, call) {
+      (if fits(city, row, call) { result == :on_run(call) })
+        and if result is :on_run(picked) { picked.run != call.run or picked == call }
+    }
+  }
 
   // A tap that names a stop is at the nearest call that fits, or else just at that stop.
   claim if row.stop_id is not none {
