@@ -26,8 +26,9 @@
 - A stop that a run reports several times in a row was reached at the first of those times. An
   arrival that's listed twice counts once, but a tap counts each time that it's listed.
 - A tap with no stop is at the last stop that its run had reached, allowing 15 seconds for a slow
-  clock, or at the first if the run hadn't begun. A tap that names a stop is at the run's visit
-  there that's nearest in time. Either way, the arrival has to be within 30 minutes of the tap.
+  clock, or at the first if the run hadn't begun. So is a tap that names that stop. One that names
+  another is at the run's visit there that's nearest in time. Either way, the arrival has to be
+  within 30 minutes of the tap.
 - A tap that matches no run is a journey of its own. If it names a listed stop, that gives it an
   origin, and the ride before it an exit. A tap that names an unlisted stop matches nothing.
 - A card's next tap on the same run, at the same arrival or a later one, repeats the one before. On

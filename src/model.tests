@@ -51,18 +51,24 @@ fn reached(reports: [Arrival]) -> List<Arrival> {
 fn model_boarding(city: Network, row: TapRow) -> Boarding {
   calls = all_calls(city).filter(call => row.run_id == city.runs[call.run].code)
   near = calls.filter(call => (time_of(city, call) - row.tap_time).abs() <= 30m)
+  latest = near.first().map(first => {
+    calls.last_where(call => call.run == first.run and time_of(city, call) <= row.tap_time + 15s)
+      else Call { run: first.run, position: 0 }
+  })
+
   if row.stop_id is some(code) {
     stop = listed_stop(city, code) else return :unknown
+    if latest is some(call) and stop_of(city, call) == stop {
+      return if near.has(call) { :on_run(call) } else { :at_stop(stop) }
+    }
+
     visits = near.filter(call => stop_of(city, call) == stop)
     nearest =
       visits.min_by(call => (time_of(city, call) - row.tap_time).abs()) else return :at_stop(stop)
     return :on_run(nearest)
   }
 
-  run = near.first()?.run else return :unknown
-  latest = calls.last_where(call => call.run == run and time_of(city, call) <= row.tap_time + 15s)
-    else Call { run, position: 0 }
-  if near.has(latest) { :on_run(latest) } else { :unknown }
+  if latest is some(call) and near.has(call) { :on_run(call) } else { :unknown }
 }
 
 // Each card's taps. The first is on line 2 of its file, below the header.

@@ -101,10 +101,11 @@ pub fn locate(city: Network, row: TapRow) -> Boarding {
     }
   }
 
-  // A tap that names a stop is at the nearest call that fits, or else just at that stop.
+  // Any other tap that names a stop is at the nearest call that fits, or else just at that stop.
   claim if row.stop_id is not none {
     every other: Call {
-      if fits(city, row, other) {
+      if fits(city, row, other)
+          and every call: Call { call.run != other.run or not is_standing(city, row, call) } {
         result is :on_run(call)
           and (city.arrival(call).time - row.tap_time).abs()
             <= (city.arrival(other).time - row.tap_time).abs()
@@ -147,14 +148,22 @@ pub fn locate(city: Network, row: TapRow) -> Boarding {
 }
 
 // The last stop that the run had reached, or its first if it hadn't begun.
-fn call_by_time(city: Network, run: RunId, time: Moment) -> Call? {
+fn latest_call(city: Network, run: RunId, time: Moment) -> Call {
   reached = city.runs[run].arrivals.partition_point(arrival => arrival.time <= time + clock_error)
-  call = Call { run, position: if reached == 0 { 0 } else { reached - 1 } }
+  Call { run, position: if reached == 0 { 0 } else { reached - 1 } }
+}
+
+fn call_by_time(city: Network, run: RunId, time: Moment) -> Call? {
+  call = latest_call(city, run, time)
   if (city.arrival(call).time - time).abs() <= longest_stand { call } else { none }
 }
 
-// If the run loops, this is the visit that's closest in time.
+// If the run loops, this is the visit that it was making, or else the one that's closest in time.
 fn call_at_stop(city: Network, run: RunId, stop: StopId, time: Moment) -> Call? {
+  if city.arrival(latest_call(city, run, time)).stop == stop {
+    return call_by_time(city, run, time)
+  }
+
   city.calls_at(stop, time - longest_stand, time + longest_stand)
     .filter(call => call.run == run)
     .min_by(call => (city.arrival(call).time - time).abs())
