@@ -31,10 +31,13 @@ spec fn Run.is_part_of(self, whole: Run) -> Bool {
     and every arrival in @arrivals { whole.arrivals.has(arrival) }
 }
 
-// Whether the run had reached a report's stop by its time, and not over three hours before.
+// Whether the run had reached a report's stop by its time, not over three hours before, and no
+// other stop since.
 spec fn Run.covers(self, report: Arrival) -> Bool {
-  any arrival in @arrivals {
-    arrival.stop == report.stop and 0s <= report.time - arrival.time <= 3h
+  any i, arrival in @arrivals {
+    arrival.stop == report.stop
+      and 0s <= report.time - arrival.time <= 3h
+      and if @arrivals.get(i + 1) is some(next) { next.time >= report.time }
   }
 }
 
