@@ -8,6 +8,20 @@
   counted, in one ride of one journey.
 - **What separates a transfer from an errand?** SPEC.md gives no limits or file formats. Ours are in
   README.md, and haven't been checked against a survey of real riders.
+- **Is every change within one route an errand?** It is today, if the first bus went further. That
+  takes in a forced change between two branches, and a hop to a bus that's already waiting, so
+  neither is priced as a transfer. The alternative is to ask that the first bus would have got the
+  rider to their exit sooner.
+- **Can a run's id cover more than one trip without a 3-hour break?** We assume not, and don't
+  check. An id that's used again after 2 hours, or a parked bus that reports two bays in turn all
+  night, makes one long run, and a rider can get an exit on the later trip. A month-long run is
+  also about 70 times slower for each tap. A limit on a ride's length would stop the wrong exits.
+- **Can a bus stand at a stop for over 30 minutes?** Those who board after that match no run, even
+  if the bus kept reporting the stop. The alternative is a longer limit, or an option for it.
+- **How many days later can the next boarding be?** There's no limit, so a tap four months on still
+  gives the ride before it an exit. Many studies stop at the next day.
+- **Can arrivals come with a stop sequence?** Without one, equal times follow the file, which can
+  put a tap that names no stop at the wrong one of two stops (README.md).
 
 ## Rules that must always hold
 1. An inferred exit is later on the same run that the rider boarded.

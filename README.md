@@ -30,8 +30,8 @@ row for every tap, with its journey, its exit or why it has none, and the runs t
 pass, as in [example/inferred.csv](example/inferred.csv).
 
 ## Input
-Three CSV files with headers. Columns can be in any order, and other columns are ignored. Rows can be
-in any order too, unless their times are equal.
+Three CSV files in UTF-8, with headers that repeat no name. Columns can be in any order, and other
+columns are ignored. Rows can be in any order too, unless their times are equal.
 
 | File | Columns | Optional |
 |-|-|-|
@@ -39,8 +39,9 @@ in any order too, unless their times are equal.
 | Arrivals | `run_id`, `route_id`, `stop_id`, `arrival_time` | |
 | Taps | `card_id`, `tap_time`, `run_id` (may be blank) | `stop_id` |
 
-A run is one trip of one vehicle. Times need an offset, as in `2027-01-04T08:00:00-05:00`. A card's
-last ride has no next boarding, so give several days at once, with card ids that stay the same.
+A run is one trip of one vehicle. Its id can be used again after a break of over 3 hours, but any
+sooner and both trips are taken for one. Times need an offset, as in `2027-01-04T08:00:00-05:00`. A
+card's last ride has no next boarding, so give several days at once, with card ids that stay the same.
 
 **If two of a run's arrivals have the same time, list them in the order that the bus made them,**
 since the file's order is all that says which came first. Neither is ever the exit for a rider who
@@ -73,7 +74,7 @@ which ends it too, if any of these holds. Otherwise it's **a transfer.**
   exit is over three times the direct distance. If that exit is unknown, it's enough that the bus
   went on to such a stop within a walk of that beginning.
 - They boarded more than `--patience` (10m) after a connection that they let pass.
-- They left a bus that was going further, for a later one on the same route.
+- They left a bus that was going further, and boarded the same route again.
 
 An errand that fits into the wait for the first bus onward looks the same as a transfer.
 
@@ -88,7 +89,8 @@ Proved:
 - **Boardings.** A tap is only matched to an arrival that has its run id and any stop that it names,
   and is within 30 minutes. It gets the one that NOTES.md's rule gives, if there is one.
 - **Exits.** An inferred exit is later on the run that was boarded, and leaves time to walk to the
-  next boarding. A ride has an exit exactly when a plausible one exists, and none is better.
+  next boarding, by its tap and before that bus is at a later stop. A ride has an exit exactly when
+  a plausible one follows its last tap, and none is better.
 - **Journeys.** Every tap is kept under its own card, and is in exactly one of that card's journeys.
   Taps share a ride exactly when they're repeats on one run, by NOTES.md's rule. Nobody is said to
   get off a bus and straight back on.
@@ -111,6 +113,7 @@ Only tested:
   the minutes and "let pass" in the row for the rest, and the opening counts.
 - The reason that's given for an errand or an unknown exit, the order of the district pairs and of
   the buses let pass, and how ties are broken.
+- That an arrival that's listed twice changes nothing.
 - That it all fits together. For random towns and limits, the report and all three CSV tables are
   compared with a slow model that starts from the same rows. It shares the code for stops and
   distances, which test/city.py checks by another formula.
