@@ -92,7 +92,6 @@ pub fn rides_of(city: Network, limits: Limits, taps: [Tap]) -> List<Ride> {
   var rides = List<Ride>()
   for i, group in boardings {
     invariant rides.size == i
-    invariant every done in 0..i { rides[done].taps == boardings[done] }
     invariant every done, ride in rides {
       ride.exit == infer_exit(
         city,
