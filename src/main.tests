@@ -4,7 +4,7 @@ import time
 import server/scenarios { CommandResult, run_command, start_command, write_file }
 import ./model_output { Expected }
 import ./random_town { Sample, random_town }
-import ./town { stop_rows }
+import ./town { at, stop_rows }
 
 const stops: [u8] = embed "../example/stops.csv"
 const arrivals: [u8] = embed "../example/arrivals.csv"
@@ -160,6 +160,114 @@ test "all that's printed for a random town matches the model" (seed: u32) with s
     expect csv_lines("{options} --csv districts") == expected.district_lines()
     expect csv_lines("{options} --csv transfers") == expected.transfer_lines()
     expect report_lines("{options} --top {top}") == expected.report_lines(top)
+  })
+}
+
+// A road from the west that splits at `fork`. Stops c2 and n2 are a short walk from c and n.
+const fork_stops = """
+  stop_id,stop_lat,stop_lon,district
+  a,45.0000,7.0000,West
+  b,45.0000,7.0200,West
+  c,45.0000,7.0400,Center
+  c2,45.0003,7.0400,Center
+  fork,45.0000,7.0600,Center
+  n,45.0200,7.0800,North
+  n2,45.0230,7.0800,North
+  s,44.9800,7.0800,South
+  """
+
+// A run is its id, route and arrivals, as in "r 1 a@8:00 b@8:10". A rider is a card and its taps,
+// as in "ann r@8:00:10 home@17:00:10".
+fn with_fork(runs: [Str], riders: [Str], scene: fn()) {
+  var arrival_rows = List<Text>(), tap_rows = List<Text>()
+  for run in runs {
+    words = run.words().list()
+    for word in words[2..] {
+      (stop, some(clock)) = word.cut('@') else panic("not an arrival: {word}")
+      arrival_rows.push("{words[0]},{words[1]},{stop},{time.format(at(clock))}")
+    }
+  }
+
+  for rider in riders {
+    words = rider.words().list()
+    for word in words[1..] {
+      (run, some(clock)) = word.cut('@') else panic("not a tap: {word}")
+      tap_rows.push("{words[0]},{time.format(at(clock))},{run}")
+    }
+  }
+
+  scenarios.run(main, autostart: false, () => {
+    write_file("stops", fork_stops)
+    write_csv("arrivals", "run_id,route_id,stop_id,arrival_time", arrival_rows)
+    write_csv("taps", "card_id,tap_time,run_id", tap_rows)
+    scene()
+  })
+}
+
+const reused_id = ["r 1 a@8:00 b@8:10 fork@10:20 n@10:30", "home 2 n@17:00 a@17:30"]
+
+test "a rider isn't carried into a later trip that has the same id" with scenarios {
+  with_fork(reused_id, ["ann r@8:00:10 home@17:00:10"], () => {
+    expect csv_lines("--csv taps") == [
+      "2,ann,2027-01-04T08:00:10.000Z,1,1,r,a,,,too_long,unknown,,,,",
+      "3,ann,2027-01-04T17:00:10.000Z,2,1,home,n,,,last_tap,unknown,,,,",
+    ]
+    expected = """
+      1  cards
+      2  taps
+      2  rides
+      2  journeys
+      0  transfers
+      0  exits inferred
+      1  exits unknown: the card has no later tap
+      1  exits unknown: the ride would have been too long
+
+      Journeys between districts
+      From   To         Journeys  Taps
+      North  (unknown)         1     1
+      West   (unknown)         1     1
+
+      Transfers that cost riders the most time, in minutes
+      None
+
+      """
+    expect run_command("stops arrivals taps") == CommandResult { stdout: expected }
+  })
+}
+
+test "the exit is the best of those within two hours of the tap, to the second" with scenarios {
+  runs = ["r 1 a@8:00 n2@9:59:30 n@10:00:10", "home 2 n@17:00 a@17:30", "q 3 a@8:00 n@10:00:10"]
+  riders = [
+    "ann r@8:00:10 home@17:00:10",
+    "bo r@8:00:09 home@17:00:10",
+    "cy q@8:00:09 home@17:00:10",
+  ]
+  with_fork(runs, riders, () => {
+    expect csv_lines("--csv taps") == [
+      "2,ann,2027-01-04T08:00:10.000Z,1,1,r,a,n,2027-01-04T10:00:10.000Z,,stay,,,,",
+      "3,ann,2027-01-04T17:00:10.000Z,2,1,home,n,,,last_tap,unknown,,,,",
+      "4,bo,2027-01-04T08:00:09.000Z,3,1,r,a,n2,2027-01-04T09:59:30.000Z,,stay,,,,",
+      "5,bo,2027-01-04T17:00:10.000Z,4,1,home,n,,,last_tap,unknown,,,,",
+      "6,cy,2027-01-04T08:00:09.000Z,5,1,q,a,,,too_long,unknown,,,,",
+      "7,cy,2027-01-04T17:00:10.000Z,6,1,home,n,,,last_tap,unknown,,,,",
+    ]
+  })
+}
+
+test "nobody stays on a bus that reports two bays all night" with scenarios {
+  runs = [
+    "r 1 a@21:00 b@21:10 c@21:20 c2@23:30 c@26:00 c2@28:30 fork@31:00 n@31:10",
+    "home 2 n@41:00 a@41:30",
+  ]
+  riders = ["ann r@21:00:10 home@41:00:10", "bo r@21:10:10 r@31:00:10 home@41:00:10"]
+  with_fork(runs, riders, () => {
+    expect csv_lines("--csv taps") == [
+      "2,ann,2027-01-04T21:00:10.000Z,1,1,r,a,,,too_long,unknown,,,,",
+      "3,ann,2027-01-05T17:00:10.000Z,2,1,home,n,,,last_tap,unknown,,,,",
+      "4,bo,2027-01-04T21:10:10.000Z,3,1,r,b,,,too_long,unknown,,,,",
+      "5,bo,2027-01-05T07:00:10.000Z,4,1,r,fork,n,2027-01-05T07:10:00.000Z,,stay,,,,",
+      "6,bo,2027-01-05T17:00:10.000Z,5,1,home,n,,,last_tap,unknown,,,,",
+    ]
   })
 }
 
