@@ -23,6 +23,12 @@ pub fn Exit.call(self) -> Call? {
 
 // Whether the rider who made `tap` could have got off at `exit`, and gone on to make `next`.
 pub spec fn is_plausible(city: Network, limits: Limits, tap: Tap, next: Tap, exit: Call) -> Bool {
+  leads_to_next(city, limits, tap, next, exit)
+    and city.arrival(exit).time - tap.time <= limits.max_ride
+}
+
+// Whether `exit` would be plausible if a ride could be of any length.
+spec fn leads_to_next(city: Network, limits: Limits, tap: Tap, next: Tap, exit: Call) -> Bool {
   boarded = tap.call() else return false
   target = next.stop(city) else return false
   if exit.run != boarded.run or exit.position <= boarded.position { return false }
@@ -74,6 +80,9 @@ pub fn infer_exit(city: Network, limits: Limits, tap: Tap, following: Tap?) -> E
   claim if result is :at(exit) and following is some(next) {
     tap.time < city.arrival(exit).time <= next.time
   }
+
+  // Nor do they ride for longer than the limit, however long their bus keeps its id.
+  claim if result is :at(exit) { city.arrival(exit).time <= tap.time + limits.max_ride }
 
   // Nor do they get off another bus, or at a call that theirs may have made already. Only the times
   // can show that, since a position depends on the file's order where they're equal.

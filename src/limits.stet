@@ -18,6 +18,10 @@ pub data Limits {
 
   // A longer wait is a stay, such as a day at work, and neither a transfer nor a short errand.
   max_wait: Span = 1h,
+
+  // The records don't say where a trip ends, so a stop that's reached longer than this after a tap
+  // is taken to be on a later one.
+  max_ride: Span = 2h,
 }
 
 // Rounded up to a whole second, so that nobody is assumed to walk faster than the limit.

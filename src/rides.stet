@@ -45,7 +45,8 @@ spec fn is_repeat(city: Network, limits: Limits, first: Tap, second: Tap) -> Boo
   inferred = known_exit(city, limits, first, second) else return true
   match inferred {
     :at(exit) => exit.position >= again.position
-    :unknown(_) => start == again or city.stop_of(start) != city.stop_of(again)
+    :unknown(_) => second.time - first.time <= limits.max_ride
+      and (start == again or city.stop_of(start) != city.stop_of(again))
   }
 }
 
@@ -57,6 +58,14 @@ fn known_exit(city: Network, limits: Limits, tap: Tap, next: Tap) -> Exit? {
 spec fn can_board_after(exit: Exit, next: Tap) -> Bool {
   if exit is :at(off) and next.boarding is :on_run(on) {
     on.run != off.run or on.position > off.position
+  }
+}
+
+// Whether each tap, or else its bus's arrival, came within a ride's length of the tap before.
+spec fn has_no_long_gap(city: Network, limits: Limits, taps: [Tap]) -> Bool {
+  every i in 1..taps.size {
+    latest = taps[i - 1].time + limits.max_ride
+    taps[i].time <= latest or (taps[i].call() is some(call) and city.arrival(call).time <= latest)
   }
 }
 
@@ -87,6 +96,9 @@ pub fn rides_of(city: Network, limits: Limits, taps: [Tap]) -> List<Ride> {
   // Whatever counts as a repeat, nobody is said to leave a bus that they're next seen on, unless
   // it's at a later call.
   claim every i in 1..result.size { can_board_after(result[i - 1].exit, result[i].taps[0]) }
+
+  // Nor is anybody said to stay on a bus from one tap to another that's more than a ride away.
+  claim every ride in result { has_no_long_gap(city, limits, ride.taps) }
 
   boardings = group_repeats(city, limits, taps)
   var rides = List<Ride>()
@@ -122,6 +134,7 @@ pub fn rides_of(city: Network, limits: Limits, taps: [Tap]) -> List<Ride> {
 fn group_repeats(city: Network, limits: Limits, taps: [Tap]) -> List<RideTaps> {
   claim result.flat_map(group => group) == taps
   claim every group in result { is_one_boarding(city, limits, group) }
+  claim every group in result { has_no_long_gap(city, limits, group) }
   claim every i in 1..result.size {
     (last, next) = (result[i - 1][result[i - 1].size - 1], result[i][0])
     not is_repeat(city, limits, last, next)
