@@ -12,10 +12,6 @@
   takes in a forced change between two branches, and a hop to a bus that's already waiting, so
   neither is priced as a transfer. The alternative is to ask that the first bus would have got the
   rider to their exit sooner.
-- **Can a run's id cover more than one trip without a 3-hour break?** We assume not, and don't
-  check. An id that's used again after 2 hours, or a parked bus that reports two bays in turn all
-  night, makes one long run, and a rider can get an exit on the later trip. A month-long run is
-  also about 70 times slower for each tap. A limit on a ride's length would stop the wrong exits.
 - **Can a bus stand at a stop for over 30 minutes?** Those who board after that match no run, even
   if the bus kept reporting the stop. The alternative is a longer limit, or an option for it.
 - **How many days later can the next boarding be?** There's no limit, so a tap four months on still
@@ -24,7 +20,8 @@
   put a tap that names no stop at the wrong one of two stops (README.md).
 
 ## Rules that must always hold
-1. An inferred exit is later on the same run that the rider boarded.
+1. An inferred exit is later on the same run that the rider boarded, and at most `--max-ride` after
+   the ride's last tap.
 2. An inferred exit leaves time to walk to the rider's next boarding.
 3. A ride with no plausible exit stays unknown, and a ride that has one gets one.
 4. Every tap is counted in exactly one journey, and no journey mixes two cards.
@@ -47,7 +44,9 @@
   origin, and the ride before it an exit. A tap that names an unlisted stop matches nothing.
 - A card's next tap on the same run, at the same arrival or a later one, repeats the one before. On
   a loop it's a new ride if the bus has come back to the same stop, or the likeliest exit is before
-  it. A ride begins at its first tap, and its exit is inferred from its last.
+  it. It's also a new ride if it's over `--max-ride` later, and the tap before has no plausible exit.
+- A ride begins at its first tap, and its exit is inferred from its last. Every tap in it is counted,
+  whether it's for a companion or a slip.
 - The next boarding is always the card's very next ride, however many days later that is.
 - Spaces around a cell are dropped. A row of over 1 MiB is refused, as a quote that was never closed.
 - District pairs are listed by their journeys, with unknown ends last. Ties go by name, as do those

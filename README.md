@@ -40,8 +40,11 @@ columns are ignored. Rows can be in any order too, unless their times are equal.
 | Taps | `card_id`, `tap_time`, `run_id` (may be blank) | `stop_id` |
 
 A run is one trip of one vehicle. Its id can be used again after a break of over 3 hours, but any
-sooner and both trips are taken for one. Times need an offset, as in `2027-01-04T08:00:00-05:00`. A
-card's last ride has no next boarding, so give several days at once, with card ids that stay the same.
+sooner and both trips are taken for one. `--max-ride` keeps exits from going far into the later one,
+but **an id that's used again sooner than that limit can still put an exit on the wrong trip.**
+
+Times need an offset, as in `2027-01-04T08:00:00-05:00`. A card's last ride has no next boarding and
+its exit stays unknown, so give several days at once, with card ids that stay the same.
 
 **If two of a run's arrivals have the same time, list them in the order that the bus made them,**
 since the file's order is all that says which came first. Neither is ever the exit for a rider who
@@ -56,13 +59,15 @@ file that can't be read, and 3 if output was lost. Ten million taps took about 1
 Distances are straight lines. The options' defaults are in parentheses.
 
 **An exit is plausible** if the run reached it later than both the boarding stop and the tap, and it's:
+- reached at most `--max-ride` (2h) after the ride's last tap,
 - within `--max-walk` meters (800) of the next boarding,
 - closer to the next boarding than the rider was when they got on, and
 - early enough to walk there at `--walk-speed` meters a minute (70), by the next tap and by the time
   that its bus reached the following stop.
 
 Of those, it picks the one with the earliest arrival plus twice the walk, since riders would rather
-ride than walk. If there's none, the exit is unknown and the journey ends.
+ride than walk. If there's none, the exit is unknown and the journey ends. The reason given is
+`too_long` if there would have been one but for `--max-ride`.
 
 **A connection was let pass** if it reached the boarding stop before the rider's bus and by their
 tap, at least `--margin` (2m) after they could have walked there, and went on to reach their exit
@@ -89,11 +94,13 @@ Proved:
 - **Boardings.** A tap is only matched to an arrival that has its run id and any stop that it names,
   and is within 30 minutes. It gets the one that NOTES.md's rule gives, if there is one.
 - **Exits.** An inferred exit is later on the run that was boarded, and leaves time to walk to the
-  next boarding, by its tap and before that bus is at a later stop. A ride has an exit exactly when
-  a plausible one follows its last tap, and none is better.
+  next boarding, by its tap and before that bus is at a later stop. It's at most `--max-ride` after
+  the ride's last tap. A ride has an exit exactly when a plausible one follows that tap, and none is
+  better. Its reason is `too_long` exactly when only that limit left it without one.
 - **Journeys.** Every tap is kept under its own card, and is in exactly one of that card's journeys.
   Taps share a ride exactly when they're repeats on one run, by NOTES.md's rule. Nobody is said to
-  get off a bus and straight back on.
+  get off a bus and straight back on, or to stay on it between taps that are over `--max-ride` apart,
+  unless it reached the second tap's stop within that limit.
 - **Connections let pass.** A bus is noted exactly when it meets the rule above, so the rider could
   have caught it, and none is missed.
 - **Transfers.** Stays, errands and transfers are told apart by the rules above, and a journey goes
@@ -111,8 +118,8 @@ Only tested:
 - Reading the files and the options, passing each row on, measuring distances, and the exit codes.
 - Writing the report and the CSV tables, including all the rows of `--csv taps`, a transfer's names,
   the minutes and "let pass" in the row for the rest, and the opening counts.
-- The reason that's given for an errand or an unknown exit, the order of the district pairs and of
-  the buses let pass, and how ties are broken.
+- The reason that's given for an errand, the other reasons for an unknown exit, the order of the
+  district pairs and of the buses let pass, and how ties are broken.
 - That an arrival that's listed twice changes nothing.
 - That it all fits together. For random towns and limits, the report and all three CSV tables are
   compared with a slow model that starts from the same rows. It shares the code for stops and

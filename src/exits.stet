@@ -15,6 +15,7 @@ pub table Reason | meaning: Str {
   next_unplaced  | "the next tap matches no stop"
   too_far        | "no later stop leads to the next boarding"
   too_late       | "there was no time to walk to the next boarding"
+  too_long       | "the ride would have been too long"
 }
 
 pub fn Exit.call(self) -> Call? {
@@ -67,6 +68,12 @@ pub fn infer_exit(city: Network, limits: Limits, tap: Tap, following: Tap?) -> E
     every exit: Call { not is_plausible(city, limits, tap, next, exit) }
   }
 
+  // The limit on a ride's length is blamed exactly when it's all that ruled an exit out.
+  claim (result == :unknown(:too_long))
+    == (result is :unknown(_)
+      and following is some(next)
+      and any exit: Call { leads_to_next(city, limits, tap, next, exit) })
+
   // No plausible exit is better than the one that's picked.
   claim if result is :at(exit) and following is some(next) and next.stop(city) is some(target) {
     every other: Call {
@@ -116,7 +123,7 @@ pub fn infer_exit(city: Network, limits: Limits, tap: Tap, following: Tap?) -> E
   for position in boarded.position + 1..arrivals.size {
     invariant if best is none {
       every exit: Call {
-        exit.position >= position or not is_plausible(city, limits, tap, next, exit)
+        exit.position >= position or not leads_to_next(city, limits, tap, next, exit)
       }
     }
 
@@ -142,6 +149,12 @@ pub fn infer_exit(city: Network, limits: Limits, tap: Tap, following: Tap?) -> E
     if arrival.time + walk > deadline {
       reason = :too_late
       continue
+    }
+
+    // The run's later arrivals are past the limit too.
+    if arrival.time - tap.time > limits.max_ride {
+      reason = :too_long
+      break
     }
 
     // The nearest stop isn't the likeliest if the bus takes a long way round to it.

@@ -77,6 +77,17 @@ test "the walk has a limit" {
   expect exit_from(east, "E1@8:00", "X@17:00 c3", Limits { max_walk: 999 }) == "too_far"
 }
 
+test "a ride is only called too long if it would otherwise have had an exit" {
+  slow = "E1 a1@8:00 c1@10:00 d1@10:30 d1x@11:30"
+  expect exit_from(slow, "E1@8:00", "X@17:00 e1") == "too_long"
+  expect exit_from(slow, "E1@8:00", "X@17:00 h1") == "too_far"
+  expect exit_from(slow, "E1@8:00", "X@10:31 e1") == "too_late"
+
+  // Another stop, before it or after it, leaves no time for the walk.
+  expect exit_from(slow, "E1@8:00", "X@10:40 e1") == "too_long"
+  expect exit_from("E1 a1@8:00 d1@9:59 e1@10:01", "E1@8:00", "X@10:02 e1") == "too_long"
+}
+
 test "with nothing to go by, the exit stays unknown" {
   expect exit_from(east, "X@8:00 a1", "X@17:00 c1") == "no_run"
   expect exit_from(east, "E1@8:00", none) == "last_tap"

@@ -24,6 +24,7 @@ data Options {
   top: Size = 20,  // the most rows in each of the report's tables
   max_walk: Meters = usual.max_walk,  // the longest walk to the next boarding, in a straight line
   walk_speed: MetersPerMinute = usual.walk_speed,  // meters a minute, in a straight line
+  max_ride: Span = usual.max_ride,  // the longest time from a ride's last tap to its exit
   max_wait: Span = usual.max_wait,  // the longest wait that can be a transfer
   margin: Span = usual.margin,  // the time to spare that a rider needs to catch a bus
   patience: Span = usual.patience,  // how long a transfer can go on after a bus is let pass
@@ -37,6 +38,7 @@ Options is cli.Cli {
   top as "--top N",
   max_walk as "--max-walk METERS",
   walk_speed as "--walk-speed METERS",
+  max_ride as "--max-ride TIME",
   max_wait as "--max-wait TIME",
   margin as "--margin TIME",
   patience as "--patience TIME"
@@ -46,6 +48,7 @@ fn Options.limits(self) -> Limits {
   Limits {
     max_walk: @max_walk,
     walk_speed: @walk_speed,
+    max_ride: @max_ride,
     max_wait: @max_wait,
     margin: @margin,
     patience: @patience,

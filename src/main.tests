@@ -139,7 +139,7 @@ fn write_town(sample: Sample) -> Text {
 
   limits = sample.limits
   "--max-walk {limits.max_walk} --walk-speed {limits.walk_speed} --max-wait {limits.max_wait}"
-    + " --margin {limits.margin} --patience {limits.patience}"
+    + " --margin {limits.margin} --patience {limits.patience} --max-ride {limits.max_ride}"
 }
 
 // The lines below the header.
@@ -232,6 +232,17 @@ test "a rider isn't carried into a later trip that has the same id" with scenari
 
       """
     expect run_command("stops arrivals taps") == CommandResult { stdout: expected }
+  })
+}
+
+test "--max-ride allows a longer ride, and has to be a time" with scenarios {
+  with_fork(reused_id, ["ann r@8:00:10 home@17:00:10"], () => {
+    expect csv_lines("--csv taps --max-ride 3h") == [
+      "2,ann,2027-01-04T08:00:10.000Z,1,1,r,a,n,2027-01-04T10:30:00.000Z,,stay,,,,",
+      "3,ann,2027-01-04T17:00:10.000Z,2,1,home,n,,,last_tap,unknown,,,,",
+    ]
+    result = run_command("stops arrivals taps --max-ride {each("soon", "-1s")}")
+    expect result.exit_code == 2 and result.stdout == "" and result.stderr.contains("--max-ride")
   })
 }
 
@@ -340,7 +351,7 @@ test "the ends of the calendar and of each limit are handled" with scenarios {
     )
     write_file("far", "card_id,tap_time,run_id\nann,{last},b\nann,{first},a\n")
     limits = "--max-walk 13000000 --walk-speed {Int.max_value()} --max-wait 100000000h"
-    result = run_command("stops runs far --csv taps {limits}")
+    result = run_command("stops runs far --csv taps {limits} --max-ride 100000000h")
     expect result.exit_code == 0
       and result.stdout.contains(",market,0000-01-01T00:10:00.000Z,,transfer,")
   })

@@ -132,8 +132,11 @@ fn model_exit(city: Network, limits: Limits, tap: Tap, following: Tap?) -> Exit 
     ready <= next.time and onward.all(later => ready <= time_of(city, later))
   })
 
-  best = in_time.min_by(call => time_of(city, call) + walk(city, limits, call, target) * 2)
-  if best is some(exit) { :at(exit) } else { :unknown(:too_late) }
+  if in_time.is_empty() { return :unknown(:too_late) }
+
+  plausible = in_time.filter(call => time_of(city, call) <= tap.time + limits.max_ride)
+  best = plausible.min_by(call => time_of(city, call) + walk(city, limits, call, target) * 2)
+  if best is some(exit) { :at(exit) } else { :unknown(:too_long) }
 }
 
 fn model_passed(city: Network, from: Moment, next: Tap, boarded: Call, exit: Call?) -> List<Call> {
@@ -195,8 +198,10 @@ fn model_is_repeat(city: Network, limits: Limits, tap: Tap, next: Tap) -> Bool {
   :on_run(first) = tap.boarding else return false
   :on_run(second) = next.boarding else return false
   ahead = later_calls(city, first).filter(call => stop_of(city, call) != stop_of(city, first))
-  has_left =
-    model_exit(city, limits, tap, next) is :at(exit) and later_calls(city, exit).has(second)
+  inferred = model_exit(city, limits, tap, next)
+  if next.time > tap.time + limits.max_ride and inferred is :unknown(_) { return false }
+
+  has_left = inferred is :at(exit) and later_calls(city, exit).has(second)
   second == first or (ahead.has(second) and not has_left)
 }
 
@@ -271,7 +276,7 @@ test "journeys match the model, in towns that have every kind of exit and link" 
     }
   }
 
-  exits = ["exit", "no_run", "last_tap", "next_unplaced", "too_far", "too_late"]
+  exits = ["exit", "no_run", "last_tap", "next_unplaced", "too_far", "too_late", "too_long"]
   links = ["first_bus", "later_bus", "turned_back", "let_pass", "same_route", "stay", "unknown"]
   expect kinds == Set.of((exits[..] + links).map(kind => copy kind))
 }

@@ -39,6 +39,7 @@ fn random_limits(edit rng: Rng) -> Limits {
     margin: pick(edit rng, [0s, 1m, 5m]),
     patience: pick(edit rng, [0s, 3m, 2h]),
     max_wait: pick(edit rng, [0s, 20m, 1h, 48h]),
+    max_ride: pick(edit rng, [0s, 4m, 40m, 3h, 48h]),
   }
 }
 

@@ -156,7 +156,8 @@ fn group_repeats(city: Network, limits: Limits, taps: [Tap]) -> List<RideTaps> {
 }
 
 // A companion's fare may be paid a few stops on. But a run that loops can come back to a rider who
-// has left it, at the stop where they boarded or near one where they could have got off.
+// has left it, at the stop where they boarded or near one where they could have got off. And
+// a tap that's more than a ride's length later may be on another trip with the same id.
 fn stayed_aboard(city: Network, limits: Limits, tap: Tap, next: Tap) -> Bool {
   claim result == is_repeat(city, limits, tap, next)
 
@@ -166,6 +167,7 @@ fn stayed_aboard(city: Network, limits: Limits, tap: Tap, next: Tap) -> Bool {
 
   match infer_exit(city, limits, tap, next) {
     :at(exit) => exit.position >= again.position
-    :unknown(_) => again == start or city.arrival(again).stop != city.arrival(start).stop
+    :unknown(_) => next.time - tap.time <= limits.max_ride
+      and (again == start or city.arrival(again).stop != city.arrival(start).stop)
   }
 }

@@ -1,9 +1,14 @@
 import ./town { tap_at, town }
 
 // Each ride's number of taps, and its exit.
-fn described(taps: [Str]) -> List<Text> {
-  city = town(["E1 a1@8:00 b1@8:02 c1@8:04", "W1 c1x@17:00 b1x@17:02 a1x@17:04"])
-  rides_of(city, Limits {}, taps.map(tap => tap_at(city, tap))).map(ride => match ride.exit {
+fn described(taps: [Str], limits: Limits = Limits {}) -> List<Text> {
+  city = town([
+    "E1 a1@8:00 b1@8:02 c1@8:04",
+    "W1 c1x@17:00 b1x@17:02 a1x@17:04",
+    "L1 a1@8:00 e1@9:50 h1@10:10 c1@11:30",
+  ])
+
+  rides_of(city, limits, taps.map(tap => tap_at(city, tap))).map(ride => match ride.exit {
     :at(call) => "{ride.taps.size} {city.stops.all[city.arrival(call).stop].code}"
     :unknown(reason) => "{ride.taps.size} {reason}"
   })
@@ -17,6 +22,22 @@ test "each ride's exit comes from the ride after it" {
 
 test "taps on one bus at one stop are one ride" {
   expect described(["E1@8:00", "E1@8:00:05", "W1@17:00", "W1@17:00"]) == ["2 c1", "2 last_tap"]
+}
+
+test "a ride's length counts from its last tap" {
+  expect described(["L1@8:00", "W1@17:00"]) == ["1 too_long", "1 last_tap"]
+  expect described(["L1@8:00", "L1@9:50", "W1@17:00"]) == ["2 c1", "1 last_tap"]
+}
+
+test "taps that are more than a ride apart are two rides, if the first has no exit" {
+  expect described(["L1@8:10", "L1@10:10"]) == ["2 last_tap"]
+  expect described(["L1@8:09:59", "L1@10:10"]) == ["1 too_long", "1 last_tap"]
+  expect described(["L1@8:00", "L1@10:05"]) == ["2 last_tap"]
+
+  // That goes for taps at one arrival too.
+  short = Limits { max_ride: 10m }
+  expect described(["L1@8:00", "L1@8:10"], short) == ["2 last_tap"]
+  expect described(["L1@8:00", "L1@8:10:01"], short) == ["1 too_far", "1 last_tap"]
 }
 
 test "taps that match no run aren't taken for repeats, or skipped" {
