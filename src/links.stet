@@ -1,7 +1,7 @@
 // Tells a transfer from a short errand.
 import ./connections { Connection, connect }
 import ./limits { Limits }
-import ./network { Network }
+import ./network { Call, Network }
 import ./rides { Ride }
 import ./stops { StopId }
 
@@ -51,7 +51,12 @@ spec fn is_errand(
     or (any each in earlier { goes_back(city, limits, each, next) })
     or not is_prompt(city, limits, connection, next.taps[0].time)
     or (left.route == city.runs[connection.boarding.run].route
-      and connection.exit.position < left.arrivals.size - 1)
+      and connection.exit.position < left.arrivals.size - 1
+      and if next.exit is :at(end) {
+        any arrival in left.arrivals {
+          city.stops.meters_between(arrival.stop, city.arrival(end).stop) <= limits.max_walk
+        }
+      })
 }
 
 spec fn goes_back(city: Network, limits: Limits, ride: Ride, next: Ride) -> Bool {
@@ -86,6 +91,17 @@ pub fn link(city: Network, limits: Limits, earlier: [Ride], ride: Ride, next: Ri
   // A long wait, or one that went on well after a useful bus had come, is never a transfer's cost.
   claim if result is :transfer(connection) {
     is_prompt(city, limits, connection, next.taps[0].time)
+  }
+
+  // Nobody is held to have left their own route if their first bus was never within a walk of where
+  // they were going.
+  claim if result is :errand(_, :same_route) and ride.exit is :at(off) and next.exit is :at(end) {
+    any call: Call {
+      city.has(call)
+        and call.run == off.run
+        and city.stops.meters_between(city.arrival(call).stop, city.arrival(end).stop)
+          <= limits.max_walk
+    }
   }
 
   connection = match connect(city, limits, ride, next) {
