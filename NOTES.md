@@ -8,10 +8,6 @@
   counted, in one ride of one journey.
 - **What separates a transfer from an errand?** SPEC.md gives no limits or file formats. Ours are in
   README.md, and haven't been checked against a survey of real riders.
-- **Is every change within one route an errand?** It is today, if the first bus went further. That
-  takes in a forced change between two branches, and a hop to a bus that's already waiting, so
-  neither is priced as a transfer. The alternative is to ask that the first bus would have got the
-  rider to their exit sooner.
 - **Can a bus stand at a stop for over 30 minutes?** Those who board after that match no run, even
   if the bus kept reporting the stop. The alternative is a longer limit, or an option for it.
 - **How many days later can the next boarding be?** There's no limit, so a tap four months on still
@@ -28,6 +24,8 @@
 5. The district totals add up to all the journeys and all the taps, unknown ones included.
 6. Time spent on an errand is never reported as the cost of a transfer.
 7. A rider is only said to have let a connection pass if they could have caught it.
+8. A change within a route isn't called an errand just for that, when it took the rider more than a
+   walk from everywhere that their first bus stopped.
 
 ## Other rules
 - A run's arrivals are ordered by time, and equal times keep the file's order. So do a card's taps.

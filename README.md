@@ -79,7 +79,9 @@ which ends it too, if any of these holds. Otherwise it's **a transfer.**
   exit is over three times the direct distance. If that exit is unknown, it's enough that the bus
   went on to such a stop within a walk of that beginning.
 - They boarded more than `--patience` (10m) after a connection that they let pass.
-- They left a bus that was going further, and boarded the same route again.
+- They left a bus that was going further, and boarded the same route again. That isn't a sign if the
+  next ride's exit is known, and is over `--max-walk` from every stop of the run that they left,
+  earlier or later, as when they change to another branch.
 
 An errand that fits into the wait for the first bus onward looks the same as a transfer.
 
@@ -104,7 +106,9 @@ Proved:
 - **Connections let pass.** A bus is noted exactly when it meets the rule above, so the rider could
   have caught it, and none is missed.
 - **Transfers.** Stays, errands and transfers are told apart by the rules above, and a journey goes
-  on only through transfers. A transfer's walk and wait run from its exit to the next tap.
+  on only through transfers. A transfer's walk and wait run from its exit to the next tap. The same
+  route is never given as the sign of an errand when the next exit is known, and is over a walk from
+  every stop of the first run.
 - **District totals.** Every journey and its taps are counted once, under the districts of its first
   tap and its last exit. The ranking has one row for each pair, and the report's rows add up to all
   the journeys and taps, whatever `--top` is.
@@ -118,8 +122,8 @@ Only tested:
 - Reading the files and the options, passing each row on, measuring distances, and the exit codes.
 - Writing the report and the CSV tables, including all the rows of `--csv taps`, a transfer's names,
   the minutes and "let pass" in the row for the rest, and the opening counts.
-- The reason that's given for an errand, the other reasons for an unknown exit, the order of the
-  district pairs and of the buses let pass, and how ties are broken.
+- Apart from the two cases above, the reason that's given for an errand or an unknown exit.
+- The order of the district pairs and of the buses let pass, and how ties are broken.
 - That an arrival that's listed twice changes nothing.
 - That it all fits together. For random towns and limits, the report and all three CSV tables are
   compared with a slow model that starts from the same rows. It shares the code for stops and

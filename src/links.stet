@@ -1,7 +1,7 @@
 // Tells a transfer from a short errand.
 import ./connections { Connection, connect }
 import ./limits { Limits }
-import ./network { Call, Network }
+import ./network { Network }
 import ./rides { Ride }
 import ./stops { StopId }
 
@@ -96,11 +96,8 @@ pub fn link(city: Network, limits: Limits, earlier: [Ride], ride: Ride, next: Ri
   // Nobody is held to have left their own route if their first bus was never within a walk of where
   // they were going.
   claim if result is :errand(_, :same_route) and ride.exit is :at(off) and next.exit is :at(end) {
-    any call: Call {
-      city.has(call)
-        and call.run == off.run
-        and city.stops.meters_between(city.arrival(call).stop, city.arrival(end).stop)
-          <= limits.max_walk
+    any arrival in city.runs[off.run].arrivals {
+      city.stops.meters_between(arrival.stop, city.arrival(end).stop) <= limits.max_walk
     }
   }
 
@@ -115,7 +112,7 @@ pub fn link(city: Network, limits: Limits, earlier: [Ride], ride: Ride, next: Ri
     :errand(connection, :turned_back)
   } else if lingered(city, limits, connection, next.first_tap().time) {
     :errand(connection, :let_pass)
-  } else if left_own_route(city, connection) {
+  } else if left_own_route(city, limits, connection, next) {
     :errand(connection, :same_route)
   } else {
     :transfer(connection)
@@ -131,10 +128,16 @@ fn lingered(city: Network, limits: Limits, connection: Connection, tapped: Momen
   connection.passed.any(call => tapped - city.arrival(call).time > limits.patience)
 }
 
-// If the first bus went no further, the rider had to change.
-fn left_own_route(city: Network, connection: Connection) -> Bool {
-  city.route(connection.exit) == city.route(connection.boarding)
-    and not city.arrivals_after(connection.exit).is_empty()
+// The rider had to change if the first bus went no further, or if they were bound for another
+// branch, which it never came near.
+fn left_own_route(city: Network, limits: Limits, connection: Connection, next: Ride) -> Bool {
+  if city.route(connection.exit) != city.route(connection.boarding) { return false }
+  if city.arrivals_after(connection.exit).is_empty() { return false }
+
+  end = next.exit.call() else return true
+  city.runs[connection.exit.run].arrivals.any(arrival => {
+    city.stops.meters_between(arrival.stop, city.arrival(end).stop) <= limits.max_walk
+  })
 }
 
 // Whether `next` heads back to where `ride` began. If its exit is unknown, as on a card's last

@@ -4,10 +4,10 @@ import ./town { tap_at, town }
 const east = "E1 a1@8:00 c1@8:04 e1@8:08 g1@8:12"
 
 // What the rider did after each ride but the last. All the rides are taken as one journey.
-fn links(runs: [Str], taps: [Str]) -> List<Text> {
+fn links(runs: [Str], taps: [Str], limits: Limits = Limits {}) -> List<Text> {
   city = town(runs)
-  all = rides_of(city, Limits {}, taps.map(tap => tap_at(city, tap)))
-  List.filled_by(all.size - 1, i => match link(city, Limits {}, all[..i], all[i], all[i + 1]) {
+  all = rides_of(city, limits, taps.map(tap => tap_at(city, tap)))
+  List.filled_by(all.size - 1, i => match link(city, limits, all[..i], all[i], all[i + 1]) {
     :transfer(connection) => "transfer {connection.passed.size}"
     :errand(_, sign) => "{sign}"
     :stay => "stay"
@@ -55,6 +55,28 @@ test "going on along the same route is an errand, unless the first bus ended the
   later = "E2 a1@8:10 e1@8:18 g1@8:22"
   expect links([east, later], ["E1@8:00", "E2@8:18"]) == ["same_route"]
   expect links(["E1 a1@8:00 e1@8:08", later], ["E1@8:00", "E2@8:18"]) == ["transfer 0"]
+}
+
+test "another branch is one whose exit is over a walk from the first bus, to the meter" {
+  runs = [east, "E2 e1@8:18 g2@8:22"]
+  taps = ["E1@8:00", "E2@8:18", "X@17:00 g2"]
+  expect links(runs, taps, Limits { max_walk: 500 }) == ["same_route", "unknown"]
+  expect links(runs, taps, Limits { max_walk: 499 }) == ["transfer 0", "unknown"]
+}
+
+test "a stop that the first bus made before the rider boarded counts too" {
+  branch = "E2 e1@8:18 e5@8:28"
+  taps = ["E1@8:00", "E2@8:18", "X@17:00 e5"]
+  expect links([east, branch], taps) == ["transfer 0", "unknown"]
+  expect links([east, "E1 e5x@7:40", branch], taps) == ["same_route", "unknown"]
+}
+
+test "a change to another branch can still be a stay, or show another sign of an errand" {
+  runs = [east, "E2 e1@8:18 e5@8:28", "E3 e1@8:29 e5@8:39", "E4 e1@9:09 e5@9:19"]
+  expect links(runs, ["E1@8:00", "E3@8:29", "X@17:00 e5"]) == ["let_pass", "unknown"]
+  expect links(runs, ["E1@8:00", "E4@9:09", "X@17:00 e5"]) == ["stay", "unknown"]
+  expect links([east, "E2 e1@8:18 a3@8:28"], ["E1@8:00", "E2@8:18", "X@17:00 a3"])
+    == ["turned_back", "unknown"]
 }
 
 test "nothing is linked without an exit and a run" {

@@ -183,11 +183,16 @@ fn model_link(city: Network, limits: Limits, starts: [StopId], exit: Call, onwar
   }
 
   same_route = city.runs[exit.run].route == city.runs[boarded.run].route
+  first_bus = all_calls(city).filter(call => call.run == exit.run)
+  other_branch = next_exit is some(end) and first_bus.all(call => {
+    city.stops.meters_between(stop_of(city, call), stop_of(city, end)) > limits.max_walk
+  })
+
   if turned_back {
     :errand(connection, :turned_back)
   } else if passed.size > 0 and next.time > time_of(city, passed[0]) + limits.patience {
     :errand(connection, :let_pass)
-  } else if same_route and later_calls(city, exit).size > 0 {
+  } else if same_route and later_calls(city, exit).size > 0 and not other_branch {
     :errand(connection, :same_route)
   } else {
     :transfer(connection)
@@ -248,9 +253,12 @@ pub fn checked_network(sample: Sample) -> Network {
   city
 }
 
-fn kinds_of(leg: Leg) -> List<Text> {
+fn kinds_of(city: Network, leg: Leg) -> List<Text> {
   exit = if leg.ride.exit is :unknown(reason) { reason.name } else { "exit" }
   then = match leg.then {
+    :transfer(connection)
+      if city.route(connection.exit) == city.route(connection.boarding)
+        and later_calls(city, connection.exit).size > 0 => "branch"
     :transfer(connection) => if connection.passed.is_empty() { "first_bus" } else { "later_bus" }
     :errand(_, sign) => sign.name
     :stay => "stay"
@@ -272,11 +280,12 @@ test "journeys match the model, in towns that have every kind of exit and link" 
     for _, taps in cards.taps {
       journeys = journeys_of(city, sample.limits, taps).map(journey => copy journey.legs)
       expect journeys == model_journeys(city, sample.limits, taps)
-      for legs in journeys { kinds.extend(legs.flat_map(leg => kinds_of(leg))) }
+      for legs in journeys { kinds.extend(legs.flat_map(leg => kinds_of(city, leg))) }
     }
   }
 
   exits = ["exit", "no_run", "last_tap", "next_unplaced", "too_far", "too_late", "too_long"]
-  links = ["first_bus", "later_bus", "turned_back", "let_pass", "same_route", "stay", "unknown"]
-  expect kinds == Set.of((exits[..] + links).map(kind => copy kind))
+  transfers = ["first_bus", "later_bus", "branch"]
+  ends = ["turned_back", "let_pass", "same_route", "stay", "unknown"]
+  expect kinds == Set.of((exits[..] + transfers + ends).map(kind => copy kind))
 }
