@@ -1,19 +1,11 @@
 # Notes
 
 ## Open questions
-- **Should a card's last ride be assumed to go back to where the day began?** Many studies assume
-  so. SPEC.md estimates each exit from the next boarding, and that ride has none, so it stays
-  unknown. With several days of taps, the next morning's boarding gives the evening's exit.
-- **Is a second tap on the same bus a companion or a slip?** The taps can't say. Both taps are
-  counted, in one ride of one journey.
-- **What separates a transfer from an errand?** SPEC.md gives no limits or file formats. Ours are in
-  README.md, and haven't been checked against a survey of real riders.
-- **Can a bus stand at a stop for over 30 minutes?** Those who board after that match no run, even
-  if the bus kept reporting the stop. The alternative is a longer limit, or an option for it.
-- **How many days later can the next boarding be?** There's no limit, so a tap four months on still
-  gives the ride before it an exit. Many studies stop at the next day.
-- **Can arrivals come with a stop sequence?** Without one, equal times follow the file, which can
-  put a tap that names no stop at the wrong one of two stops (README.md).
+- **Should `--max-ride` limit the signs of an errand too?** It only limits exits and repeats. The
+  signs look at a whole run, so a later trip under the same id can turn a transfer into an errand:
+  when the next exit is unknown and that trip comes back to the rider's start, when it makes a bus
+  that had ended seem to go further, or when it serves the branch that the rider changed to. The
+  alternative is to look only at the stops within `--max-ride` of the rider's tap.
 
 ## Rules that must always hold
 1. An inferred exit is later on the same run that the rider boarded, and at most `--max-ride` after
@@ -37,7 +29,8 @@
 - A tap with no stop is at the last stop that its run had reached, allowing 15 seconds for a slow
   clock, or at the first if the run hadn't begun. So is a tap that names that stop. One that names
   another is at the run's visit there that's nearest in time. Either way, the arrival has to be
-  within 30 minutes of the tap.
+  within 30 minutes of the tap. So those who board a bus that has stood for longer match no run, even
+  if it kept reporting the stop.
 - A tap that matches no run is a journey of its own. If it names a listed stop, that gives it an
   origin, and the ride before it an exit. A tap that names an unlisted stop matches nothing.
 - A card's next tap on the same run, at the same arrival or a later one, repeats the one before. On

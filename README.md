@@ -41,22 +41,25 @@ columns are ignored. Rows can be in any order too, unless their times are equal.
 
 A run is one trip of one vehicle. Its id can be used again after a break of over 3 hours, but any
 sooner and both trips are taken for one. `--max-ride` keeps exits from going far into the later one,
-but **an id that's used again sooner than that limit can still put an exit on the wrong trip.**
+but **an id that's used again sooner than that limit can still put an exit on the wrong trip.** The
+signs of an errand look at both trips, whatever the limit. An id that's in use for weeks with no
+break also makes its taps much slower to work out.
 
 Times need an offset, as in `2027-01-04T08:00:00-05:00`. A card's last ride has no next boarding and
 its exit stays unknown, so give several days at once, with card ids that stay the same.
 
 **If two of a run's arrivals have the same time, list them in the order that the bus made them,**
-since the file's order is all that says which came first. Neither is ever the exit for a rider who
-boarded at the other. But a tap at that time that names no stop is put at the one listed last, and
-the order can decide where a bus ended or whether it was let pass. A card's taps with the same time
-also keep the file's order.
+since no stop sequence is read, and the file's order is all that says which came first. Neither is
+ever the exit for a rider who boarded at the other. But a tap at that time that names no stop is put
+at the one listed last, and the order can decide where a bus ended or whether it was let pass. A
+card's taps with the same time also keep the file's order.
 
 The exit code is 1 for a row that can't be used, with its file and line, 2 for a wrong option or a
 file that can't be read, and 3 if output was lost. Ten million taps took about 14 s and 500 MB.
 
 ## How it decides
-Distances are straight lines. The options' defaults are in parentheses.
+Distances are straight lines. The options' defaults are in parentheses. They haven't been checked
+against a survey of real riders.
 
 **An exit is plausible** if the run reached it later than both the boarding stop and the tap, and it's:
 - reached at most `--max-ride` (2h) after the ride's last tap,
