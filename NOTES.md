@@ -1,11 +1,10 @@
 # Notes
 
 ## Open questions
-- **Should `--max-ride` limit the signs of an errand too?** It only limits exits and repeats. The
-  signs look at a whole run, so a later trip under the same id can turn a transfer into an errand:
-  when the next exit is unknown and that trip comes back to the rider's start, when it makes a bus
-  that had ended seem to go further, or when it serves the branch that the rider changed to. The
-  alternative is to look only at the stops within `--max-ride` of the rider's tap.
+- **Should `--csv transfers` show fractions of a second?** Periods' transfer times add up exactly,
+  but a row is rounded down to a second as it's written. So if the files' times have fractions, the
+  written times can fall short of the whole's, by under a second for each period. Showing fractions,
+  or rounding each transfer first, would close that gap, but change the table with no period too.
 
 ## Rules that must always hold
 1. An inferred exit is later on the same run that the rider boarded, and at most `--max-ride` after
@@ -18,6 +17,12 @@
 7. A rider is only said to have let a connection pass if they could have caught it.
 8. A change within a route isn't called an errand just for that, when it took the rider more than a
    walk from everywhere that their first bus stopped.
+9. A period never changes or splits a journey. Periods that between them cover all time once add up
+   to the whole, in journeys, taps and transfer time, row by row.
+10. An estimate neither makes nor loses a journey: each origin's estimates add up to exactly its
+    journeys.
+11. A known pair's estimate is never below its own journeys, and is less than one away from those
+    plus its exact share.
 
 ## Other rules
 - A run's arrivals are ordered by time, and equal times keep the file's order. So do a card's taps.
@@ -48,3 +53,10 @@
 - A time that's outside the years 0 to 9999 in UTC is written as the nearest end of that range.
 - In `--csv taps`, `line` is the tap's line in its file, and `ride` counts within the journey. A ride
   with repeated taps has its exit on the last, and `repeat` in the `then` column of the others.
+- A period goes by what the zone's clocks showed at the tap. So an hour that they repeat is in it
+  both times, and one that they skip has no taps.
+- `--hours` takes no notice of the service day. `--days sat --hours 22:00-04:30` has Saturday's
+  04:00 to 04:30, and its 22:00 to Sunday's 04:00.
+- A wrong `--zone` or `--day-start` is refused even with no period. The names of zones and days are
+  case-sensitive, and a day that's listed twice counts once.
+- `--estimate` is allowed with `--csv taps` and `--csv transfers`, and changes nothing there.
