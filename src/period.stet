@@ -1,0 +1,110 @@
+// The dates, days and hours that totals are asked for, as a time zone's clocks show them.
+import time { Date }
+import zone { Zone }
+
+const minutes_per_day = 24 * 60
+
+pub type MinuteOfDay = Int where 0 <= it < minutes_per_day
+pub data ClockTime { minutes: MinuteOfDay }
+
+// Both ends are included.
+pub data Dates { first: Date, last: Date } where first <= last
+
+pub type Day = mon | tue | wed | thu | fri | sat | sun
+pub data Days { chosen: List<Day> }
+
+// The end isn't included. If it's before the start, the hours run over midnight.
+pub data Hours { start: ClockTime, end: ClockTime } where start != end
+
+pub data Period { zone: Zone, day_start: ClockTime, dates: Dates?, days: Days?, hours: Hours? }
+
+// This counts days by number, since a tap's service day can be outside the years that a Date holds.
+pub fn Period.has(self, moment: Moment) -> Bool {
+  local_minutes = (moment.seconds() + @zone.offset_at(moment).seconds).floor_div(60)
+  clock = ClockTime { minutes: local_minutes.floor_mod(minutes_per_day) }
+  service_day = (local_minutes - @day_start.minutes).floor_div(minutes_per_day)
+  if @dates is some(dates) and not dates.has(service_day) { return false }
+  if @days is some(days) and not days.has(service_day) { return false }
+  if @hours is some(hours) and not hours.has(clock) { return false }
+
+  true
+}
+
+fn Dates.has(self, day_number: Int) -> Bool {
+  @first.day_number() <= day_number <= @last.day_number()
+}
+
+// Day 0, the first of 1970, was a Thursday.
+fn Days.has(self, day_number: Int) -> Bool {
+  @chosen.any(day => Int(day) == (day_number + Int(Day.thu)).floor_mod(7))
+}
+
+fn Hours.has(self, clock: ClockTime) -> Bool {
+  if @start.minutes < @end.minutes {
+    @start.minutes <= clock.minutes < @end.minutes
+  } else {
+    clock.minutes >= @start.minutes or clock.minutes < @end.minutes
+  }
+}
+
+pub ClockTime is Shown {
+  fn text(self) -> Text {
+    "{(@minutes / 60).zero_pad(2)}:{(@minutes % 60).zero_pad(2)}"
+  }
+}
+
+pub ClockTime is FromText {
+  misfit = "must be HH:MM, from 00:00 to 23:59"
+
+  fn read(text: Str) -> ClockTime? {
+    if text.size != "HH:MM".size { return none }
+
+    clock = try time.TimeOfDay.parse(text)
+    ClockTime { minutes: clock.hour * 60 + clock.minute }
+  }
+}
+
+pub Dates is Shown {
+  fn text(self) -> Text { "{@first}..{@last}" }
+}
+
+pub Dates is FromText {
+  misfit = "must be a real date, or two with the earlier first, as in 2027-01-04..2027-01-08"
+
+  fn read(text: Str) -> Dates? {
+    (start, end) = text.cut_text("..")
+    first = try Date.parse(start)
+    last = try Date.parse(end else start)
+    if first <= last { Dates { first, last } } else { none }
+  }
+}
+
+pub Days is Shown {
+  fn text(self) -> Text { @chosen.map(day => day.name).join(",") }
+}
+
+pub Days is FromText {
+  misfit = "must be any of mon, tue, wed, thu, fri, sat and sun, as in sat,sun"
+
+  fn read(text: Str) -> Days? {
+    var chosen = List<Day>()
+    for name in text.split(',') { chosen.push(try Day.from_name(name)) }
+
+    Days { chosen }
+  }
+}
+
+pub Hours is Shown {
+  fn text(self) -> Text { "{@start}-{@end}" }
+}
+
+pub Hours is FromText {
+  misfit = "must be HH:MM-HH:MM, with two different times from 00:00 to 23:59"
+
+  fn read(text: Str) -> Hours? {
+    (from, to) = text.cut('-')
+    start = try ClockTime.read(from)
+    end = try ClockTime.read(try to)
+    if start != end { Hours { start, end } } else { none }
+  }
+}
