@@ -7,6 +7,11 @@ import ./stops { StopId }
 pub data Pair { from: Text?, to: Text? }
 pub data Flow { journeys: Int = 0, taps: Int = 0 }
 
+pub fn Flow.add(edit self, journey: Journey) {
+  @journeys += 1
+  @taps += journey.tap_count()
+}
+
 pub type Flows { pub readonly by_pair: Map<Pair, Flow> = Map() }
 
 pub fn Flows.new() -> Flows {
@@ -81,9 +86,7 @@ pub fn Flows.add(edit self, city: Network, journey: Journey) {
     to: district(city, journey.destination(city)),
   }
 
-  edit flow = @by_pair.get_or_insert(pair, Flow {})
-  flow.journeys += 1
-  flow.taps += journey.tap_count()
+  @by_pair.get_or_insert(pair, Flow {}).add(journey)
 }
 
 fn district(city: Network, stop: StopId?) -> Text? { city.stops.all[try stop].district }

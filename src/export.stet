@@ -8,6 +8,7 @@ import ./districts { Flows }
 import ./journeys { Leg, journeys_of }
 import ./limits { Limits }
 import ./network { Network }
+import ./period { Period }
 import ./stops { StopId }
 import ./taps { Cards, Tap }
 import ./transfers { Costs }
@@ -83,13 +84,22 @@ pub fn transfers(city: Network, costs: Costs) -> Text {
   out.take_text()
 }
 
-// Writes a row for every tap, a card at a time, since there may be millions.
-pub fn each_tap(city: Network, limits: Limits, cards: Cards, add: fn([u8]) fails io.Error) {
+// Writes a row for every tap of the period's journeys, a card at a time, since there may be
+// millions. The other journeys are numbered too, so that a row is the same in any period.
+pub fn each_tap(
+  city: Network,
+  limits: Limits,
+  cards: Cards,
+  period: Period?,
+  add: fn([u8]) fails io.Error,
+) {
   var out = writer<TapRecord>(), journey_number = 0
   add(out.take_text())
   for card, taps in cards.taps {
     for journey in journeys_of(city, limits, taps) {
       journey_number += 1
+      if not journey.counts_in(period) { continue }
+
       for ride_index, leg in journey.legs {
         for i, tap in leg.ride.taps {
           var record = tap_record(city, card, tap, journey_number, ride_index + 1)

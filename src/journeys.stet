@@ -2,6 +2,7 @@
 import ./limits { Limits }
 import ./links { Link, link }
 import ./network { Network }
+import ./period { Period }
 import ./rides { Ride, rides_of }
 import ./stops { StopId }
 import ./taps { Tap }
@@ -28,6 +29,12 @@ pub fn Journey.origin(self, city: Network) -> StopId? { @legs[0].ride.first_tap(
 
 pub fn Journey.destination(self, city: Network) -> StopId? {
   city.arrival(try @legs[@legs.size - 1].ride.exit.call()).stop
+}
+
+// A journey goes by its first tap, however late the rest of it comes. With no period, all count.
+pub fn Journey.counts_in(self, period: Period?) -> Bool {
+  chosen = period else return true
+  chosen.has(@legs[0].ride.first_tap().time)
 }
 
 // Whether each leg has the right link to the ride after it. `following` comes after the last leg.

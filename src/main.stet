@@ -4,10 +4,12 @@
 import cli
 import io
 import system
+import tzdata
 import ./export
 import ./geo { Meters }
 import ./input { BadInput, read_network, read_taps }
 import ./limits { Limits, MetersPerMinute, Span }
+import ./period { ClockTime, Dates, Days, Hours, Period }
 import ./report
 import ./totals { add_up }
 
@@ -15,13 +17,22 @@ const usual = Limits {}
 
 type Table = districts | transfers | taps
 
+type ZoneName = Text
+  where tzdata.load(it) is not none, "must be a time zone, such as America/Toronto"
+
 // Infers where bus riders got off, and the journeys that they made, from their boarding taps.
 data Options {
-  stops: cli.File,  // CSV with stop_id, stop_lat, stop_lon, district and perhaps stop_name
+  stops: cli.File,     // CSV with stop_id, stop_lat, stop_lon, district and perhaps stop_name
   arrivals: cli.File,  // CSV with run_id, route_id, stop_id and arrival_time
-  taps: cli.File,  // CSV with card_id, tap_time, run_id and perhaps stop_id
-  csv: Table?,  // print one whole table as CSV, in place of the report
-  top: Size = 20,  // the most rows in each of the report's tables
+  taps: cli.File,      // CSV with card_id, tap_time, run_id and perhaps stop_id
+  csv: Table?,         // print one whole table as CSV, in place of the report
+  top: Size = 20,      // the most rows in each of the report's tables
+  dates: Dates?,       // count journeys that begin on a date, or on those in 2027-01-04..2027-01-08
+  days: Days?,         // count journeys that begin on these days, as in sat,sun
+  hours: Hours?,       // count journeys that begin in these hours, as in 07:00-09:00
+  zone: ZoneName?,     // the time zone of --dates, --days and --hours, as in America/Toronto
+  // when a day begins, for --dates and --days
+  day_start: ClockTime = ClockTime { minutes: 4 * 60 },
   max_walk: Meters = usual.max_walk,  // the longest walk to the next boarding, in a straight line
   walk_speed: MetersPerMinute = usual.walk_speed,  // meters a minute, in a straight line
   max_ride: Span = usual.max_ride,  // the longest time from a ride's last tap to its exit
@@ -29,6 +40,8 @@ data Options {
   margin: Span = usual.margin,  // the time to spare that a rider needs to catch a bus
   patience: Span = usual.patience,  // how long a transfer can go on after a bus is let pass
 }
+  where zone is not none or (dates is none and days is none and hours is none),
+    "--zone is needed with --dates, --days or --hours"
 
 Options is cli.Cli {
   stops as "STOPS",
@@ -36,6 +49,11 @@ Options is cli.Cli {
   taps as "TAPS",
   csv as "--csv TABLE",
   top as "--top N",
+  dates as "--dates DATES",
+  days as "--days DAYS",
+  hours as "--hours HOURS",
+  zone as "--zone ZONE",
+  day_start as "--day-start HH:MM",
   max_walk as "--max-walk METERS",
   walk_speed as "--walk-speed METERS",
   max_ride as "--max-ride TIME",
@@ -55,17 +73,27 @@ fn Options.limits(self) -> Limits {
   }
 }
 
+fn Options.period(self) -> Period? {
+  if @dates is none and @days is none and @hours is none { return none }
+
+  name = @zone else panic("a period without a zone is refused")
+  zone = tzdata.load(name) else panic("an unknown zone is refused")
+  Period { zone, day_start: @day_start, dates: @dates, days: @days, hours: @hours }
+}
+
 type OutputLost { reason: Text }
 
 fn run(options: Options) {
   city = read_network(options.stops.path(), options.arrivals.path())
   cards = read_taps(city, options.taps.path())
   limits = options.limits()
+  period = options.period()
+  layout = report.Layout { top: options.top, has_period: period is not none }
   io.with_stdout(add => match options.csv {
-    none => add(report.text(city, add_up(city, limits, cards), options.top))
-    some(:districts) => add(export.districts(add_up(city, limits, cards).flows))
-    some(:transfers) => add(export.transfers(city, add_up(city, limits, cards).costs))
-    some(:taps) => export.each_tap(city, limits, cards, add)
+    none => add(report.text(city, add_up(city, limits, cards, period), layout))
+    some(:districts) => add(export.districts(add_up(city, limits, cards, period).flows))
+    some(:transfers) => add(export.transfers(city, add_up(city, limits, cards, period).costs))
+    some(:taps) => export.each_tap(city, limits, cards, period, add)
   }) catch e {
     fail OutputLost { reason: "{e}" }
   }

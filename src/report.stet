@@ -12,15 +12,19 @@ import ./transfers { Cost, Costs }
 data Row<T> { from: Text, to: Text, amount: T }
 
 // Each table lists at most `top` rows, and then one row for all the rest.
-pub fn text(city: Network, totals: Totals, top: Size) -> Text {
+pub data Layout { top: Size, has_period: Bool }
+
+pub fn text(city: Network, totals: Totals, layout: Layout) -> Text {
+  districts = district_table(totals.flows, layout.top)
+  transfers = transfer_table(city, totals.costs, layout.top)
   [
-    summary(totals),
-    "Journeys between districts\n{district_table(totals.flows, top)}",
-    "Transfers that cost riders the most time, in minutes\n{transfer_table(city, totals.costs, top)}",
+    summary(totals, layout.has_period),
+    "Journeys between districts\n{districts}",
+    "Transfers that cost riders the most time, in minutes\n{transfers}",
   ].join("\n")
 }
 
-fn summary(totals: Totals) -> Text {
+fn summary(totals: Totals, has_period: Bool) -> Text {
   counts = totals.counts
   all = totals.flows.total()
   var rows: List<List<Text>> = [
@@ -41,6 +45,11 @@ fn summary(totals: Totals) -> Text {
     if counts.unknown_exits.get(reason) is some(count) {
       rows.push(count_row(count, "exits unknown: {reason.meaning}"))
     }
+  }
+
+  if has_period {
+    rows.push(count_row(totals.outside.journeys, "journeys outside the period"))
+    rows.push(count_row(totals.outside.taps, "taps outside the period"))
   }
 
   unicode.format_table(rows, [:right])

@@ -1,10 +1,11 @@
-// Infers every card's journeys, and adds them all up.
-import ./districts { Flows }
+// Infers every card's journeys, and adds up those in the period.
+import ./districts { Flow, Flows }
 import ./exits { Reason }
 import ./journeys { Journey, Leg, journeys_of }
 import ./limits { Limits }
 import ./links { Link, Sign }
 import ./network { Network }
+import ./period { Period }
 import ./taps { Cards, Tap }
 import ./transfers { Costs, gains_add_up }
 
@@ -15,7 +16,8 @@ pub data Counts {
   errands: Map<Sign, Int> = Map(),
 }
 
-pub data Totals { cards: Int, counts: Counts, flows: Flows, costs: Costs }
+// `outside` has the journeys that the period leaves out, which count nowhere else.
+pub data Totals { cards: Int, counts: Counts, flows: Flows, costs: Costs, outside: Flow }
 
 spec fn links_of(journeys: [Journey]) -> [Link] {
   journeys.flat_map(journey => journey.legs.map(leg => leg.then))
@@ -30,33 +32,53 @@ fn known_journeys(city: Network, limits: Limits, taps: [Tap]) -> List<Journey>? 
   journeys_of(city, limits, taps)
 }
 
-pub fn add_up(city: Network, limits: Limits, cards: Cards) -> Totals {
-  // The district totals have exactly as many taps as were read.
-  claim result.flows.tap_count() == cards.tap_count()
+spec fn begun_in(period: Period?, journeys: [Journey]) -> [Journey] {
+  journeys.filter(journey => journey.counts_in(period))
+}
 
-  // They have every journey of every card, each under its own pair of districts.
-  claim result.flows.has_gained(city, Flows(), all_journeys(city, limits, cards.taps.values()))
+// The journeys are inferred from all the taps, and the period only picks which of them are counted.
+pub fn add_up(city: Network, limits: Limits, cards: Cards, period: Period?) -> Totals {
+  // Every tap that was read is in the district totals, or else outside the period.
+  claim result.flows.tap_count() + result.outside.taps == cards.tap_count()
+  claim if period is none { result.flows.tap_count() == cards.tap_count() }
+
+  // They have each card's journeys in the period, each under its own pair of districts.
+  claim result.flows.has_gained(
+    city,
+    Flows(),
+    begun_in(period, all_journeys(city, limits, cards.taps.values())),
+  )
 
   // The transfer totals have the time of every transfer in those journeys, and no other time.
   claim result.costs.has_gained(
     city,
     Costs(),
-    links_of(all_journeys(city, limits, cards.taps.values())),
+    links_of(begun_in(period, all_journeys(city, limits, cards.taps.values()))),
   )
 
-  var totals = Totals { cards: cards.taps.size, counts: Counts {}, flows: Flows(), costs: Costs() }
+  var totals = Totals {
+    cards: 0,
+    counts: Counts {},
+    flows: Flows(),
+    costs: Costs(),
+    outside: Flow {},
+  }
+
   spec var added: [Journey] = []
   for _, taps in cards.taps {
     invariant identical(
       added,
-      all_journeys(city, limits, cards.taps.values()[..cards.taps.size - _rest.size()]),
+      begun_in(
+        period,
+        all_journeys(city, limits, cards.taps.values()[..cards.taps.size - _rest.size()]),
+      ),
     )
     invariant totals.flows.has_gained(city, Flows(), added)
     invariant totals.costs.has_gained(city, Costs(), links_of(added))
 
     spec before = totals.costs
-    totals.add_card(city, limits, taps)
-    spec more: [Journey] = known_journeys(city, limits, taps) else []
+    totals.add_card(city, period, journeys_of(city, limits, taps))
+    spec more = begun_in(period, known_journeys(city, limits, taps) else [])
     proof gains_add_up(city, Costs(), links_of(added), before, links_of(more), totals.costs)
     prove identical(links_of(added + more), links_of(added) + links_of(more))
     spec added = added + more
@@ -65,25 +87,40 @@ pub fn add_up(city: Network, limits: Limits, cards: Cards) -> Totals {
   totals
 }
 
-fn Totals.add_card(edit self, city: Network, limits: Limits, taps: [Tap]) {
-  claim @flows.tap_count() == (old self).flows.tap_count() + taps.size
-  claim @flows.has_gained(city, old @flows, known_journeys(city, limits, taps) else [])
-  claim @costs.has_gained(city, old @costs, links_of(known_journeys(city, limits, taps) else []))
+fn Totals.add_card(edit self, city: Network, period: Period?, journeys: [Journey]) {
+  claim @flows.tap_count() + @outside.taps
+    == (old self).flows.tap_count()
+      + old @outside.taps
+      + journeys.flat_map(each => each.taps()).size
+  claim if period is none { @outside == old @outside }
+  claim @flows.has_gained(city, old @flows, begun_in(period, journeys))
+  claim @costs.has_gained(city, old @costs, links_of(begun_in(period, journeys)))
 
-  journeys = journeys_of(city, limits, taps)
+  var has_journey = false
   for i, journey in journeys {
-    invariant @flows.tap_count()
-      == (old self).flows.tap_count() + journeys[..i].flat_map(each => each.taps()).size
-    invariant @flows.has_gained(city, old @flows, journeys[..i])
-    invariant @costs.has_gained(city, old @costs, links_of(journeys[..i]))
+    invariant @flows.tap_count() + @outside.taps
+      == (old self).flows.tap_count()
+        + old @outside.taps
+        + journeys[..i].flat_map(each => each.taps()).size
+    invariant @flows.has_gained(city, old @flows, begun_in(period, journeys[..i]))
+    invariant @costs.has_gained(city, old @costs, links_of(begun_in(period, journeys[..i])))
 
+    if not journey.counts_in(period) {
+      @outside.add(journey)
+      continue
+    }
+
+    has_journey = true
     @flows.add(city, journey)
     spec before = @costs
     @add_legs(city, journey.legs)
+    spec done = links_of(begun_in(period, journeys[..i]))
     spec more = journey.legs.map(leg => leg.then)
-    proof gains_add_up(city, old @costs, links_of(journeys[..i]), before, more, @costs)
-    prove identical(links_of(journeys[..i + 1]), links_of(journeys[..i]) + more)
+    proof gains_add_up(city, old @costs, done, before, more, @costs)
+    prove identical(links_of(begun_in(period, journeys[..i + 1])), done + more)
   }
+
+  if has_journey { @cards += 1 }
 }
 
 fn Totals.add_legs(edit self, city: Network, legs: [Leg]) {
