@@ -3,6 +3,7 @@ import random
 import time
 import server/scenarios { CommandResult, run_command, start_command, write_file }
 import ./model_output { Expected }
+import ./model_period { random_period }
 import ./random_town { Sample, random_town }
 import ./town { at, stop_rows }
 
@@ -149,17 +150,67 @@ fn csv_lines(options: Str) -> List<Text> {
   result.stdout.lines()[1..].map(line => copy line)
 }
 
+fn expect_output(options: Str, top: Size, expected: Expected) {
+  expect csv_lines("{options} --csv taps") == expected.tap_lines()
+  expect csv_lines("{options} --csv districts") == expected.district_lines()
+  expect csv_lines("{options} --csv transfers") == expected.transfer_lines()
+  expect report_lines("{options} --top {top}") == expected.report_lines(top)
+}
+
 test "all that's printed for a random town matches the model" (seed: u32) with scenarios {
   var rng = random.new(seed)
   sample = random_town(edit rng)
   top = rng.below(12)
   expected = Expected(sample)
+  scenarios.run(main, autostart: false, () => expect_output(write_town(sample), top, expected))
+}
+
+test "all that's printed for a random period matches the model" (seed: u32) with scenarios {
+  var rng = random.new(seed)
+  sample = random_town(edit rng)
+  period = random_period(edit rng, sample.taps.map(row => row.tap_time))
+  top = rng.below(12)
+  expected = Expected(sample).in_period(period)
   scenarios.run(main, autostart: false, () => {
-    options = write_town(sample)
-    expect csv_lines("{options} --csv taps") == expected.tap_lines()
-    expect csv_lines("{options} --csv districts") == expected.district_lines()
-    expect csv_lines("{options} --csv transfers") == expected.transfer_lines()
-    expect report_lines("{options} --top {top}") == expected.report_lines(top)
+    expect_output("{write_town(sample)} {period.options()}", top, expected)
+  })
+}
+
+// Adds up the numbers of the rows that have the same names, which are their first cells.
+fn added_up(lines: [Text], name_count: Size) -> Map<Text, Int> {
+  var sums = Map<Text, Int>()
+  for line in lines {
+    cells = line.split(',').list()
+    for column, cell in cells[name_count..] {
+      number = cell.to_int() else panic("not a number: {cell}")
+      sums.get_or_insert("{cells[..name_count]} {column}", 0) += number
+    }
+  }
+
+  sums
+}
+
+const all_time_once = [
+  "--dates 0000-01-01..2027-01-03",
+  "--dates 2027-01-04 --hours 03:20-03:45",
+  "--dates 2027-01-04 --hours 03:45-03:20",
+  "--dates 2027-01-05..9999-12-31 --days tue",
+  "--dates 2027-01-05..9999-12-31 --days wed,thu,fri,sat,sun,mon",
+]
+
+test "periods that cover all time once add up to the whole, row by row" (seed: u32) with scenarios {
+  var rng = random.new(seed)
+  sample = random_town(edit rng)
+  scenarios.run(main, autostart: false, () => {
+    options = "{write_town(sample)} --zone America/Toronto --day-start 03:10"
+    for (table, name_count) in [("districts", 2), ("transfers", 4)] {
+      parts = all_time_once.flat_map(period => csv_lines("{options} {period} --csv {table}"))
+      whole = csv_lines("{options} --csv {table}")
+      expect added_up(parts, name_count) == added_up(whole, name_count)
+    }
+
+    rows = all_time_once.flat_map(period => csv_lines("{options} {period} --csv taps"))
+    expect rows.sorted() == csv_lines("{options} --csv taps").sorted()
   })
 }
 

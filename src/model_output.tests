@@ -5,10 +5,16 @@ import ./exits { Reason }
 import ./journeys { Leg }
 import ./links { Sign }
 import ./model { checked_network, model_cards, model_journeys, tapped_stop }
+import ./model_period { ModelPeriod }
 import ./network { Call, Network }
 import ./random_town { Sample }
 
-pub type Expected { city: Network, journeys: List<(Text, List<Leg>)> }
+pub type Expected {
+  city: Network,
+  journeys: List<(Text, List<Leg>)>,
+  numbers: List<Int>,  // one for each of `journeys`
+  outside_lines: List<Text> = [],
+}
 
 pub fn Expected.new(sample: Sample) -> Expected {
   city = checked_network(sample)
@@ -17,7 +23,27 @@ pub fn Expected.new(sample: Sample) -> Expected {
     for legs in model_journeys(city, sample.limits, taps) { journeys.push((card, legs)) }
   }
 
-  Expected { city, journeys }
+  Expected { city, numbers: List.filled_by(journeys.size, i => i + 1), journeys }
+}
+
+pub fn Expected.in_period(self, period: ModelPeriod) -> Expected {
+  if not period.is_set() { return self }
+
+  var inside = Expected { city: @city, journeys: [], numbers: [] }, outside = List<List<Leg>>()
+  for i, (card, legs) in @journeys {
+    if period.has(legs[0].ride.taps[0].time) {
+      inside.journeys.push((card, legs))
+      inside.numbers.push(@numbers[i])
+    } else {
+      outside.push(legs)
+    }
+  }
+
+  inside.outside_lines = [
+    "{outside.size} journeys outside the period",
+    "{outside.sum(legs => legs.sum(leg => leg.ride.taps.size))} taps outside the period",
+  ]
+  inside
 }
 
 fn Expected.legs(self) -> List<Leg> { @journeys.flat_map(((_, legs)) => legs) }
@@ -34,7 +60,7 @@ pub fn Expected.tap_lines(self) -> List<Text> {
         stop = if tapped_stop(@city, tap) is some(id) { @city.stops.all[id].code[..] } else { "" }
         outcome: Text = if leg.ride.taps.last() == tap { @outcome(leg) } else { ",,,repeat,,,," }
         start = "{tap.line},{card},{time.format(tap.time)}"
-        lines.push("{start},{journey + 1},{ride + 1},{run},{stop},{outcome}")
+        lines.push("{start},{@numbers[journey]},{ride + 1},{run},{stop},{outcome}")
       }
     }
   }
@@ -150,7 +176,7 @@ fn Expected.summary(self) -> List<Text> {
     if count > 0 { lines.push("{count} exits unknown: {reason.meaning}") }
   }
 
-  lines
+  lines + @outside_lines
 }
 
 fn Expected.district_table(self, top: Size) -> List<Text> {

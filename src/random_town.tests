@@ -30,7 +30,7 @@ pub fn random_town(edit rng: Rng) -> Sample {
   }
 }
 
-fn pick<T: Copy>(edit rng: Rng, choices: [T]) -> T { choices[rng.below(choices.size)] }
+pub fn pick<T: Copy>(edit rng: Rng, choices: [T]) -> T { choices[rng.below(choices.size)] }
 
 fn random_limits(edit rng: Rng) -> Limits {
   Limits {

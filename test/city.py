@@ -14,7 +14,7 @@ import subprocess
 import sys
 import time
 from collections import Counter, namedtuple
-from datetime import datetime, timezone
+from datetime import datetime, timedelta, timezone
 
 RIDERS = int(sys.argv[1]) if len(sys.argv) > 1 else 6000
 DAYS = 3
@@ -108,8 +108,8 @@ def write(name, header, rows):
         file.writelines(",".join(map(str, row)) + "\n" for row in rows)
 
 
-def infer(table):
-    command = [os.environ["PROGRAM"], "stops.csv", "arrivals.csv", "taps.csv", "--csv", table]
+def infer(table, *options):
+    command = [os.environ["PROGRAM"], "stops.csv", "arrivals.csv", "taps.csv", "--csv", table, *options]
     output = subprocess.run(command, check=True, stdout=subprocess.PIPE, text=True).stdout
     return list(csv.DictReader(io.StringIO(output)))
 
@@ -148,6 +148,18 @@ def check_rules(rows):
     assert [cost for _, cost in ranked] == sorted(seconds.values(), reverse=True)
 
 
+def check_period(rows):
+    """Sydney is 11 hours ahead in January, so the city's evening peak spans the start of its day."""
+    chosen = {}
+    for row in rows:
+        local = datetime.fromtimestamp(rides[int(row["line"]) - 2].time, timezone(timedelta(hours=11)))
+        is_tuesday = (local - timedelta(hours=4)).isoweekday() == 2
+        chosen.setdefault(row["journey"], is_tuesday and (local.hour >= 18 or local.hour < 5))
+    expected = [row for row in rows if chosen[row["journey"]]]
+    assert 0 < len(expected) < len(rows)
+    assert infer("taps", "--zone", "Australia/Sydney", "--days", "tue", "--hours", "18:00-05:00") == expected
+
+
 def check_accuracy(rows):
     pairs = [(rides[int(row["line"]) - 2], row) for row in rows]
     exits = [row["exit_stop_id"] == stop_id(ride.exit) for ride, row in pairs if row["exit_stop_id"]]
@@ -182,4 +194,5 @@ write("taps.csv", "card_id,tap_time,run_id",
 
 rows = infer("taps")
 check_rules(rows)
+check_period(rows)
 check_accuracy(rows)
