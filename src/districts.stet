@@ -36,6 +36,18 @@ pub spec fn Flows.has_gained(self, city: Network, before: Flows, journeys: [Jour
   }
 }
 
+pub proof fn gains_add_up(
+  city: Network,
+  start: Flows,
+  first: [Journey],
+  middle: Flows,
+  second: [Journey],
+  end: Flows,
+) {
+  require middle.has_gained(city, start, first), end.has_gained(city, middle, second)
+  claim end.has_gained(city, start, first + second)
+}
+
 // Whether a journey's first tap is in the pair's first district, and its last exit in the second.
 spec fn goes_between(city: Network, journey: Journey, pair: Pair) -> Bool {
   start: StopId? = match journey.legs[0].ride.taps[0].boarding {

@@ -33,6 +33,8 @@ pub fn Journey.destination(self, city: Network) -> StopId? {
 
 // A journey goes by its first tap, however late the rest of it comes. With no period, all count.
 pub fn Journey.counts_in(self, period: Period?) -> Bool {
+  claim result == if period is some(given) { given.has(@legs[0].ride.taps[0].time) }
+
   chosen = period else return true
   chosen.has(@legs[0].ride.first_tap().time)
 }

@@ -18,11 +18,60 @@ pub data Hours { start: ClockTime, end: ClockTime } where start != end
 
 pub data Period { zone: Zone, day_start: ClockTime, dates: Dates?, days: Days?, hours: Hours? }
 
+// README.md's rule for a period, in terms of the calendar.
+spec fn Period.allows(self, service_day: Date, clock: time.TimeOfDay) -> Bool {
+  if @dates is some(dates)
+      and not (time.epoch_day(dates.first)
+        <= time.epoch_day(service_day)
+        <= time.epoch_day(dates.last)) {
+    return false
+  }
+
+  if @days is some(days)
+      and every day in days.chosen { Int(day) + 1 != time.weekday_of(service_day) } {
+    return false
+  }
+
+  hours = @hours else return true
+  (has_begun, has_ended) = (has_reached(clock, hours.start), has_reached(clock, hours.end))
+  if hours.start.minutes < hours.end.minutes {
+    has_begun and not has_ended
+  } else {
+    has_begun or not has_ended
+  }
+}
+
+spec fn has_reached(clock: time.TimeOfDay, mark: ClockTime) -> Bool {
+  clock.ms_since_midnight() >= mark.minutes * 60_000
+}
+
 // This counts days by number, since a tap's service day can be outside the years that a Date holds.
 pub fn Period.has(self, moment: Moment) -> Bool {
+  spec local = moment + 1s * @zone.offset_at(moment).seconds
+  spec shown = time.time_of_day(local)
+  spec days_back = if has_reached(shown, @day_start) { 0 } else { 1 }
+  claim every date: Date {
+    if time.min_millis <= local.ms() <= time.max_millis
+        and time.epoch_day(date) == time.epoch_day(time.date(local)) - days_back {
+      result == @allows(date, shown)
+    }
+  }
+
   local_minutes = (moment.seconds() + @zone.offset_at(moment).seconds).floor_div(60)
   clock = ClockTime { minutes: local_minutes.floor_mod(minutes_per_day) }
   service_day = (local_minutes - @day_start.minutes).floor_div(minutes_per_day)
+  prove if time.min_millis <= local.ms() <= time.max_millis {
+    time.epoch_day(time.date(local)) == local_minutes.floor_div(1440)
+  }
+
+  prove if time.min_millis <= local.ms() <= time.max_millis {
+    shown.ms_since_midnight() / 60_000 == clock.minutes
+  }
+
+  prove if time.min_millis <= local.ms() <= time.max_millis {
+    service_day == time.epoch_day(time.date(local)) - days_back
+  }
+
   if @dates is some(dates) and not dates.has(service_day) { return false }
   if @days is some(days) and not days.has(service_day) { return false }
   if @hours is some(hours) and not hours.has(clock) { return false }
@@ -36,6 +85,12 @@ fn Dates.has(self, day_number: Int) -> Bool {
 
 // Day 0, the first of 1970, was a Thursday.
 fn Days.has(self, day_number: Int) -> Bool {
+  claim every date: Date {
+    if time.epoch_day(date) == day_number {
+      result == any day in @chosen { Int(day) + 1 == time.weekday_of(date) }
+    }
+  }
+
   @chosen.any(day => Int(day) == (day_number + Int(Day.thu)).floor_mod(7))
 }
 

@@ -42,7 +42,11 @@ pub fn add_up(city: Network, limits: Limits, cards: Cards, period: Period?) -> T
   claim result.flows.tap_count() + result.outside.taps == cards.tap_count()
   claim if period is none { result.flows.tap_count() == cards.tap_count() }
 
-  // They have each card's journeys in the period, each under its own pair of districts.
+  // So is every journey.
+  claim result.flows.journey_count() + result.outside.journeys
+    == all_journeys(city, limits, cards.taps.values()).size
+
+  // The district totals have all the period's journeys, each under its own pair of districts.
   claim result.flows.has_gained(
     city,
     Flows(),
@@ -92,6 +96,7 @@ fn Totals.add_card(edit self, city: Network, period: Period?, journeys: [Journey
     == (old self).flows.tap_count()
       + old @outside.taps
       + journeys.flat_map(each => each.taps()).size
+  claim @outside.journeys == old @outside.journeys + journeys.size - begun_in(period, journeys).size
   claim if period is none { @outside == old @outside }
   claim @flows.has_gained(city, old @flows, begun_in(period, journeys))
   claim @costs.has_gained(city, old @costs, links_of(begun_in(period, journeys)))
@@ -102,6 +107,7 @@ fn Totals.add_card(edit self, city: Network, period: Period?, journeys: [Journey
       == (old self).flows.tap_count()
         + old @outside.taps
         + journeys[..i].flat_map(each => each.taps()).size
+    invariant @outside.journeys == old @outside.journeys + i - begun_in(period, journeys[..i]).size
     invariant @flows.has_gained(city, old @flows, begun_in(period, journeys[..i]))
     invariant @costs.has_gained(city, old @costs, links_of(begun_in(period, journeys[..i])))
 
@@ -111,13 +117,15 @@ fn Totals.add_card(edit self, city: Network, period: Period?, journeys: [Journey
     }
 
     has_journey = true
+    spec before = self
     @flows.add(city, journey)
-    spec before = @costs
     @add_legs(city, journey.legs)
-    spec done = links_of(begun_in(period, journeys[..i]))
+    spec done = begun_in(period, journeys[..i])
     spec more = journey.legs.map(leg => leg.then)
-    proof gains_add_up(city, old @costs, done, before, more, @costs)
-    prove identical(links_of(begun_in(period, journeys[..i + 1])), done + more)
+    prove identical(begun_in(period, journeys[..i + 1]), done + [journey])
+    proof districts.gains_add_up(city, old @flows, done, before.flows, [journey], @flows)
+    proof gains_add_up(city, old @costs, links_of(done), before.costs, more, @costs)
+    prove identical(links_of(done + [journey]), links_of(done) + more)
   }
 
   if has_journey { @cards += 1 }
