@@ -24,7 +24,7 @@ pub spec fn Flows.journey_count(self) -> Int { @by_pair.values().sum(flow => flo
 
 pub spec fn Flows.tap_count(self) -> Int { @by_pair.values().sum(flow => flow.taps) }
 
-spec fn Flows.between(self, pair: Pair) -> Flow { @by_pair.get(pair) else Flow {} }
+pub spec fn Flows.between(self, pair: Pair) -> Flow { @by_pair.get(pair) else Flow {} }
 
 // Whether these totals are `before` plus just these journeys, overall and for each pair.
 pub spec fn Flows.has_gained(self, city: Network, before: Flows, journeys: [Journey]) -> Bool {
@@ -49,7 +49,7 @@ pub proof fn gains_add_up(
 }
 
 // Whether a journey's first tap is in the pair's first district, and its last exit in the second.
-spec fn goes_between(city: Network, journey: Journey, pair: Pair) -> Bool {
+pub spec fn goes_between(city: Network, journey: Journey, pair: Pair) -> Bool {
   start: StopId? = match journey.legs[0].ride.taps[0].boarding {
     :on_run(call) => city.stop_of(call)
     :at_stop(stop) => stop

@@ -1,5 +1,7 @@
 // Infers every card's journeys, and adds up those in the period.
-import ./districts { Flow, Flows }
+part totals_by_period
+
+import ./districts { Flow, Flows, Pair }
 import ./exits { Reason }
 import ./journeys { Journey, Leg, journeys_of }
 import ./limits { Limits }
@@ -7,7 +9,7 @@ import ./links { Link, Sign }
 import ./network { Network }
 import ./period { Period }
 import ./taps { Cards, Tap }
-import ./transfers { Costs, gains_add_up }
+import ./transfers { Costs, Transfer, gains_add_up }
 
 pub data Counts {
   rides: Int = 0,

@@ -33,7 +33,7 @@ pub fn Costs.count(self) -> Int {
   @by_transfer.values().sum(cost => cost.count)
 }
 
-spec fn Costs.at(self, transfer: Transfer) -> Cost { @by_transfer.get(transfer) else Cost {} }
+pub spec fn Costs.at(self, transfer: Transfer) -> Cost { @by_transfer.get(transfer) else Cost {} }
 
 // Whether these totals are `before` plus just the transfers among these links, each in its own row.
 pub spec fn Costs.has_gained(self, city: Network, before: Costs, links: [Link]) -> Bool {
@@ -60,7 +60,7 @@ pub proof fn gains_add_up(
 }
 
 // What a link should add to a transfer's row.
-spec fn share(city: Network, link: Link, transfer: Transfer) -> Cost {
+pub spec fn share(city: Network, link: Link, transfer: Transfer) -> Cost {
   if link is :transfer(made)
       and is_at(city, made.exit, transfer.from_route, transfer.exit)
       and is_at(city, made.boarding, transfer.to_route, transfer.boarding) {
