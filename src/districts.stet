@@ -7,6 +7,8 @@ import ./stops { StopId }
 pub data Pair { from: Text?, to: Text? }
 pub data Flow { journeys: Int = 0, taps: Int = 0 }
 
+pub fn Pair.is_known(self) -> Bool { @from is not none and @to is not none }
+
 pub fn Flow.add(edit self, journey: Journey) {
   @journeys += 1
   @taps += journey.tap_count()
@@ -113,11 +115,6 @@ pub fn Flows.ranked(self) -> List<(Pair, Flow)> {
   @by_pair
     .map((pair, flow) => (pair, flow))
     .sorted_by(
-      ((pair, flow)) => (
-        pair.from is none or pair.to is none,
-        -flow.journeys,
-        pair.from else "",
-        pair.to else "",
-      )
+      ((pair, flow)) => (not pair.is_known(), -flow.journeys, pair.from else "", pair.to else "")
     )
 }
