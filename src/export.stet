@@ -5,6 +5,7 @@ import io
 import time
 import ./connections { Connection }
 import ./districts { Flows }
+import ./estimates { estimate }
 import ./journeys { Leg, journeys_of }
 import ./limits { Limits }
 import ./network { Network }
@@ -14,6 +15,14 @@ import ./taps { Cards, Tap }
 import ./transfers { Costs }
 
 data DistrictRecord { from_district: Text?, to_district: Text?, journeys: Int, taps: Int }
+
+data EstimateRecord {
+  from_district: Text?,
+  to_district: Text?,
+  journeys: Int,
+  taps: Int,
+  estimated_journeys: Int,
+}
 
 data TransferRecord {
   from_route_id: Text,
@@ -46,6 +55,7 @@ data TapRecord {
 }
 
 DistrictRecord is csv.Csv
+EstimateRecord is csv.Csv
 TransferRecord is csv.Csv
 TapRecord is csv.Csv
 
@@ -57,6 +67,23 @@ pub fn districts(flows: Flows) -> Text {
       to_district: pair.to,
       journeys: flow.journeys,
       taps: flow.taps,
+    })
+  }
+
+  out.take_text()
+}
+
+pub fn estimated_districts(flows: Flows) -> Text {
+  var out = writer<EstimateRecord>()
+  ranked = flows.ranked()
+  estimates = estimate(ranked)
+  for i, (pair, flow) in ranked {
+    write(edit out, EstimateRecord {
+      from_district: pair.from,
+      to_district: pair.to,
+      journeys: flow.journeys,
+      taps: flow.taps,
+      estimated_journeys: estimates[i].estimated,
     })
   }
 

@@ -27,6 +27,7 @@ data Options {
   taps: cli.File,      // CSV with card_id, tap_time, run_id and perhaps stop_id
   csv: Table?,         // print one whole table as CSV, in place of the report
   top: Size = 20,      // the most rows in each of the report's tables
+  estimate: Bool,      // add a column to the district table, with unknown destinations shared out
   dates: Dates?,       // count journeys that begin on a date, or on those in 2027-01-04..2027-01-08
   days: Days?,         // count journeys that begin on these days, as in sat,sun
   hours: Hours?,       // count journeys that begin in these hours, as in 07:00-09:00
@@ -88,9 +89,16 @@ fn run(options: Options) {
   cards = read_taps(city, options.taps.path())
   limits = options.limits()
   period = options.period()
-  layout = report.Layout { top: options.top, has_period: period is not none }
+  layout = report.Layout {
+    top: options.top,
+    has_period: period is not none,
+    has_estimates: options.estimate,
+  }
+
   io.with_stdout(add => match options.csv {
     none => add(report.text(city, add_up(city, limits, cards, period), layout))
+    some(:districts) if options.estimate =>
+      add(export.estimated_districts(add_up(city, limits, cards, period).flows))
     some(:districts) => add(export.districts(add_up(city, limits, cards, period).flows))
     some(:transfers) => add(export.transfers(city, add_up(city, limits, cards, period).costs))
     some(:taps) => export.each_tap(city, limits, cards, period, add)

@@ -410,13 +410,14 @@ test "a journey that begins in the period counts whole, with the errand that end
 
 test "a period's taps keep their rows and their journeys' numbers" with scenarios {
   with_example(() => {
-    expect csv_lines("{in_toronto} --hours 08:30-17:05 --dates 2027-01-04 --csv taps") == [
-      "12,ann,2027-01-04T22:00:10.000Z,2,1,2s-1700,hospital,station,2027-01-04T22:12:00.000Z,,transfer,,96,269,",
-      "14,ann,2027-01-04T22:18:05.000Z,2,2,1w-1711,market,,,last_tap,unknown,,,,",
-      "8,cy,2027-01-04T13:32:05.000Z,6,1,1w-0825,market,,,last_tap,unknown,,,,",
-      "10,di,2027-01-04T13:55:05.000Z,8,1,2n-0855,station,,,last_tap,unknown,,,,",
-      "11,ed,2027-01-04T17:00:00.000Z,9,1,,,,,no_run,unknown,,,,",
-    ]
+    expect csv_lines("{in_toronto} --hours 08:30-17:05 --dates 2027-01-04 --estimate --csv taps")
+      == [
+        "12,ann,2027-01-04T22:00:10.000Z,2,1,2s-1700,hospital,station,2027-01-04T22:12:00.000Z,,transfer,,96,269,",
+        "14,ann,2027-01-04T22:18:05.000Z,2,2,1w-1711,market,,,last_tap,unknown,,,,",
+        "8,cy,2027-01-04T13:32:05.000Z,6,1,1w-0825,market,,,last_tap,unknown,,,,",
+        "10,di,2027-01-04T13:55:05.000Z,8,1,2n-0855,station,,,last_tap,unknown,,,,",
+        "11,ed,2027-01-04T17:00:00.000Z,9,1,,,,,no_run,unknown,,,,",
+      ]
   })
 }
 
@@ -473,7 +474,7 @@ test "a period can have no journeys, or all of them" with scenarios {
       None
 
       """
-    expect run_command("stops arrivals taps {in_toronto} --days sat,sun")
+    expect run_command("stops arrivals taps {in_toronto} --days sat,sun --estimate")
       == CommandResult { stdout: expected }
     whole = report_lines("")
     outside: List<Text> = ["0 journeys outside the period", "0 taps outside the period"]
@@ -509,6 +510,95 @@ test "a period that's wrong is refused, with the option at fault" with scenarios
       expect result.exit_code == 2 and result.stdout == ""
       expect result.stderr.starts_with("riders: {case.named}")
     }
+  })
+}
+
+// One route calls at four districts. A rider boards once, and may tap at a stop that evening, which
+// gives their journey a destination.
+fn with_four_districts(scene: fn()) {
+  runs = [("am", "8:00", "wcns"), ("back", "9:00", "sncw"), ("pm", "14:00", "wcns")]
+  boardings = [
+    ("am", "8:00:10", "cnnn??"),
+    ("am", "8:10:10", "nss??"),
+    ("back", "9:10:10", "w"),
+    ("am", "8:20:10", "s?"),
+    ("back", "9:00:10", "?"),
+    ("", "8:00:10", "?"),
+    ("pm", "14:00:10", "ss"),
+  ]
+  var arrival_rows = List<Text>(), tap_rows = List<Text>(), card = 0
+  for (run, start, path) in runs {
+    for i, stop in path.char_list() { arrival_rows.push("{run},1,{stop},{at(start) + 10m * i}") }
+  }
+
+  for (run, clock, evening_stops) in boardings {
+    for stop in evening_stops.chars {
+      card += 1
+      tap_rows.push("k{card},{at(clock)},{run},")
+      if stop != '?' { tap_rows.push("k{card},{at("20:00")},,{stop}") }
+    }
+  }
+
+  scenarios.run(main, autostart: false, () => {
+    write_csv("stops", "stop_id,stop_lat,stop_lon,district", [
+      "w,45.00,7.00,West",
+      "c,45.00,7.04,Center",
+      "n,45.02,7.08,North",
+      "s,44.98,7.08,South",
+    ])
+    write_csv("arrivals", "run_id,route_id,stop_id,arrival_time", arrival_rows)
+    write_csv("taps", "card_id,tap_time,run_id,stop_id", tap_rows)
+    scene()
+  })
+}
+
+test "estimates go by the period's journeys, and ties by journeys and then name" with scenarios {
+  with_four_districts(() => {
+    options = "--zone UTC --days tue,mon --hours 07:00-10:00 --estimate --csv districts"
+    expect run_command("stops arrivals taps {options}").stdout.lines() == [
+      "from_district,to_district,journeys,taps,estimated_journeys",
+      "West,North,3,3,5",
+      "Center,South,2,2,3",
+      "Center,North,1,1,2",
+      "North,South,1,1,2",
+      "North,West,1,1,1",
+      "West,Center,1,1,1",
+      "Center,,2,2,0",
+      "West,,2,2,0",
+      ",,1,1,1",
+      "North,,1,1,0",
+      "South,,1,1,1",
+    ]
+  })
+}
+
+test "the report's row for the rest adds up its estimates" with scenarios {
+  with_four_districts(() => {
+    expected = """
+      18  cards
+      29  taps
+      29  rides
+      29  journeys
+       0  transfers
+      11  exits inferred
+      12  exits unknown: the tap matches no recorded run
+       6  exits unknown: the card has no later tap
+
+      Journeys between districts
+      From      To     Journeys  Taps  Estimated
+      West      North         3     3          5
+      Center    South         2     2          4
+      West      South         2     2          3
+      Center    North         1     1          2
+      North     South         1     1          4
+      (7 more)               20    20         11
+
+      Transfers that cost riders the most time, in minutes
+      None
+
+      """
+    expect run_command("stops arrivals taps --estimate --top 5")
+      == CommandResult { stdout: expected }
   })
 }
 

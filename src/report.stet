@@ -1,6 +1,7 @@
 // The report for people to read.
 import unicode
 import ./districts { Flow, Flows }
+import ./estimates { estimate }
 import ./exits { Reason }
 import ./links { Sign }
 import ./network { Network }
@@ -12,10 +13,10 @@ import ./transfers { Cost, Costs }
 data Row<T> { from: Text, to: Text, amount: T }
 
 // Each table lists at most `top` rows, and then one row for all the rest.
-pub data Layout { top: Size, has_period: Bool }
+pub data Layout { top: Size, has_period: Bool, has_estimates: Bool }
 
 pub fn text(city: Network, totals: Totals, layout: Layout) -> Text {
-  districts = district_table(totals.flows, layout.top)
+  districts = district_table(totals.flows, layout)
   transfers = transfer_table(city, totals.costs, layout.top)
   [
     summary(totals, layout.has_period),
@@ -57,13 +58,20 @@ fn summary(totals: Totals, has_period: Bool) -> Text {
 
 fn count_row(count: Int, label: Str) -> List<Text> { [count.with_commas(), label] }
 
-fn district_table(flows: Flows, top: Size) -> Text {
-  rows = district_rows(flows, top)
+fn district_table(flows: Flows, layout: Layout) -> Text {
+  rows = district_rows(flows, layout.top)
   if rows.is_empty() { return "None\n" }
 
   var cells: List<List<Text>> = [["From", "To", "Journeys", "Taps"]]
   cells.append(rows.map(row => flow_row(row.from, row.to, row.amount)))
-  unicode.format_table(cells, [:left, :left, :right, :right])
+  if layout.has_estimates {
+    cells[0].push("Estimated")
+    for i, journeys in estimate_column(flows, layout.top) {
+      cells[i + 1].push(journeys.with_commas())
+    }
+  }
+
+  unicode.format_table(cells, [:left, :left, :right, :right, :right])
 }
 
 fn district_rows(flows: Flows, top: Size) -> List<Row<Flow>> {
@@ -91,6 +99,15 @@ fn district_rows(flows: Flows, top: Size) -> List<Row<Flow>> {
   }
 
   rows
+}
+
+// An estimate for each of `district_rows`.
+fn estimate_column(flows: Flows, top: Size) -> List<Int> {
+  estimates = estimate(flows.ranked())
+  var column = estimates.first_items(top).map(each => each.estimated)
+  if estimates.size > top { column.push(estimates[top..].sum(each => each.estimated)) }
+
+  column
 }
 
 fn flow_row(from: Str, to: Str, flow: Flow) -> List<Text> {
