@@ -165,14 +165,17 @@ test "all that's printed for a random town matches the model" (seed: u32) with s
   scenarios.run(main, autostart: false, () => expect_output(write_town(sample), top, expected))
 }
 
-test "all that's printed for a random period matches the model" (seed: u32) with scenarios {
+test "a random period matches the model, and so do its estimates" (seed: u32) with scenarios {
   var rng = random.new(seed)
   sample = random_town(edit rng)
   period = random_period(edit rng, sample.taps.map(row => row.tap_time))
   top = rng.below(12)
-  expected = Expected(sample).in_period(period)
+  var expected = Expected(sample).in_period(period)
   scenarios.run(main, autostart: false, () => {
-    expect_output("{write_town(sample)} {period.options()}", top, expected)
+    options = "{write_town(sample)} {period.options()}"
+    expect_output(options, top, expected)
+    expected.has_estimates = true
+    expect_output("{options} --estimate", top, expected)
   })
 }
 

@@ -14,6 +14,7 @@ pub type Expected {
   journeys: List<(Text, List<Leg>)>,
   numbers: List<Int>,  // one for each of `journeys`
   outside_lines: List<Text> = [],
+  pub has_estimates: Bool = false,
 }
 
 pub fn Expected.new(sample: Sample) -> Expected {
@@ -107,9 +108,30 @@ fn Expected.districts(self) -> List<DistrictRow> {
   rows.sorted_by(row => (row.from == "" or row.to == "", -row.journeys, row.from[..], row.to[..]))
 }
 
+fn model_estimate(rows: [DistrictRow], row: DistrictRow) -> Int {
+  known = rows.filter(each => each.from == row.from and each.to != "")
+  if row.from == "" or known.is_empty() { return row.journeys }
+  if row.to == "" { return 0 }
+
+  unknown = rows.filter(each => each.from == row.from and each.to == "").sum(each => each.journeys)
+  whole = known.sum(each => each.journeys)
+  left_over = unknown - known.sum(each => unknown * each.journeys / whole)
+  queue = known.sorted_by(each => (-(unknown * each.journeys % whole), -each.journeys, each.to[..]))
+  row.journeys + unknown * row.journeys / whole + queue[..left_over].count(each => each == row)
+}
+
+// The last cell of the line for these rows, with the separator before it, if it was asked for.
+fn Expected.estimate_cell(self, separator: Str, rows: [DistrictRow]) -> Text {
+  if not @has_estimates { return "" }
+
+  table = @districts()
+  "{separator}{rows.sum(row => model_estimate(table, row))}"
+}
+
 // The lines of `--csv districts`, below the header.
 pub fn Expected.district_lines(self) -> List<Text> {
-  @districts().map(row => "{row.from},{row.to},{row.journeys},{row.taps}")
+  @districts()
+    .map(row => "{row.from},{row.to},{row.journeys},{row.taps}" + @estimate_cell(",", [row]))
 }
 
 // Each transfer's two routes and stops, and the connections that riders made there.
@@ -184,14 +206,19 @@ fn Expected.district_table(self, top: Size) -> List<Text> {
   if rows.is_empty() { return ["None"] }
 
   var lines: List<Text> = ["From To Journeys Taps"]
+  if @has_estimates { lines[0].add(" Estimated") }
+
   for row in rows.first_items(top) {
     ends = [row.from[..], row.to[..]].map(name => if name == "" { "(unknown)" } else { name })
-    lines.push("{ends.join(" ")} {row.journeys} {row.taps}")
+    lines.push("{ends.join(" ")} {row.journeys} {row.taps}" + @estimate_cell(" ", [row]))
   }
 
   if rows.size > top {
     rest = rows[top..]
-    lines.push("({rest.size} more) {rest.sum(row => row.journeys)} {rest.sum(row => row.taps)}")
+    lines.push(
+      "({rest.size} more) {rest.sum(row => row.journeys)} {rest.sum(row => row.taps)}"
+        + @estimate_cell(" ", rest)
+    )
   }
 
   lines

@@ -103,6 +103,13 @@ fn district_rows(flows: Flows, top: Size) -> List<Row<Flow>> {
 
 // An estimate for each of `district_rows`.
 fn estimate_column(flows: Flows, top: Size) -> List<Int> {
+  spec all = estimate(flows.ranked())
+  claim result.size == min(flows.by_pair.size, top + 1)
+  claim every i, each in all.first_items(top) { result[i] == each.estimated }
+
+  // However few rows are asked for, no estimate is left out.
+  claim result.sum() == all.sum(each => each.estimated)
+
   estimates = estimate(flows.ranked())
   var column = estimates.first_items(top).map(each => each.estimated)
   if estimates.size > top { column.push(estimates[top..].sum(each => each.estimated)) }
