@@ -64,14 +64,6 @@ pub fn Period.has(self, moment: Moment) -> Bool {
     time.epoch_day(time.date(local)) == local_minutes.floor_div(1440)
   }
 
-  prove if time.min_millis <= local.ms() <= time.max_millis {
-    shown.ms_since_midnight() / 60_000 == clock.minutes
-  }
-
-  prove if time.min_millis <= local.ms() <= time.max_millis {
-    service_day == time.epoch_day(time.date(local)) - days_back
-  }
-
   if @dates is some(dates) and not dates.has(service_day) { return false }
   if @days is some(days) and not days.has(service_day) { return false }
   if @hours is some(hours) and not hours.has(clock) { return false }

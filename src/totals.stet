@@ -105,10 +105,6 @@ fn Totals.add_card(edit self, city: Network, period: Period?, journeys: [Journey
 
   var has_journey = false
   for i, journey in journeys {
-    invariant @flows.tap_count() + @outside.taps
-      == (old self).flows.tap_count()
-        + old @outside.taps
-        + journeys[..i].flat_map(each => each.taps()).size
     invariant @outside.journeys == old @outside.journeys + i - begun_in(period, journeys[..i]).size
     invariant @flows.has_gained(city, old @flows, begun_in(period, journeys[..i]))
     invariant @costs.has_gained(city, old @costs, links_of(begun_in(period, journeys[..i])))
@@ -124,7 +120,6 @@ fn Totals.add_card(edit self, city: Network, period: Period?, journeys: [Journey
     @add_legs(city, journey.legs)
     spec done = begun_in(period, journeys[..i])
     spec more = journey.legs.map(leg => leg.then)
-    prove identical(begun_in(period, journeys[..i + 1]), done + [journey])
     proof districts.gains_add_up(city, old @flows, done, before.flows, [journey], @flows)
     proof gains_add_up(city, old @costs, links_of(done), before.costs, more, @costs)
     prove identical(links_of(done + [journey]), links_of(done) + more)

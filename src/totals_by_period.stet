@@ -36,12 +36,9 @@ pub proof fn periods_add_up(
   claim cost.wait.micros()
     == min(parts.sum(each => each.totals.costs.at(transfer).wait.micros()), 1 << 60)
 
-  prove identical(begun_in(none, journeys), journeys)
   rows_are_sums(city, whole, journeys, pair, transfer)
   prove every each in parts {
     has_sums(city, each.totals, begun_in(each.period, journeys), pair, transfer)
-  } by {
-    rows_are_sums(city, each.totals, begun_in(each.period, journeys), pair, transfer)
   }
 
   sum_by_period(
@@ -156,13 +153,6 @@ proof fn sum_by_period(
 
   claim parts.sum(subtotal) == journeys.sum(amount)
 
-  prove every journey in journeys {
-    amount(journey)
-      == parts.sum(each => if journey.counts_in(each.period) { amount(journey) } else { 0 })
-  } by {
-    sum_of_repeats(parts, journey, amount(journey))
-  }
-
   sum_by_rows_or_columns(
     parts,
     journeys,
@@ -170,11 +160,6 @@ proof fn sum_by_period(
     subtotal,
     amount,
   )
-}
-
-proof fn sum_of_repeats(parts: [Part], journey: Journey, amount: Int) {
-  claim parts.sum(each => if journey.counts_in(each.period) { amount } else { 0 })
-    == amount * parts.count(each => journey.counts_in(each.period))
 }
 
 proof fn time_by_period(
