@@ -485,6 +485,21 @@ test "a period can have no journeys, or all of them" with scenarios {
   })
 }
 
+// This is NOTES.md's open question.
+test "each period's transfer time is rounded down as it's written" with scenarios {
+  with_example(() => {
+    write_csv("taps", "card_id,tap_time,run_id", [
+      "ann,2027-01-04T13:00:10Z,1e-0800",
+      "ann,2027-01-04T13:26:00.5Z,2n-0826",
+      "bo,2027-01-04T13:05:10Z,1e-0800",
+      "bo,2027-01-04T13:26:00.5Z,2n-0826",
+    ])
+    expect csv_lines("--csv transfers") == ["1,market,2,station,2,1921,192,1729,0"]
+    expect csv_lines("--csv transfers --zone UTC --hours {each("00:00-13:05", "13:05-00:00")}")
+      == ["1,market,2,station,1,960,96,864,0"]
+  })
+}
+
 test "--zone and --day-start change nothing alone" with scenarios {
   with_example(() => {
     command = "stops arrivals taps {each("", "--csv taps")}"
