@@ -29,6 +29,45 @@ For a whole table as CSV, add `--csv districts`, `--csv transfers` or `--csv tap
 row for every tap, with its journey, its exit or why it has none, and the runs that the rider let
 pass, as in [example/inferred.csv](example/inferred.csv).
 
+## Choosing a period
+For the weekday morning peak, give it all the taps, and add:
+
+    --zone America/Toronto --days mon,tue,wed,thu,fri --hours 07:00-09:00
+
+| Option | Meaning |
+|-|-|
+| `--dates 2027-01-04..2027-01-08` | Both ends are included. One date alone will do. |
+| `--days sat,sun` | Any of `mon`, `tue`, `wed`, `thu`, `fri`, `sat` and `sun`, in any order. |
+| `--hours 07:00-09:00` | The start is included, and the end isn't. `22:00-02:00` runs over midnight, and `22:00-00:00` up to it. The ends have to differ. |
+| `--zone America/Toronto` | The time zone whose clocks these go by, summer time included, whatever offsets the files use. |
+| `--day-start 04:00` | The start of the service day, which is 04:00 by default. For `--dates` and `--days`, a tap that's earlier on the clock belongs to the date before. |
+
+Any of the first three sets a period, and needs `--zone`. The last two change nothing alone, and CSV
+times stay in UTC. The zones' rules are built in (IANA's 2026f), so if yours changes its rules, build
+the command again with a newer Stet.
+
+A journey is in the period if its first tap meets every option that's given. It then counts whole,
+with its taps, rides, transfers and the errand that ends it, however late they come. Exits and
+journeys are still inferred from all the taps, so don't cut the file down.
+
+The counts and tables cover only the period's journeys, and "cards" are those that have one. The
+counts end with the journeys and taps outside the period. `--csv taps` prints just the period's
+journeys, with the rows and numbers that they have in the whole table. Periods that cover all time
+once add up to the whole, except that transfer times are rounded as they're written.
+
+## Sharing out unknown destinations
+`--estimate` adds a last column to the district table: "Estimated" in the report, and
+`estimated_journeys` in CSV. Each origin's journeys with no destination are shared among its known
+destinations, in proportion to their journeys from there. With a period, only its journeys count.
+
+Each share is rounded down, and those left over go one each to the largest remainders. A tie goes to
+the destination with more journeys, and then to the first by name. A known pair's estimate is its own
+journeys plus what it got, and the row that was shared out has 0. A row whose origin is unknown, or
+has no known destination, keeps its own journeys.
+
+**The estimate assumes that unknown journeys go where known ones do,** so it's poor where few are
+known, as on the data's last evening.
+
 ## Input
 Three CSV files in UTF-8, with headers that repeat no name. Columns can be in any order, and other
 columns are ignored. Rows can be in any order too, unless their times are equal.
@@ -91,7 +130,7 @@ An errand that fits into the wait for the first bus onward looks the same as a t
 ## What's proved, and what's tested
 The proofs begin with rows that have been read, and end with a table's rows before they're written
 out. They hold for all data and limits, provided that the program doesn't stop on a failed check.
-They take the distances as given.
+They take the distances and a zone's offsets from UTC as given.
 
 Proved:
 - **Runs.** A run has only the arrivals recorded under its id, in order of time and at most 3 hours
@@ -112,25 +151,37 @@ Proved:
   on only through transfers. A transfer's walk and wait run from its exit to the next tap. The same
   route is never given as the sign of an errand when the next exit is known, and is over a walk from
   every stop of the first run.
+- **Periods.** A journey is in a period exactly when its first tap meets the rule above, for taps
+  whose local date and service day are in the years 0 to 9999. The totals below have just those
+  journeys, whole, and as they're inferred with no period. All other journeys and taps are counted as
+  outside it. Periods that cover all time once add up to the whole, in each row's journeys, taps,
+  walk and wait, before times are rounded.
 - **District totals.** Every journey and its taps are counted once, under the districts of its first
   tap and its last exit. The ranking has one row for each pair, and the report's rows add up to all
   the journeys and taps, whatever `--top` is.
+- **Estimates.** Each origin's estimates add up to exactly its journeys. A known pair's is never below
+  its own journeys, and is less than one away from those plus its exact share. The row that was shared
+  out has 0, and the others keep their journeys. The report's row for the rest adds up its estimates.
 - **Transfer totals.** Each row has the count, walk, wait and "let pass" of just the transfers made
   there, and nothing from an errand or a stay. (A sum of times stops at about 36,000 years.) The
   ranking keeps every row, costliest first, and the report's rows count every transfer.
 
-Checked as it runs: indexes, counts that might overflow, and that no walk or wait is negative.
+Checked as it runs: indexes, counts that might overflow, that no walk or wait is negative, and that
+every row to be estimated has a journey.
 
 Only tested:
 - Reading the files and the options, passing each row on, measuring distances, and the exit codes.
-- Writing the report and the CSV tables, including all the rows of `--csv taps`, a transfer's names,
-  the minutes and "let pass" in the row for the rest, and the opening counts.
+- Writing the report and the CSV tables, including all the rows of `--csv taps` and which of them a
+  period prints, a transfer's names, the minutes and "let pass" in the row for the rest, and the
+  opening counts.
+- Which of an estimate's shares are rounded up, including ties.
 - Apart from the two cases above, the reason that's given for an errand or an unknown exit.
 - The order of the district pairs and of the buses let pass, and how ties are broken.
 - That an arrival that's listed twice changes nothing.
-- That it all fits together. For random towns and limits, the report and all three CSV tables are
-  compared with a slow model that starts from the same rows. It shares the code for stops and
-  distances, which test/city.py checks by another formula.
+- That it all fits together. For random towns, limits and periods, with and without estimates, the
+  report and all three CSV tables are compared with a slow model that starts from the same rows. It
+  shares the zones' rules, and the code for stops and distances, which test/city.py checks by another
+  formula.
 - Accuracy. In the simulated city of test/city.py, 89% of rides get an exit, 97% of transfers are
   found, and 94% of errands end a journey. Its riders mostly board again where they got off, and its
   records have no gaps, so expect less from real data.
