@@ -17,9 +17,6 @@ const usual = Limits {}
 
 type Table = districts | transfers | taps
 
-type ZoneName = Text
-  where tzdata.load(it) is not none, "must be a time zone, such as America/Toronto"
-
 // Infers where bus riders got off, and the journeys that they made, from their boarding taps.
 data Options {
   stops: cli.File,     // CSV with stop_id, stop_lat, stop_lon, district and perhaps stop_name
@@ -31,7 +28,7 @@ data Options {
   dates: Dates?,       // count journeys that begin on a date, or on those in 2027-01-04..2027-01-08
   days: Days?,         // count journeys that begin on these days, as in sat,sun
   hours: Hours?,       // count journeys that begin in these hours, as in 07:00-09:00
-  zone: ZoneName?,     // the time zone of --dates, --days and --hours, as in America/Toronto
+  zone: Text?,         // the time zone of --dates, --days and --hours, as in America/Toronto
   // when a day begins, for --dates and --days
   day_start: ClockTime = ClockTime { minutes: 4 * 60 },
   max_walk: Meters = usual.max_walk,  // the longest walk to the next boarding, in a straight line
@@ -41,8 +38,6 @@ data Options {
   margin: Span = usual.margin,  // the time to spare that a rider needs to catch a bus
   patience: Span = usual.patience,  // how long a transfer can go on after a bus is let pass
 }
-  where zone is not none or (dates is none and days is none and hours is none),
-    "--zone is needed with --dates, --days or --hours"
 
 Options is cli.Cli {
   stops as "STOPS",
@@ -75,20 +70,24 @@ fn Options.limits(self) -> Limits {
 }
 
 fn Options.period(self) -> Period? {
-  if @dates is none and @days is none and @hours is none { return none }
+  is_set = @dates is not none or @days is not none or @hours is not none
+  if is_set and @zone is none {
+    fail cli.invalid("riders", "--zone is needed with --dates, --days or --hours")
+  }
 
-  name = @zone else panic("a period without a zone is refused")
-  zone = tzdata.load(name) else panic("an unknown zone is refused")
+  zone = tzdata.load(try @zone)
+    else fail cli.invalid("riders", "--zone must be a time zone, such as America/Toronto")
+  if not is_set { return none }
+
   Period { zone, day_start: @day_start, dates: @dates, days: @days, hours: @hours }
 }
 
 type OutputLost { reason: Text }
 
-fn run(options: Options) {
+fn run(options: Options, period: Period?) {
   city = read_network(options.stops.path(), options.arrivals.path())
   cards = read_taps(city, options.taps.path())
   limits = options.limits()
-  period = options.period()
   layout = report.Layout {
     top: options.top,
     has_period: period is not none,
@@ -114,7 +113,8 @@ fn report_error(exit_code: u8, message: Str) -> u8 {
 
 fn main() -> u8 {
   options = cli.read<Options>("riders") catch e { return cli.report(e) }
-  run(options) catch failure {
+  period = options.period() catch e { return cli.report(e) }
+  run(options, period) catch failure {
     return match failure {
       BadInput(bad) => report_error(1, "{bad.file}: {bad.message}")
       io.Error(reason) => report_error(2, "{reason}")
