@@ -1,15 +1,15 @@
 # Notes
 
 ## Open questions
-- **Should `--csv transfers` show fractions of a second?** Periods' transfer times add up exactly,
-  but a row is rounded down to a second as it's written. So if the files' times have fractions, the
-  written times can fall short of the whole's, by under a second for each period. Showing fractions,
-  or rounding each transfer first, would close that gap, but change the table with no period too.
+- **Should an exit for home have to leave time to walk to the card's next boarding?** The ticket for
+  `--assume-home` doesn't ask for that, but SPEC.md and rule 2 ask it of every inferred exit, so it
+  does. Otherwise a rider who taps at 03:50 and 04:05 could be said to leave the first bus at 04:10.
+  It only matters when the next service day's first tap comes sooner than the rider could walk there.
 
 ## Rules that must always hold
 1. An inferred exit is later on the same run that the rider boarded, and at most `--max-ride` after
    the ride's last tap.
-2. An inferred exit leaves time to walk to the rider's next boarding.
+2. An inferred exit, even one for home, leaves time to walk to the rider's next boarding.
 3. A ride with no plausible exit stays unknown, and a ride that has one gets one.
 4. Every tap is counted in exactly one journey, and no journey mixes two cards.
 5. The district totals add up to all the journeys and all the taps, unknown ones included.
@@ -23,6 +23,8 @@
     journeys.
 11. A known pair's estimate is never below its own journeys, and is less than one away from those
     plus its exact share.
+12. `--assume-home` never changes an exit that's known without it, which taps make up a journey, or
+    any transfer or errand. Without it, no exit is assumed.
 
 ## Other rules
 - A run's arrivals are ordered by time, and equal times keep the file's order. So do a card's taps.
@@ -51,6 +53,7 @@
   matched nothing. Ids are written as they were read, even if a spreadsheet would take one for a
   formula.
 - A time that's outside the years 0 to 9999 in UTC is written as the nearest end of that range.
+- `--csv transfers` has whole seconds. Each row's times are rounded down as they're written.
 - In `--csv taps`, `line` is the tap's line in its file, and `ride` counts within the journey. A ride
   with repeated taps has its exit on the last, and `repeat` in the `then` column of the others.
 - A period goes by what the zone's clocks showed at the tap. So an hour that they repeat is in it
@@ -60,3 +63,10 @@
 - A wrong `--zone` or `--day-start` is refused even with no period. The names of zones and days are
   case-sensitive, and a day that's listed twice counts once.
 - `--estimate` is allowed with `--csv taps` and `--csv transfers`, and changes nothing there.
+- An exit for home is the best of those that keep rule 2. The walk to the next boarding may be over
+  `--max-walk`. If the next tap's stop is unknown, the exit just can't be later than that tap.
+- If a ride has repeated taps, its exit for home comes after the last one's stop, like any other exit.
+- An exit for home is no evidence of where a change took the rider (rule 8). For the signs of an
+  errand and the buses let pass, that ride's exit is still unknown.
+- If the clocks go back over `--day-start`, the earlier service day resumes. Its first and last rides
+  are those of both its parts together.

@@ -485,7 +485,6 @@ test "a period can have no journeys, or all of them" with scenarios {
   })
 }
 
-// This is NOTES.md's open question.
 test "each period's transfer time is rounded down as it's written" with scenarios {
   with_example(() => {
     write_csv("taps", "card_id,tap_time,run_id", [
