@@ -9,7 +9,7 @@ import ./export
 import ./geo { Meters }
 import ./input { BadInput, read_network, read_taps }
 import ./limits { Limits, MetersPerMinute, Span }
-import ./period { ClockTime, Dates, Days, Hours, Period }
+import ./period { Calendar, ClockTime, Dates, Days, Hours, Period }
 import ./report
 import ./totals { add_up }
 
@@ -79,7 +79,12 @@ fn Options.period(self) -> Period? {
     else fail cli.invalid("riders", "--zone must be a time zone, such as America/Toronto")
   if not is_set { return none }
 
-  Period { zone, day_start: @day_start, dates: @dates, days: @days, hours: @hours }
+  Period {
+    calendar: Calendar { zone, day_start: @day_start },
+    dates: @dates,
+    days: @days,
+    hours: @hours,
+  }
 }
 
 type OutputLost { reason: Text }

@@ -16,7 +16,13 @@ pub data Days { chosen: List<Day> }
 // The end isn't included. If it's before the start, the hours run over midnight.
 pub data Hours { start: ClockTime, end: ClockTime } where start != end
 
-pub data Period { zone: Zone, day_start: ClockTime, dates: Dates?, days: Days?, hours: Hours? }
+// A service day begins when the zone's clocks show `day_start`.
+pub data Calendar { zone: Zone, day_start: ClockTime }
+
+// Days go by number, since a tap's service day can be outside the years that a Date holds.
+pub data LocalTime { service_day: Int, clock: ClockTime }
+
+pub data Period { calendar: Calendar, dates: Dates?, days: Days?, hours: Hours? }
 
 // README.md's rule for a period, in terms of the calendar.
 spec fn Period.allows(self, service_day: Date, clock: time.TimeOfDay) -> Bool {
@@ -45,11 +51,29 @@ spec fn has_reached(clock: time.TimeOfDay, mark: ClockTime) -> Bool {
   clock.ms_since_midnight() >= mark.minutes * 60_000
 }
 
-// This counts days by number, since a tap's service day can be outside the years that a Date holds.
-pub fn Period.has(self, moment: Moment) -> Bool {
+pub fn Calendar.local_time(self, moment: Moment) -> LocalTime {
+  // A time that's earlier on the clock than the day's start belongs to the date before.
   spec local = moment + 1s * @zone.offset_at(moment).seconds
+  spec days_back = if has_reached(time.time_of_day(local), @day_start) { 0 } else { 1 }
+  claim if time.min_millis <= local.ms() <= time.max_millis {
+    result.service_day == time.epoch_day(time.date(local)) - days_back
+  }
+
+  local_minutes = (moment.seconds() + @zone.offset_at(moment).seconds).floor_div(60)
+  prove if time.min_millis <= local.ms() <= time.max_millis {
+    time.epoch_day(time.date(local)) == local_minutes.floor_div(1440)
+  }
+
+  LocalTime {
+    service_day: (local_minutes - @day_start.minutes).floor_div(minutes_per_day),
+    clock: ClockTime { minutes: local_minutes.floor_mod(minutes_per_day) },
+  }
+}
+
+pub fn Period.has(self, moment: Moment) -> Bool {
+  spec local = moment + 1s * @calendar.zone.offset_at(moment).seconds
   spec shown = time.time_of_day(local)
-  spec days_back = if has_reached(shown, @day_start) { 0 } else { 1 }
+  spec days_back = if has_reached(shown, @calendar.day_start) { 0 } else { 1 }
   claim every date: Date {
     if time.min_millis <= local.ms() <= time.max_millis
         and time.epoch_day(date) == time.epoch_day(time.date(local)) - days_back {
@@ -57,13 +81,7 @@ pub fn Period.has(self, moment: Moment) -> Bool {
     }
   }
 
-  local_minutes = (moment.seconds() + @zone.offset_at(moment).seconds).floor_div(60)
-  clock = ClockTime { minutes: local_minutes.floor_mod(minutes_per_day) }
-  service_day = (local_minutes - @day_start.minutes).floor_div(minutes_per_day)
-  prove if time.min_millis <= local.ms() <= time.max_millis {
-    time.epoch_day(time.date(local)) == local_minutes.floor_div(1440)
-  }
-
+  LocalTime { service_day, clock } = @calendar.local_time(moment)
   if @dates is some(dates) and not dates.has(service_day) { return false }
   if @days is some(days) and not days.has(service_day) { return false }
   if @hours is some(hours) and not hours.has(clock) { return false }

@@ -1,4 +1,4 @@
-import tzdata
+import ./town { calendar_in }
 
 // A part that's left blank isn't given.
 fn period_in(
@@ -9,8 +9,7 @@ fn period_in(
   day_start: Str = "04:00",
 ) -> Period {
   Period {
-    zone: tzdata.load(name) else panic("not a zone: {name}"),
-    day_start: ClockTime.read(day_start) else panic("not a time: {day_start}"),
+    calendar: calendar_in(name, day_start),
     dates: Dates.read(dates),
     days: Days.read(days),
     hours: Hours.read(hours),
@@ -57,6 +56,14 @@ test "a service day is shorter or longer when the clocks change" {
   expect saturday.spans("2027-11-06T04:00:00-04:00", "2027-11-07T04:00:00-05:00")
   skipped_start = period_in("America/Toronto", days: "sun", day_start: "02:30")
   expect skipped_start.spans("2027-03-14T03:00:00-04:00", "2027-03-15T02:30:00-04:00")
+}
+
+test "a service day resumes if the clocks go back over the next one's start" {
+  calendar = calendar_in("America/Toronto", "01:30")
+  days = ["01:29:59-04:00", "01:30:00-04:00", "01:00:00-05:00", "01:30:00-05:00"].map(
+    clock => calendar.local_time(moment("2027-11-07T{clock}")).service_day
+  )
+  expect days.map(day => day - days[0]) == [0, 1, 0, 1]
 }
 
 test "hours that the clocks repeat count twice, and those that they skip are empty" {

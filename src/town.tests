@@ -1,7 +1,9 @@
 // A town for tests, laid out like a chessboard with 500 m between corners. Stop b1 is east of a1,
 // a2 is north of it, and a1x is 30 m north of it, across the street.
 import time
+import tzdata
 import ./network { ArrivalRow, Builder, Network }
+import ./period { Calendar, ClockTime }
 import ./stops { StopId, StopRow, Stops }
 import ./taps { Tap, TapRow, locate }
 
@@ -39,6 +41,13 @@ pub fn at(clock: Str) -> Moment {
   parts = clock.split(':').map(part => part.to_int() else panic("not a time: {clock}"))
   midnight = time.parse("2027-01-04T00:00:00Z") else panic("that's a time")
   midnight + 1h * parts[0] + 1m * parts[1] + 1s * (parts.get(2) else 0)
+}
+
+pub fn calendar_in(name: Str, day_start: Str = "04:00") -> Calendar {
+  Calendar {
+    zone: tzdata.load(name) else panic("not a zone: {name}"),
+    day_start: ClockTime.read(day_start) else panic("not a time: {day_start}"),
+  }
 }
 
 // Each run is its code, and then its arrivals, as in "E1 a1@8:00 b1@8:02". Its route is the first
