@@ -1,6 +1,6 @@
-// Estimates where a rider got off from where they boarded next.
+// Estimates where a rider got off from where they boarded next, or from where they live.
 import ./limits { Limits }
-import ./network { Call, Network }
+import ./network { Arrival, Call, Network }
 import ./stops { StopId }
 import ./taps { Tap }
 
@@ -24,14 +24,36 @@ pub fn Exit.call(self) -> Call? {
 
 // Whether the rider who made `tap` could have got off at `exit`, and gone on to make `next`.
 pub spec fn is_plausible(city: Network, limits: Limits, tap: Tap, next: Tap, exit: Call) -> Bool {
-  leads_to_next(city, limits, tap, next, exit)
+  next.stop(city) is some(target) and is_plausible_for(city, limits, tap, target, next, exit)
+}
+
+// The same for a rider who was bound for `target`, which needn't be where they tapped next.
+pub spec fn is_plausible_for(
+  city: Network,
+  limits: Limits,
+  tap: Tap,
+  target: StopId,
+  following: Tap?,
+  exit: Call,
+) -> Bool {
+  leads_to(city, limits, tap, target, following, exit)
     and city.arrival(exit).time - tap.time <= limits.max_ride
 }
 
 // Whether `exit` would be plausible if a ride could be of any length.
 spec fn leads_to_next(city: Network, limits: Limits, tap: Tap, next: Tap, exit: Call) -> Bool {
+  next.stop(city) is some(target) and leads_to(city, limits, tap, target, next, exit)
+}
+
+spec fn leads_to(
+  city: Network,
+  limits: Limits,
+  tap: Tap,
+  target: StopId,
+  following: Tap?,
+  exit: Call,
+) -> Bool {
   boarded = tap.call() else return false
-  target = next.stop(city) else return false
   if exit.run != boarded.run or exit.position <= boarded.position { return false }
   if not city.has(exit) { return false }
 
@@ -41,8 +63,15 @@ spec fn leads_to_next(city: Network, limits: Limits, tap: Tap, next: Tap, exit: 
     and arrival.time > city.arrival(boarded).time
     and meters <= limits.max_walk
     and meters < city.stops.meters_between(city.arrival(boarded).stop, target)
-    and arrival.time + limits.walk_time(meters) <= next.time
-    and not had_gone_on(city, next, arrival.time + limits.walk_time(meters))
+    and if following is some(next) { leaves_time(city, limits, exit, next) }
+}
+
+// Whether the rider could have walked from `exit` to make `next`.
+pub spec fn leaves_time(city: Network, limits: Limits, exit: Call, next: Tap) -> Bool {
+  arrival = city.arrival(exit)
+  stop = next.stop(city) else return arrival.time <= next.time
+  ready = arrival.time + limits.walk_time(city.stops.meters_between(arrival.stop, stop))
+  ready <= next.time and not had_gone_on(city, next, ready)
 }
 
 // Whether the tap's bus had reached its following stop before this time.
@@ -56,6 +85,22 @@ spec fn had_gone_on(city: Network, tap: Tap, time: Moment) -> Bool {
 spec fn felt_time(city: Network, limits: Limits, exit: Call, target: StopId) -> Moment {
   arrival = city.arrival(exit)
   arrival.time + limits.walk_time(city.stops.meters_between(arrival.stop, target)) * 2
+}
+
+// Whether `exit` is plausible, and no plausible exit is better.
+pub spec fn is_best(
+  city: Network,
+  limits: Limits,
+  tap: Tap,
+  target: StopId,
+  following: Tap?,
+  exit: Call,
+) -> Bool {
+  is_plausible_for(city, limits, tap, target, following, exit) and every other: Call {
+    if is_plausible_for(city, limits, tap, target, following, other) {
+      felt_time(city, limits, exit, target) <= felt_time(city, limits, other, target)
+    }
+  }
 }
 
 // `following` is the same card's next tap.
@@ -111,27 +156,51 @@ pub fn infer_exit(city: Network, limits: Limits, tap: Tap, following: Tap?) -> E
     }
   }
 
-  boarded = tap.call() else return :unknown(:no_run)
+  if tap.call() is none { return :unknown(:no_run) }
+
   next = following else return :unknown(:last_tap)
   target = next.stop(city) else return :unknown(:next_unplaced)
+  exit_toward(city, limits, tap, target, following)
+}
+
+// The likeliest exit for a rider who was bound for `target`, and was next seen at `following`.
+pub fn exit_toward(
+  city: Network,
+  limits: Limits,
+  tap: Tap,
+  target: StopId,
+  following: Tap?,
+) -> Exit {
+  claim match result {
+    :at(exit) => is_best(city, limits, tap, target, following, exit)
+    :unknown(_) => every exit: Call {
+      not is_plausible_for(city, limits, tap, target, following, exit)
+    }
+  }
+
+  claim (result == :unknown(:too_long))
+    == (result is :unknown(_)
+      and any exit: Call { leads_to(city, limits, tap, target, following, exit) })
+
+  boarded = tap.call() else return :unknown(:no_run)
   meters_at_start = city.stops.meters_between(city.arrival(boarded).stop, target)
   on_board = max(tap.time, city.arrival(boarded).time)
-  deadline = next.boarded_by(city)
 
   var best: (Call, Moment)? = none, reason = Reason.too_far
   arrivals = city.runs[boarded.run].arrivals[..]
   for position in boarded.position + 1..arrivals.size {
     invariant if best is none {
       every exit: Call {
-        exit.position >= position or not leads_to_next(city, limits, tap, next, exit)
+        exit.position >= position or not leads_to(city, limits, tap, target, following, exit)
       }
     }
 
     invariant if best is some((exit, earliest)) {
-      is_plausible(city, limits, tap, next, exit)
+      is_plausible_for(city, limits, tap, target, following, exit)
         and earliest == felt_time(city, limits, exit, target)
         and every other: Call {
-          if other.position < position and is_plausible(city, limits, tap, next, other) {
+          if other.position < position
+              and is_plausible_for(city, limits, tap, target, following, other) {
             earliest <= felt_time(city, limits, other, target)
           }
         }
@@ -145,8 +214,7 @@ pub fn infer_exit(city: Network, limits: Limits, tap: Tap, following: Tap?) -> E
     // Someone who boards at the same stop each morning didn't ride one stop and walk back.
     if meters > limits.max_walk or meters >= meters_at_start { continue }
 
-    walk = limits.walk_time(meters)
-    if arrival.time + walk > deadline {
+    if following is some(next) and is_too_late(city, limits, arrival, next) {
       reason = :too_late
       continue
     }
@@ -158,10 +226,21 @@ pub fn infer_exit(city: Network, limits: Limits, tap: Tap, following: Tap?) -> E
     }
 
     // The nearest stop isn't the likeliest if the bus takes a long way round to it.
-    felt_arrival = arrival.time + walk * walking_weight
+    felt_arrival = arrival.time + limits.walk_time(meters) * walking_weight
     if best is some((_, earliest)) and earliest <= felt_arrival { continue }
     best = (Call { run: boarded.run, position }, felt_arrival)
   }
 
   if best is some((exit, _)) { :at(exit) } else { :unknown(reason) }
+}
+
+// A tap whose stop is unknown may have been made at the exit itself.
+fn is_too_late(city: Network, limits: Limits, exit: Arrival, next: Tap) -> Bool {
+  meters = if next.stop(city) is some(stop) {
+    city.stops.meters_between(exit.stop, stop)
+  } else {
+    0
+  }
+
+  exit.time + limits.walk_time(meters) > next.boarded_by(city)
 }

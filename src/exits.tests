@@ -1,4 +1,4 @@
-import ./town { tap_at, town }
+import ./town { stop_id, tap_at, town }
 
 const east = "E1 a1@8:00 b1@8:02 c1@8:04 d1@8:06 e1@8:08"
 
@@ -93,4 +93,32 @@ test "with nothing to go by, the exit stays unknown" {
   expect exit_from(east, "E1@8:00", none) == "last_tap"
   expect exit_from(east, "E1@8:00", "X@17:00") == "next_unplaced"
   expect exit_from(east, "E1@8:08", "X@17:00 e1") == "too_far"
+}
+
+fn exit_for(city: Network, target: Str, next: Str?) -> Text? {
+  following = next.map(each => tap_at(city, each))
+  exit = exit_toward(city, Limits {}, tap_at(city, "E1@8:00"), stop_id(city, target), following)
+  city.stops.all[city.arrival(try exit.call()).stop].code
+}
+
+test "an exit can lead to a stop where the rider didn't tap next" {
+  city = town([east])
+  expect exit_for(city, "d2", none) == "d1"
+  expect exit_for(city, "d2", "X@17:00 i5") == "d1"
+  expect exit_for(city, each("d3", "a1x"), none) is none
+}
+
+test "such an exit still leaves time to walk to the next boarding, however far that is" {
+  // 1,000 m takes 14 min 18 s.
+  city = town([east, "N1 d3@8:10 d4@8:20:17"])
+  expect exit_for(city, "d2", "X@8:20:18 d3") == "d1"
+  expect exit_for(city, "d2", each("X@8:20:17 d3", "N1@8:30 d3")) == "c1"
+  expect exit_for(city, "d2", "X@8:15 d3") is none
+}
+
+test "nor is it later than a next tap whose stop is unknown" {
+  city = town([east])
+  expect exit_for(city, "d2", "X@8:06") == "d1"
+  expect exit_for(city, "d2", "X@8:05:59") == "c1"
+  expect exit_for(city, "d2", "X@8:03:59") is none
 }
