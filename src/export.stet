@@ -6,10 +6,10 @@ import time
 import ./connections { Connection }
 import ./districts { Flows }
 import ./estimates { estimate }
-import ./journeys { Leg, journeys_of }
+import ./journeys { Leg, journeys_with_homes }
 import ./limits { Limits }
 import ./network { Network }
-import ./period { Period }
+import ./period { Calendar, Period }
 import ./stops { StopId }
 import ./taps { Cards, Tap }
 import ./transfers { Costs }
@@ -116,6 +116,7 @@ pub fn transfers(city: Network, costs: Costs) -> Text {
 pub fn each_tap(
   city: Network,
   limits: Limits,
+  home_days: Calendar?,
   cards: Cards,
   period: Period?,
   add: fn([u8]) fails io.Error,
@@ -123,7 +124,7 @@ pub fn each_tap(
   var out = writer<TapRecord>(), journey_number = 0
   add(out.take_text())
   for card, taps in cards.taps {
-    for journey in journeys_of(city, limits, taps) {
+    for journey in journeys_with_homes(city, limits, home_days, taps) {
       journey_number += 1
       if not journey.counts_in(period) { continue }
 
@@ -174,6 +175,7 @@ fn TapRecord.set_outcome(edit self, city: Network, leg: Leg) {
       @set_connection(city, connection)
     }
     :stay => @then = "stay"
+    :home => @then = "home"
     :unknown => @then = "unknown"
   }
 }

@@ -1,8 +1,9 @@
 // Links one card's rides into journeys.
+import ./homes { home_exits }
 import ./limits { Limits }
 import ./links { Link, link }
-import ./network { Network }
-import ./period { Period }
+import ./network { Call, Network }
+import ./period { Calendar, Period }
 import ./rides { Ride, rides_of }
 import ./stops { StopId }
 import ./taps { Tap }
@@ -72,6 +73,35 @@ pub fn journeys_of(city: Network, limits: Limits, taps: [Tap]) -> List<Journey> 
   }
 
   join(city, limits, rides_of(city, limits, in_time_order(taps)))
+}
+
+// With a calendar, each of its days' last rides is assumed to go home. That comes after the rides
+// are linked, since a ride's exit is evidence of whether the wait before it was an errand.
+pub fn journeys_with_homes(
+  city: Network,
+  limits: Limits,
+  home_days: Calendar?,
+  taps: [Tap],
+) -> List<Journey> {
+  var journeys = journeys_of(city, limits, taps)
+  calendar = home_days else return journeys
+  rides = journeys.flat_map(journey => journey.legs.map(leg => leg.ride))
+  exits = home_exits(city, limits, calendar, rides)
+
+  // A ride with no exit is the last of its journey.
+  var ride_count = 0
+  for edit journey in journeys {
+    ride_count += journey.legs.size
+    if exits[ride_count - 1] is some(exit) { journey.end_at_home(exit) }
+  }
+
+  journeys
+}
+
+fn Journey.end_at_home(edit self, exit: Call) {
+  edit last = @legs[@legs.size - 1]
+  last.ride.exit = :at(exit)
+  last.then = :home
 }
 
 fn in_time_order(taps: [Tap]) -> List<Tap> {

@@ -8,8 +8,8 @@ import ./stops { StopId }
 // Nobody who's only passing through goes more than this many times the direct distance.
 const longest_detour = 3
 
-// What the rider did after a ride.
-pub type Link = transfer(Connection) | errand(Connection, Sign) | stay | unknown
+// What the rider did after a ride. With `home`, the ride's exit is only assumed.
+pub type Link = transfer(Connection) | errand(Connection, Sign) | stay | home | unknown
 
 // What gave an errand away.
 pub table Sign | meaning: Str {

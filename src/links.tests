@@ -11,6 +11,7 @@ fn links(runs: [Str], taps: [Str], limits: Limits = Limits {}) -> List<Text> {
     :transfer(connection) => "transfer {connection.passed.size}"
     :errand(_, sign) => "{sign}"
     :stay => "stay"
+    :home => "home"
     :unknown => "unknown"
   })
 }

@@ -28,10 +28,11 @@ data Options {
   dates: Dates?,       // count journeys that begin on a date, or on those in 2027-01-04..2027-01-08
   days: Days?,         // count journeys that begin on these days, as in sat,sun
   hours: Hours?,       // count journeys that begin in these hours, as in 07:00-09:00
-  zone: Text?,         // the time zone of --dates, --days and --hours, as in America/Toronto
-  // when a day begins, for --dates and --days
+  assume_home: Bool,   // assume that a day's last ride goes back to where its first began
+  zone: Text?,         // the time zone of a period and of --assume-home, as in America/Toronto
+  // when a day begins, for --dates, --days and --assume-home
   day_start: ClockTime = ClockTime { minutes: 4 * 60 },
-  max_walk: Meters = usual.max_walk,  // the longest walk to the next boarding, in a straight line
+  max_walk: Meters = usual.max_walk,  // the longest walk from an exit, in a straight line
   walk_speed: MetersPerMinute = usual.walk_speed,  // meters a minute, in a straight line
   max_ride: Span = usual.max_ride,  // the longest time from a ride's last tap to its exit
   max_wait: Span = usual.max_wait,  // the longest wait that can be a transfer
@@ -69,27 +70,29 @@ fn Options.limits(self) -> Limits {
   }
 }
 
-fn Options.period(self) -> Period? {
-  is_set = @dates is not none or @days is not none or @hours is not none
-  if is_set and @zone is none {
-    fail cli.invalid("riders", "--zone is needed with --dates, --days or --hours")
-  }
-
+fn Options.calendar(self) -> Calendar? {
   zone = tzdata.load(try @zone)
     else fail cli.invalid("riders", "--zone must be a time zone, such as America/Toronto")
-  if not is_set { return none }
+  Calendar { zone, day_start: @day_start }
+}
 
-  Period {
-    calendar: Calendar { zone, day_start: @day_start },
-    dates: @dates,
-    days: @days,
-    hours: @hours,
-  }
+fn Options.period(self, given: Calendar?) -> Period? {
+  if @dates is none and @days is none and @hours is none { return none }
+
+  calendar =
+    given else fail cli.invalid("riders", "--zone is needed with --dates, --days or --hours")
+  Period { calendar, dates: @dates, days: @days, hours: @hours }
+}
+
+fn Options.home_days(self, given: Calendar?) -> Calendar? {
+  if not @assume_home { return none }
+
+  given else fail cli.invalid("riders", "--zone is needed with --assume-home")
 }
 
 type OutputLost { reason: Text }
 
-fn run(options: Options, period: Period?) {
+fn run(options: Options, period: Period?, home_days: Calendar?) {
   city = read_network(options.stops.path(), options.arrivals.path())
   cards = read_taps(city, options.taps.path())
   limits = options.limits()
@@ -97,15 +100,17 @@ fn run(options: Options, period: Period?) {
     top: options.top,
     has_period: period is not none,
     has_estimates: options.estimate,
+    assumes_home: options.assume_home,
   }
 
   io.with_stdout(add => match options.csv {
-    none => add(report.text(city, add_up(city, limits, cards, period), layout))
+    none => add(report.text(city, add_up(city, limits, home_days, cards, period), layout))
     some(:districts) if options.estimate =>
-      add(export.estimated_districts(add_up(city, limits, cards, period).flows))
-    some(:districts) => add(export.districts(add_up(city, limits, cards, period).flows))
-    some(:transfers) => add(export.transfers(city, add_up(city, limits, cards, period).costs))
-    some(:taps) => export.each_tap(city, limits, cards, period, add)
+      add(export.estimated_districts(add_up(city, limits, home_days, cards, period).flows))
+    some(:districts) => add(export.districts(add_up(city, limits, home_days, cards, period).flows))
+    some(:transfers) =>
+      add(export.transfers(city, add_up(city, limits, home_days, cards, period).costs))
+    some(:taps) => export.each_tap(city, limits, home_days, cards, period, add)
   }) catch e {
     fail OutputLost { reason: "{e}" }
   }
@@ -118,8 +123,10 @@ fn report_error(exit_code: u8, message: Str) -> u8 {
 
 fn main() -> u8 {
   options = cli.read<Options>("riders") catch e { return cli.report(e) }
-  period = options.period() catch e { return cli.report(e) }
-  run(options, period) catch failure {
+  calendar = options.calendar() catch e { return cli.report(e) }
+  period = options.period(calendar) catch e { return cli.report(e) }
+  home_days = options.home_days(calendar) catch e { return cli.report(e) }
+  run(options, period, home_days) catch failure {
     return match failure {
       BadInput(bad) => report_error(1, "{bad.file}: {bad.message}")
       io.Error(reason) => report_error(2, "{reason}")

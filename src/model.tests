@@ -262,6 +262,7 @@ fn kinds_of(city: Network, leg: Leg) -> List<Text> {
     :transfer(connection) => if connection.passed.is_empty() { "first_bus" } else { "later_bus" }
     :errand(_, sign) => sign.name
     :stay => "stay"
+    :home => "home"
     :unknown => "unknown"
   }
 

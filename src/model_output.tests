@@ -79,6 +79,7 @@ fn Expected.outcome(self, leg: Leg) -> Text {
     :transfer(connection) => "{exit},transfer,,{@connection_cells(connection)}"
     :errand(connection, sign) => "{exit},errand,{sign.name},{@connection_cells(connection)}"
     :stay => "{exit},stay,,,,"
+    :home => "{exit},home,,,,"
     :unknown => "{exit},unknown,,,,"
   }
 }

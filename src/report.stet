@@ -13,19 +13,19 @@ import ./transfers { Cost, Costs }
 data Row<T> { from: Text, to: Text, amount: T }
 
 // Each table lists at most `top` rows, and then one row for all the rest.
-pub data Layout { top: Size, has_period: Bool, has_estimates: Bool }
+pub data Layout { top: Size, has_period: Bool, has_estimates: Bool, assumes_home: Bool }
 
 pub fn text(city: Network, totals: Totals, layout: Layout) -> Text {
   districts = district_table(totals.flows, layout)
   transfers = transfer_table(city, totals.costs, layout.top)
   [
-    summary(totals, layout.has_period),
+    summary(totals, layout),
     "Journeys between districts\n{districts}",
     "Transfers that cost riders the most time, in minutes\n{transfers}",
   ].join("\n")
 }
 
-fn summary(totals: Totals, has_period: Bool) -> Text {
+fn summary(totals: Totals, layout: Layout) -> Text {
   counts = totals.counts
   all = totals.flows.total()
   var rows: List<List<Text>> = [
@@ -42,13 +42,17 @@ fn summary(totals: Totals, has_period: Bool) -> Text {
   }
 
   rows.push(count_row(counts.exits, "exits inferred"))
+  if layout.assumes_home {
+    rows.push(count_row(counts.home_exits, "of those, assumed to lead home"))
+  }
+
   for reason in Reason.all {
     if counts.unknown_exits.get(reason) is some(count) {
       rows.push(count_row(count, "exits unknown: {reason.meaning}"))
     }
   }
 
-  if has_period {
+  if layout.has_period {
     rows.push(count_row(totals.outside.journeys, "journeys outside the period"))
     rows.push(count_row(totals.outside.taps, "taps outside the period"))
   }

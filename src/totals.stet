@@ -3,17 +3,18 @@ part totals_by_period
 
 import ./districts { Flow, Flows, Pair }
 import ./exits { Reason }
-import ./journeys { Journey, Leg, journeys_of }
+import ./journeys { Journey, Leg, journeys_with_homes }
 import ./limits { Limits }
 import ./links { Link, Sign }
 import ./network { Network }
-import ./period { Period }
+import ./period { Calendar, Period }
 import ./taps { Cards, Tap }
 import ./transfers { Costs, Transfer, gains_add_up }
 
 pub data Counts {
   rides: Int = 0,
   exits: Int = 0,
+  home_exits: Int = 0,  // These are among `exits` too.
   unknown_exits: Map<Reason, Int> = Map(),
   errands: Map<Sign, Int> = Map(),
 }
@@ -25,13 +26,23 @@ spec fn links_of(journeys: [Journey]) -> [Link] {
   journeys.flat_map(journey => journey.legs.map(leg => leg.then))
 }
 
-spec fn all_journeys(city: Network, limits: Limits, cards: [List<Tap>]) -> [Journey] {
-  cards.flat_map(taps => known_journeys(city, limits, taps) else [])
+spec fn all_journeys(
+  city: Network,
+  limits: Limits,
+  home_days: Calendar?,
+  cards: [List<Tap>],
+) -> [Journey] {
+  cards.flat_map(taps => known_journeys(city, limits, home_days, taps) else [])
 }
 
-// To a proof, this is none if `journeys_of` doesn't return, so a spec function can call it.
-fn known_journeys(city: Network, limits: Limits, taps: [Tap]) -> List<Journey>? {
-  journeys_of(city, limits, taps)
+// To a proof, this is none if `journeys_with_homes` doesn't return, so a spec function can call it.
+fn known_journeys(
+  city: Network,
+  limits: Limits,
+  home_days: Calendar?,
+  taps: [Tap],
+) -> List<Journey>? {
+  journeys_with_homes(city, limits, home_days, taps)
 }
 
 spec fn begun_in(period: Period?, journeys: [Journey]) -> [Journey] {
@@ -39,27 +50,33 @@ spec fn begun_in(period: Period?, journeys: [Journey]) -> [Journey] {
 }
 
 // The journeys are inferred from all the taps, and the period only picks which of them are counted.
-pub fn add_up(city: Network, limits: Limits, cards: Cards, period: Period?) -> Totals {
+pub fn add_up(
+  city: Network,
+  limits: Limits,
+  home_days: Calendar?,
+  cards: Cards,
+  period: Period?,
+) -> Totals {
   // Every tap that was read is in the district totals, or else outside the period.
   claim result.flows.tap_count() + result.outside.taps == cards.tap_count()
   claim if period is none { result.flows.tap_count() == cards.tap_count() }
 
   // So is every journey.
   claim result.flows.journey_count() + result.outside.journeys
-    == all_journeys(city, limits, cards.taps.values()).size
+    == all_journeys(city, limits, home_days, cards.taps.values()).size
 
   // The district totals have all the period's journeys, each under its own pair of districts.
   claim result.flows.has_gained(
     city,
     Flows(),
-    begun_in(period, all_journeys(city, limits, cards.taps.values())),
+    begun_in(period, all_journeys(city, limits, home_days, cards.taps.values())),
   )
 
   // The transfer totals have the time of every transfer in those journeys, and no other time.
   claim result.costs.has_gained(
     city,
     Costs(),
-    links_of(begun_in(period, all_journeys(city, limits, cards.taps.values()))),
+    links_of(begun_in(period, all_journeys(city, limits, home_days, cards.taps.values()))),
   )
 
   var totals = Totals {
@@ -76,15 +93,20 @@ pub fn add_up(city: Network, limits: Limits, cards: Cards, period: Period?) -> T
       added,
       begun_in(
         period,
-        all_journeys(city, limits, cards.taps.values()[..cards.taps.size - _rest.size()]),
+        all_journeys(
+          city,
+          limits,
+          home_days,
+          cards.taps.values()[..cards.taps.size - _rest.size()],
+        ),
       ),
     )
     invariant totals.flows.has_gained(city, Flows(), added)
     invariant totals.costs.has_gained(city, Costs(), links_of(added))
 
     spec before = totals.costs
-    totals.add_card(city, period, journeys_of(city, limits, taps))
-    spec more = begun_in(period, known_journeys(city, limits, taps) else [])
+    totals.add_card(city, period, journeys_with_homes(city, limits, home_days, taps))
+    spec more = begun_in(period, known_journeys(city, limits, home_days, taps) else [])
     proof gains_add_up(city, Costs(), links_of(added), before, links_of(more), totals.costs)
     prove identical(links_of(added + more), links_of(added) + links_of(more))
     spec added = added + more
@@ -155,5 +177,6 @@ fn Counts.add(edit self, leg: Leg) {
     :unknown(reason) => @unknown_exits.increment(reason)
   }
 
+  if leg.then is :home { @home_exits += 1 }
   if leg.then is :errand(_, sign) { @errands.increment(sign) }
 }
