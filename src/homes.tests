@@ -20,6 +20,12 @@ test "the day's last ride goes to where its first began" {
   expect assumed(commute, ["X@7:00 b2", "E1@8:00", "W1@17:00"]) == "- - b1x"
 }
 
+test "the walk home counts twice, and a tie goes to the earlier stop" {
+  // 30 m takes 26 s.
+  expect assumed(["W1 e1@17:00 a1x@17:08 a1@17:08:51"], ["X@8:00 a1", "W1@17:00"]) == "- a1"
+  expect assumed(["W1 e1@17:00 a1x@17:08 a1@17:08:52"], ["X@8:00 a1", "W1@17:00"]) == "- a1x"
+}
+
 test "nothing is assumed without a home, a run or a stop that's closer to home" {
   expect assumed(commute, []) == ""
   expect assumed(commute, ["X@7:00", "E1@8:00", "W1@17:00"]) == "- - -"
@@ -45,6 +51,11 @@ test "nobody is still on the way home when they begin the next day" {
   expect assumed(owl, ["X@8:00 a1", "W1@27:55", each("X@28:02", "X@28:04 a1", "X@28:10 i5")])
     == "- - -"
   expect assumed(owl, ["X@8:00 a1", "W1@27:55", "X@28:04"]) == "- b1x -"
+}
+
+test "a ride that's too late near the next boarding can have an earlier exit for home" {
+  slow = ["E1 a1@27:30 c1@27:35 e1@28:30"]
+  expect assumed(slow, ["X@8:00 c1x", "E1@27:30", "X@28:00 e1"]) == "- c1 -"
 }
 
 test "a day that resumes when the clocks go back has one home and one last ride" {

@@ -179,6 +179,18 @@ test "a random period matches the model, and so do its estimates" (seed: u32) wi
   })
 }
 
+test "--assume-home matches the model, with periods and estimates" (seed: u32) with scenarios {
+  var rng = random.new(seed)
+  sample = random_town(edit rng)
+  period = random_period(edit rng, sample.taps.map(row => row.tap_time))
+  top = rng.below(12)
+  var expected = Expected(sample, home_days: period).in_period(period)
+  expected.has_estimates = true
+  scenarios.run(main, autostart: false, () => {
+    expect_output("{write_town(sample)} {period.options()} --assume-home --estimate", top, expected)
+  })
+}
+
 // Adds up the numbers of the rows that have the same names, which are their first cells.
 fn added_up(lines: [Text], name_count: Size) -> Map<Text, Int> {
   var sums = Map<Text, Int>()

@@ -4,15 +4,16 @@
 import random
 import ./connections { Connection }
 import ./exits { Exit }
-import ./journeys { Leg, journeys_of }
+import ./journeys { Leg, journeys_of, journeys_with_homes }
 import ./limits { Limits }
 import ./links { Link }
+import ./model_period { ModelPeriod, random_period }
 import ./network { Arrival, ArrivalRow, Builder, Call, Network, Run, RunId }
 import ./random_town { Sample, random_town }
 import ./rides { Ride }
 import ./stops { StopId }
 import ./taps { Boarding, Cards, Tap, TapRow }
-import ./town { town_stops }
+import ./town { calendar_in, town_stops }
 
 fn listed_stop(city: Network, code: Str) -> StopId? {
   StopId(try city.stops.all.find_where(stop => stop.code == code))
@@ -243,6 +244,54 @@ pub fn model_journeys(city: Network, limits: Limits, taps: [Tap]) -> List<List<L
   journeys
 }
 
+fn model_home_exit(
+  city: Network,
+  limits: Limits,
+  days: ModelPeriod,
+  rides: [Ride],
+  ride: Ride,
+) -> Call? {
+  day = days.service_day(ride.taps[0].time)
+  that_day = rides.filter(each => days.service_day(each.taps[0].time) == day)
+  if that_day.last() != ride or ride.exit is :at(_) { return none }
+
+  home = try tapped_stop(city, that_day[0].taps[0])
+  tap = ride.taps[ride.taps.size - 1]
+  :on_run(boarded) = tap.boarding else return none
+  following = rides.get((try rides.find(ride)) + 1)
+  later_calls(city, boarded)
+    .filter(call => {
+      meters = city.stops.meters_between(stop_of(city, call), home)
+      tap.time < time_of(city, call) <= tap.time + limits.max_ride
+        and time_of(city, call) > time_of(city, boarded)
+        and meters <= limits.max_walk
+        and meters < city.stops.meters_between(stop_of(city, boarded), home)
+        and not (following is some(next) and would_miss(city, limits, call, next.taps[0]))
+    })
+    .min_by(call => (time_of(city, call) + walk(city, limits, call, home) * 2, call.position))
+}
+
+fn would_miss(city: Network, limits: Limits, exit: Call, next: Tap) -> Bool {
+  stop = tapped_stop(city, next) else stop_of(city, exit)
+  ready = time_of(city, exit) + walk(city, limits, exit, stop)
+  onward: List<Call> = if next.boarding is :on_run(call) { later_calls(city, call) } else { [] }
+  ready > next.time or onward.any(later => ready > time_of(city, later))
+}
+
+// What `--assume-home` makes of one card's journeys. Only the zone and start of `days` matter.
+pub fn model_homes(
+  city: Network,
+  limits: Limits,
+  days: ModelPeriod,
+  journeys: [List<Leg>],
+) -> List<List<Leg>> {
+  rides = journeys.flat_map(legs => legs.map(leg => leg.ride))
+  journeys.map(legs => legs.map(leg => {
+    exit = model_home_exit(city, limits, days, rides, leg.ride) else return leg
+    Leg { ride: Ride { taps: leg.ride.taps, exit: :at(exit) }, then: :home }
+  }))
+}
+
 // The real network, which has to have the model's runs.
 pub fn checked_network(sample: Sample) -> Network {
   var builder = Builder(town_stops())
@@ -289,4 +338,29 @@ test "journeys match the model, in towns that have every kind of exit and link" 
   transfers = ["first_bus", "later_bus", "branch"]
   ends = ["turned_back", "let_pass", "same_route", "stay", "unknown"]
   expect kinds == Set.of((exits[..] + transfers + ends).map(kind => copy kind))
+}
+
+test "exits for home match the model, on rides that had none for various reasons" {
+  var rng = random.new(2), reasons = Set<Text>()
+  for _ in 0..300 {
+    sample = random_town(edit rng)
+    city = checked_network(sample)
+    for _, taps in model_cards(city, sample.taps) {
+      // The card's own times are used, so that a day often starts between two of its taps.
+      days = random_period(edit rng, taps.map(tap => tap.time))
+      calendar = calendar_in(days.name, days.day_start else "04:00")
+      plain = model_journeys(city, sample.limits, taps)
+      journeys =
+        journeys_with_homes(city, sample.limits, calendar, taps).map(each => copy each.legs)
+      expect journeys == model_homes(city, sample.limits, days, plain)
+      for n, legs in plain {
+        if journeys[n] != legs and legs[legs.size - 1].ride.exit is :unknown(reason) {
+          reasons.add(reason.name)
+        }
+      }
+    }
+  }
+
+  // These towns hardly ever have an exit for home after `too_late`, so homes.tests has that case.
+  expect reasons.keys().sorted().join(" ") == "last_tap next_unplaced too_far too_long"
 }

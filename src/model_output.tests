@@ -4,7 +4,7 @@ import ./connections { Connection }
 import ./exits { Reason }
 import ./journeys { Leg }
 import ./links { Sign }
-import ./model { checked_network, model_cards, model_journeys, tapped_stop }
+import ./model { checked_network, model_cards, model_homes, model_journeys, tapped_stop }
 import ./model_period { ModelPeriod }
 import ./network { Call, Network }
 import ./random_town { Sample }
@@ -14,23 +14,32 @@ pub type Expected {
   journeys: List<(Text, List<Leg>)>,
   numbers: List<Int>,  // one for each of `journeys`
   outside_lines: List<Text> = [],
+  assumes_home: Bool,
   pub has_estimates: Bool = false,
 }
 
-pub fn Expected.new(sample: Sample) -> Expected {
+pub fn Expected.new(sample: Sample, home_days: ModelPeriod? = none) -> Expected {
   city = checked_network(sample)
   var journeys = List<(Text, List<Leg>)>()
   for card, taps in model_cards(city, sample.taps) {
-    for legs in model_journeys(city, sample.limits, taps) { journeys.push((card, legs)) }
+    var own = model_journeys(city, sample.limits, taps)
+    if home_days is some(days) { own = model_homes(city, sample.limits, days, own) }
+    for legs in own { journeys.push((card, legs)) }
   }
 
-  Expected { city, numbers: List.filled_by(journeys.size, i => i + 1), journeys }
+  Expected {
+    city,
+    numbers: List.filled_by(journeys.size, i => i + 1),
+    journeys,
+    assumes_home: home_days is not none,
+  }
 }
 
 pub fn Expected.in_period(self, period: ModelPeriod) -> Expected {
   if not period.is_set() { return self }
 
-  var inside = Expected { city: @city, journeys: [], numbers: [] }, outside = List<List<Leg>>()
+  var inside = Expected { city: @city, journeys: [], numbers: [], assumes_home: @assumes_home }
+  var outside = List<List<Leg>>()
   for i, (card, legs) in @journeys {
     if period.has(legs[0].ride.taps[0].time) {
       inside.journeys.push((card, legs))
@@ -194,6 +203,10 @@ fn Expected.summary(self) -> List<Text> {
   }
 
   lines.push("{legs.count(leg => leg.ride.exit is :at(_))} exits inferred")
+  if @assumes_home {
+    lines.push("{legs.count(leg => leg.then is :home)} of those, assumed to lead home")
+  }
+
   for reason in Reason.all {
     count = legs.count(leg => leg.ride.exit == :unknown(reason))
     if count > 0 { lines.push("{count} exits unknown: {reason.meaning}") }

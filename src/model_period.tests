@@ -7,7 +7,8 @@ import zone
 import ./random_town { pick }
 
 pub type ModelPeriod {
-  zone: Text,
+  name: Text,
+  zone: zone.Zone,
   day_start: Text?,
   dates: (Text, Text)? = none,
   days: Text? = none,
@@ -17,11 +18,12 @@ pub type ModelPeriod {
 // Its ends are taken from these times, so that some of them fall on its edges.
 pub fn random_period(edit rng: Rng, times: [Moment]) -> ModelPeriod {
   name = pick(edit rng, ["UTC", "America/Toronto", "America/Anchorage", "Pacific/Chatham"])
-  clocks = times.map(moment => printed(name, "%H:%M", moment))
+  rules = tzdata.load(name) else panic("not a zone: {name}")
+  clocks = times.map(moment => rules.format("%H:%M", moment))
   day_start: Text? = if rng.below(2) == 0 { pick(edit rng, clocks) } else { none }
-  var period = ModelPeriod { zone: name, day_start }
+  var period = ModelPeriod { name, zone: rules, day_start }
   if rng.below(3) == 0 {
-    ends = List.filled_by(2, _ => printed(name, "%F", pick(edit rng, times))).sorted()
+    ends = List.filled_by(2, _ => rules.format("%F", pick(edit rng, times))).sorted()
     period.dates = (ends[0], ends[1])
   }
 
@@ -35,16 +37,12 @@ pub fn random_period(edit rng: Rng, times: [Moment]) -> ModelPeriod {
   period
 }
 
-fn printed(name: Str, pattern: Str, moment: Moment) -> Text {
-  (tzdata.load(name) else panic("not a zone: {name}")).format(pattern, moment)
-}
-
 pub fn ModelPeriod.is_set(self) -> Bool {
   @dates is not none or @days is not none or @hours is not none
 }
 
 pub fn ModelPeriod.options(self) -> Text {
-  var options = "--zone {@zone}"
+  var options = "--zone {@name}"
   if @day_start is some(clock) { options.add(" --day-start {clock}") }
   if @dates is some((first, last)) { options.add(" --dates {first}..{last}") }
   if @days is some(days) { options.add(" --days {days}") }
@@ -53,10 +51,15 @@ pub fn ModelPeriod.options(self) -> Text {
   options
 }
 
+// Midnight in UTC, on the service day's date.
+pub fn ModelPeriod.service_day(self, moment: Moment) -> Moment {
+  midnight = time.parse(@zone.format("%FT00:00:00Z", moment)) else panic("that's a time")
+  if @zone.format("%H:%M", moment) < (@day_start else "04:00") { midnight - 24h } else { midnight }
+}
+
 pub fn ModelPeriod.has(self, moment: Moment) -> Bool {
-  clock = printed(@zone, "%H:%M", moment)
-  midnight = time.parse(printed(@zone, "%FT00:00:00Z", moment)) else panic("that's a time")
-  day = if clock < (@day_start else "04:00") { midnight - 24h } else { midnight }
+  clock = @zone.format("%H:%M", moment)
+  day = @service_day(moment)
   if @dates is some((first, last)) and not (first <= zone.format("%F", day) <= last) {
     return false
   }
