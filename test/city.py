@@ -160,6 +160,26 @@ def check_period(rows):
     assert infer("taps", "--zone", "Australia/Sydney", "--days", "tue", "--hours", "18:00-05:00") == expected
 
 
+def check_home(rows):
+    """The city's riders do go home, unless they get a lift."""
+    assumed = infer("taps", "--assume-home", "--zone", "UTC")
+    assert len(assumed) == len(rows)
+    exits = []
+    for before, row in zip(rows, assumed):
+        if row["then"] == "home":
+            assert before["then"] == "unknown" and before["why_no_exit"], row
+            ride = rides[int(row["line"]) - 2]
+            got_off = ride.run.times[stops[row["exit_stop_id"]]]
+            assert ride.time < got_off <= ride.time + 2 * 3600, row
+            assert row == dict(before, exit_stop_id=row["exit_stop_id"], exit_time=stamp(got_off)[:-1] + ".000Z",
+                               why_no_exit="", then="home"), row
+            exits.append(row["exit_stop_id"] == stop_id(ride.exit))
+        else:
+            assert row == before, row
+    print(f"exits for home: {len(exits)}, of which {sum(exits) / len(exits):.1%} are the real stop")
+    assert len(exits) >= 0.8 * RIDERS and sum(exits) >= 0.97 * len(exits)
+
+
 def check_accuracy(rows):
     pairs = [(rides[int(row["line"]) - 2], row) for row in rows]
     exits = [row["exit_stop_id"] == stop_id(ride.exit) for ride, row in pairs if row["exit_stop_id"]]
@@ -195,4 +215,5 @@ write("taps.csv", "card_id,tap_time,run_id",
 rows = infer("taps")
 check_rules(rows)
 check_period(rows)
+check_home(rows)
 check_accuracy(rows)
