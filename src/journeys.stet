@@ -14,6 +14,8 @@ pub type Journey { pub readonly legs: List<Leg> }
   claim @legs.size > 0
   // A journey goes on through every transfer, and ends at anything else.
   claim every i, leg in @legs { (leg.then is :transfer(_)) == (i < @legs.size - 1) }
+  // Nothing is known of what followed a ride that has no exit.
+  claim every leg in @legs { leg.ride.exit is :at(_) or leg.then is :unknown }
 
 pub spec fn Journey.taps(self) -> [Tap] { @legs.flat_map(leg => leg.ride.taps) }
 
@@ -75,6 +77,30 @@ pub fn journeys_of(city: Network, limits: Limits, taps: [Tap]) -> List<Journey> 
   join(city, limits, rides_of(city, limits, in_time_order(taps)))
 }
 
+spec fn legs_of(journeys: [Journey]) -> [Leg] { journeys.flat_map(journey => journey.legs) }
+
+// Whether these are the same legs, except that a last one with no exit may now go home.
+spec fn Journey.keeps(self, before: Journey) -> Bool {
+  @legs.size == before.legs.size and every i, leg in @legs {
+    was = before.legs[i]
+    leg == was
+      or (leg.ride.taps == was.ride.taps
+        and was.ride.exit is :unknown(_)
+        and was.then is :unknown
+        and leg.then is :home)
+  }
+}
+
+// Whether these are the legs in `before`, each with any exit that's assumed for it.
+spec fn have_exits(legs: [Leg], before: [Leg], exits: [Call?]) -> Bool {
+  legs.size == before.size == exits.size and every i, leg in legs {
+    match exits[i] {
+      some(exit) => leg.ride.exit == :at(exit) and leg.then is :home
+      none => leg == before[i]
+    }
+  }
+}
+
 // With a calendar, each of its days' last rides is assumed to go home. That comes after the rides
 // are linked, since a ride's exit is evidence of whether the wait before it was an errand.
 pub fn journeys_with_homes(
@@ -83,25 +109,74 @@ pub fn journeys_with_homes(
   home_days: Calendar?,
   taps: [Tap],
 ) -> List<Journey> {
-  var journeys = journeys_of(city, limits, taps)
-  calendar = home_days else return journeys
-  rides = journeys.flat_map(journey => journey.legs.map(leg => leg.ride))
-  exits = home_exits(city, limits, calendar, rides)
+  spec plain = journeys_of(city, limits, taps)
+  claim if home_days is none { result == plain }
 
-  // A ride with no exit is the last of its journey.
-  var ride_count = 0
-  for edit journey in journeys {
-    ride_count += journey.legs.size
-    if exits[ride_count - 1] is some(exit) { journey.end_at_home(exit) }
+  // No known exit changes, and nor do a journey's taps, a transfer or an errand.
+  claim result.size == plain.size and every n, journey in result { journey.keeps(plain[n]) }
+  claim is_permutation(result.flat_map(journey => journey.taps()), taps)
+
+  // What's claimed of `home_exits` holds for the journeys too.
+  claim if home_days is some(days) {
+    assumed = home_exits(city, limits, days, rides_of(city, limits, in_time_order(taps)))
+    have_exits(legs_of(result), legs_of(plain), assumed)
+  }
+
+  var journeys = journeys_of(city, limits, taps)
+  if home_days is some(calendar) {
+    rides = journeys.flat_map(journey => journey.legs.map(leg => leg.ride))
+    proof rides_match_legs(journeys)
+    end_at_homes(edit journeys, home_exits(city, limits, calendar, rides))
   }
 
   journeys
 }
 
+proof fn rides_match_legs(journeys: [Journey]) {
+  claim journeys.flat_map(journey => journey.legs.map(leg => leg.ride))
+    == legs_of(journeys).map(leg => leg.ride)
+}
+
+// `exits` has an item for each of the journeys' rides.
+fn end_at_homes(edit journeys: List<Journey>, exits: [Call?]) {
+  proved require exits.size == legs_of(journeys).size
+  proved require every i, leg in legs_of(journeys) {
+    exits[i] is none or leg.ride.exit is :unknown(_)
+  }
+
+  claim journeys.size == (old journeys).size
+  claim every n, journey in journeys { journey.keeps((old journeys)[n]) }
+  claim journeys.flat_map(each => each.taps()) == (old journeys).flat_map(each => each.taps())
+  claim have_exits(legs_of(journeys), legs_of(old journeys), exits)
+
+  spec before = journeys
+  var ride_count = 0
+  for n, edit journey in journeys {
+    invariant journeys.size == before.size and journeys[n..] == before[n..]
+    invariant every done in 0..n { journeys[done].keeps(before[done]) }
+    invariant every done in 0..n { journeys[done].taps() == before[done].taps() }
+    invariant ride_count == legs_of(before[..n]).size and ride_count <= exits.size
+    invariant have_exits(legs_of(journeys[..n]), legs_of(before[..n]), exits[..ride_count])
+
+    prove legs_of(before) == legs_of(before[..n]) + journey.legs + legs_of(before[n + 1..])
+    spec start = ride_count
+    ride_count += journey.legs.size
+    prove every i, leg in journey.legs { legs_of(before)[start + i] == leg }
+
+    // A ride with no exit is the last of its journey.
+    prove every i in 0..journey.legs.size - 1 { exits[start + i] is none }
+    if exits[ride_count - 1] is some(exit) { journey.end_at_home(exit) }
+    prove have_exits(journey.legs, before[n].legs, exits[start..ride_count])
+  }
+}
+
 fn Journey.end_at_home(edit self, exit: Call) {
+  claim @taps() == (old self).taps()
+
   edit last = @legs[@legs.size - 1]
   last.ride.exit = :at(exit)
   last.then = :home
+  proof flat_map_same(@legs, leg => leg.ride.taps, old @legs, leg => leg.ride.taps)
 }
 
 fn in_time_order(taps: [Tap]) -> List<Tap> {

@@ -101,13 +101,21 @@ pub fn add_up(
         ),
       ),
     )
+    invariant added.size + totals.outside.journeys
+      == all_journeys(
+        city,
+        limits,
+        home_days,
+        cards.taps.values()[..cards.taps.size - _rest.size()],
+      ).size
     invariant totals.flows.has_gained(city, Flows(), added)
     invariant totals.costs.has_gained(city, Costs(), links_of(added))
 
-    spec before = totals.costs
+    spec before = totals
     totals.add_card(city, period, journeys_with_homes(city, limits, home_days, taps))
     spec more = begun_in(period, known_journeys(city, limits, home_days, taps) else [])
-    proof gains_add_up(city, Costs(), links_of(added), before, links_of(more), totals.costs)
+    proof districts.gains_add_up(city, Flows(), added, before.flows, more, totals.flows)
+    proof gains_add_up(city, Costs(), links_of(added), before.costs, links_of(more), totals.costs)
     prove identical(links_of(added + more), links_of(added) + links_of(more))
     spec added = added + more
   }
