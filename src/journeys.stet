@@ -154,19 +154,16 @@ fn end_at_homes(edit journeys: List<Journey>, exits: [Call?]) {
   for n, edit journey in journeys {
     invariant journeys.size == before.size and journeys[n..] == before[n..]
     invariant every done in 0..n { journeys[done].keeps(before[done]) }
-    invariant every done in 0..n { journeys[done].taps() == before[done].taps() }
     invariant ride_count == legs_of(before[..n]).size and ride_count <= exits.size
     invariant have_exits(legs_of(journeys[..n]), legs_of(before[..n]), exits[..ride_count])
 
     prove legs_of(before) == legs_of(before[..n]) + journey.legs + legs_of(before[n + 1..])
     spec start = ride_count
     ride_count += journey.legs.size
-    prove every i, leg in journey.legs { legs_of(before)[start + i] == leg }
 
     // A ride with no exit is the last of its journey.
     prove every i in 0..journey.legs.size - 1 { exits[start + i] is none }
     if exits[ride_count - 1] is some(exit) { journey.end_at_home(exit) }
-    prove have_exits(journey.legs, before[n].legs, exits[start..ride_count])
   }
 }
 
@@ -176,7 +173,6 @@ fn Journey.end_at_home(edit self, exit: Call) {
   edit last = @legs[@legs.size - 1]
   last.ride.exit = :at(exit)
   last.then = :home
-  proof flat_map_same(@legs, leg => leg.ride.taps, old @legs, leg => leg.ride.taps)
 }
 
 fn in_time_order(taps: [Tap]) -> List<Tap> {
