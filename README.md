@@ -68,6 +68,28 @@ has no known destination, keeps its own journeys.
 **The estimate assumes that unknown journeys go where known ones do,** so it's poor where few are
 known, as on the data's last evening.
 
+## Assuming that the day's last ride goes home
+With only one day's taps, no card's last ride has an exit. To give it one, add:
+
+    --assume-home --zone America/Toronto
+
+That sets no period. A ride belongs to the service day of its first tap, by `--zone` and
+`--day-start`. A card's home for the day is the stop where its first ride of that day began, and it
+has none if that stop is unknown.
+
+Only the day's last ride is tried, and only if it's on a known run and has no exit, for whatever
+reason. Its exit is picked as in [How it decides](#how-it-decides), but has to be within `--max-walk`
+of home, and closer to home than the stop of the ride's last tap. It's the walk home that counts
+twice, and a tie goes to the earlier stop. If the card taps again, the exit still has to leave time
+to walk there, however far that is. With no such exit, the ride keeps the reason that it had.
+
+The exit gives its journey a destination, also in periods and estimates. The report counts it under
+"exits inferred", and again in "of those, assumed to lead home". In `--csv taps`, its `then` is
+`home`. Known exits, each journey's taps, transfers and errands stay as they are without the option.
+
+**This is an assumption, and it's wrong for night workers,** whose first ride of a service day
+begins at work. It's also wrong for anyone who doesn't end the day where they began it.
+
 ## Input
 Three CSV files in UTF-8, with headers that repeat no name. Columns can be in any order, and other
 columns are ignored. Rows can be in any order too, unless their times are equal.
@@ -85,7 +107,8 @@ signs of an errand look at both trips, whatever the limit. An id that's in use f
 break also makes its taps much slower to work out.
 
 Times need an offset, as in `2027-01-04T08:00:00-05:00`. A card's last ride has no next boarding and
-its exit stays unknown, so give several days at once, with card ids that stay the same.
+its exit stays unknown, so give several days at once, with card ids that stay the same, or else use
+`--assume-home`.
 
 **If two of a run's arrivals have the same time, list them in the order that the bus made them,**
 since no stop sequence is read, and the file's order is all that says which came first. Neither is
@@ -130,7 +153,8 @@ An errand that fits into the wait for the first bus onward looks the same as a t
 ## What's proved, and what's tested
 The proofs begin with rows that have been read, and end with a table's rows before they're written
 out. They hold for all data and limits, provided that the program doesn't stop on a failed check.
-They take the distances and a zone's offsets from UTC as given.
+They take the distances and a zone's offsets from UTC as given. In Exits, Journeys, Connections and
+Transfers, an exit is one that's known without `--assume-home`.
 
 Proved:
 - **Runs.** A run has only the arrivals recorded under its id, in order of time and at most 3 hours
@@ -151,6 +175,11 @@ Proved:
   on only through transfers. A transfer's walk and wait run from its exit to the next tap. The same
   route is never given as the sign of an errand when the next exit is known, and is over a walk from
   every stop of the first run.
+- **Exits for home.** A ride gets one exactly when the rule above gives it one, and none is better.
+  (A ride's service day is proved for local dates in the years 0 to 9999.) It's later on the run that
+  was boarded, at most `--max-ride` after the last tap, and leaves time to walk to any next boarding.
+  Assuming them changes no known exit, journey's taps, transfer or errand. If they aren't asked for,
+  the journeys are just those above.
 - **Periods.** A journey is in a period exactly when its first tap meets the rule above, for taps
   whose local date and service day are in the years 0 to 9999. The totals below have just those
   journeys, whole, and as they're inferred with no period. All other journeys and taps are counted as
@@ -178,10 +207,10 @@ Only tested:
 - Apart from the two cases above, the reason that's given for an errand or an unknown exit.
 - The order of the district pairs and of the buses let pass, and how ties are broken.
 - That an arrival that's listed twice changes nothing.
-- That it all fits together. For random towns, limits and periods, with and without estimates, the
-  report and all three CSV tables are compared with a slow model that starts from the same rows. It
-  shares the zones' rules, and the code for stops and distances, which test/city.py checks by another
-  formula.
+- That it all fits together. For random towns, limits and periods, with and without estimates and
+  exits for home, the report and all three CSV tables are compared with a slow model that starts from
+  the same rows. It shares the zones' rules, and the code for stops and distances, which test/city.py
+  checks by another formula.
 - Accuracy. In the simulated city of test/city.py, 89% of rides get an exit, 97% of transfers are
   found, and 94% of errands end a journey. Its riders mostly board again where they got off, and its
   records have no gaps, so expect less from real data.
