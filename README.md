@@ -126,7 +126,7 @@ against a survey of real riders.
 **An exit is plausible** if the run reached it later than both the boarding stop and the tap, and it's:
 - reached at most `--max-ride` (2h) after the ride's last tap,
 - within `--max-walk` meters (800) of the next boarding,
-- closer to the next boarding than the rider was when they got on, and
+- closer to the next boarding than the stop of the ride's last tap, and
 - early enough to walk there at `--walk-speed` meters a minute (70), by the next tap and by the time
   that its bus reached the following stop.
 
@@ -153,8 +153,8 @@ An errand that fits into the wait for the first bus onward looks the same as a t
 ## What's proved, and what's tested
 The proofs begin with rows that have been read, and end with a table's rows before they're written
 out. They hold for all data and limits, provided that the program doesn't stop on a failed check.
-They take the distances and a zone's offsets from UTC as given. In Exits, Journeys, Connections and
-Transfers, an exit is one that's known without `--assume-home`.
+They take the distances and a zone's offsets from UTC as given. The exits that `--assume-home` adds
+come under "Exits for home", and not under the rules before it.
 
 Proved:
 - **Runs.** A run has only the arrivals recorded under its id, in order of time and at most 3 hours
@@ -163,18 +163,22 @@ Proved:
   and is within 30 minutes. It gets the one that NOTES.md's rule gives, if there is one.
 - **Exits.** An inferred exit is later on the run that was boarded, and leaves time to walk to the
   next boarding, by its tap and before that bus is at a later stop. It's at most `--max-ride` after
-  the ride's last tap. A ride has an exit exactly when a plausible one follows that tap, and none is
-  better. Its reason is `too_long` exactly when only that limit left it without one.
+  the ride's last tap. A ride gets the best plausible exit after that tap, and stays unknown if there's
+  none. The reason is `too_long` exactly when only `--max-ride` left it without one.
 - **Journeys.** Every tap is kept under its own card, and is in exactly one of that card's journeys.
-  Taps share a ride exactly when they're repeats on one run, by NOTES.md's rule. Nobody is said to
-  get off a bus and straight back on, or to stay on it between taps that are over `--max-ride` apart,
-  unless it reached the second tap's stop within that limit.
-- **Connections let pass.** A bus is noted exactly when it meets the rule above, so the rider could
-  have caught it, and none is missed.
-- **Transfers.** Stays, errands and transfers are told apart by the rules above, and a journey goes
-  on only through transfers. A transfer's walk and wait run from its exit to the next tap. The same
-  route is never given as the sign of an errand when the next exit is known, and is over a walk from
-  every stop of the first run.
+- **Repeated taps.** Taps share a ride by NOTES.md's rule for repeats, except that what it says of
+  loops is applied to every run. Two taps in a row that are over `--max-ride` apart share one only if
+  the bus reached the second tap's stop within that limit. Nobody should be said to get off a bus and
+  straight back on, but **that's proved only for getting back on where they got off.** If a bus is
+  slow between two nearby stops, a second tap can be taken for a rider who walked ahead and boarded it
+  again, which splits their journey (the bug in [REVIEWS.md](REVIEWS.md)).
+- **Transfers.** If a ride has an exit and the next tap matches a run, the wait is a stay, an errand
+  or a transfer by the rules above. Otherwise it's unknown. A journey goes on only through transfers,
+  and a transfer's walk and wait run from its exit to the next tap. Boarding the same route is never
+  given as the sign of an errand when the next exit is known, and is over `--max-walk` from every stop
+  of the first run.
+- **Connections let pass.** On a transfer or an errand, a bus is noted exactly when it meets the rule
+  above, so the rider could have caught it, and none is missed. None is noted on any other wait.
 - **Exits for home.** A ride gets one exactly when the rule above gives it one, and none is better.
   (A ride's service day is proved for local dates in the years 0 to 9999.) It's later on the run that
   was boarded, at most `--max-ride` after the last tap, and leaves time to walk to any next boarding.
@@ -190,7 +194,8 @@ Proved:
   the journeys and taps, whatever `--top` is.
 - **Estimates.** Each origin's estimates add up to exactly its journeys. A known pair's is never below
   its own journeys, and is less than one away from those plus its exact share. The row that was shared
-  out has 0, and the others keep their journeys. The report's row for the rest adds up its estimates.
+  out has 0. A row whose origin is unknown, or has no known destination, keeps its journeys. The
+  report's row for the rest adds up its estimates.
 - **Transfer totals.** Each row has the count, walk, wait and "let pass" of just the transfers made
   there, and nothing from an errand or a stay. (A sum of times stops at about 36,000 years.) The
   ranking keeps every row, costliest first, and the report's rows count every transfer.
@@ -204,7 +209,8 @@ Only tested:
   period prints, a transfer's names, the minutes and "let pass" in the row for the rest, and the
   opening counts.
 - Which of an estimate's shares are rounded up, including ties.
-- Apart from the two cases above, the reason that's given for an errand or an unknown exit.
+- The reason that's given for an errand or an unknown exit, apart from what's said above of
+  `too_long` and the same route.
 - The order of the district pairs and of the buses let pass, and how ties are broken.
 - That an arrival that's listed twice changes nothing.
 - That it all fits together. For random towns, limits and periods, with and without estimates and
