@@ -79,3 +79,55 @@ README.md or NOTES.md allows each of these. Each was seen, with exit code 0.
 These were seen too, and the owner's tickets have already accepted them: an exit on the wrong trip
 when an id comes back within `--max-ride`, no run for a bus that has stood for over 30 minutes, a
 boarding that goes by the file's order when times are equal, and a night worker's home being at work.
+
+## 2027-01-07, a second review, at e1f6cb9
+No new bug was found, and more gaps are left for the owner. The code hasn't changed, so the bug above
+is still open.
+
+Tried on the built program:
+- Small towns with spurs, short turns, standing buses, a bus that reports two bays in turn, late
+  taps, slow clocks, and a round trip by four routes.
+- The city of test/city.py (67,852 taps), with taps cut to the minute, 30 s slow and 90 s fast, both
+  with stops and without. SPEC.md's rules for exits held on every row, and every tap had one row.
+  Shuffling all three files, or running the cards in three parts, changed no district or transfer total.
+- 17,845 exits for home in that city, in six zones with six day starts, against the rule written
+  anew in Python. All agreed.
+- Lone CRs, UTF-16, Latin-1, cells of several lines, odd numbers and offsets, and repeated options.
+- A large network: 24 million arrivals, 2 million taps, 2,901 districts and 100 routes through one
+  hub. Each kind of output took 26 to 37 s and about 1 GB, with or without `--estimate`.
+
+### Gaps for the owner to decide
+The rules as they're written allow each of these. Each was seen, with exit code 0 in all but the last.
+The numbers go on from those above.
+
+9. **Taps that are cut to the minute and name no stop give 10% too many journeys.** Anonymized taps
+   could well be like that, and README.md doesn't ask for seconds. In the simulated city, 41% of
+   boardings are then at the wrong stop, the transfers found fall from 97% to 85%, and 38,289 journeys
+   become 41,980. A clock that's 30 s slow does as much. With `stop_id`, either changes next to nothing.
+10. **A second tap near the end of a ride takes away its exit and its transfer.** A bus calls at
+    a 08:00, b 08:05 and d 08:20. A card taps at 08:00:05, again at 08:19:50, and at d on another route
+    at 08:25:05. The second tap is put at d, so the exit is unknown (`too_far`) and there are two
+    journeys. With that tap at 08:19:40, there's one, with a transfer at d.
+11. **An errand before a card's last ride is priced as a transfer if the buses let pass are on another
+    route.** A rider gets off at 17:05, lets three buses of route 2 go by to their home stop, and takes
+    route 3 there at 17:55. Even with `--assume-home`, which puts the exit at that stop, it's a
+    50-minute transfer with none let pass. A tap the next morning makes it an errand. With one day's
+    taps, this can happen to any card.
+12. **A bus that's already standing at the stop is never let pass.** It reports b at 08:04, 08:10 and
+    08:15. A rider who gets off there at 08:05, and takes that route's next bus at 08:55, has a
+    50-minute transfer with none let pass.
+13. **A bus that's going the other way can be let pass.** Run x calls at b 08:08, goes out along a
+    spur, and calls at b 08:20 and n 08:30. A rider who's at b from 08:05 takes the first bus toward
+    n, at 08:19, which gets there at 08:31. That's an errand (`let_pass`), and two journeys.
+14. **A forced change is an errand if the bus reports its layover bay.** A short run sets down at b
+    08:05, and ends in a bay 56 m on at 08:06. A rider who goes on by the same route at 08:15, with no
+    later tap, is `same_route`. Without the bay's row it's a transfer.
+15. **A round trip by four routes can be cut at the wrong stop.** A rider goes round a square, h, x, s,
+    y and h, with 38 minutes at s and 2 at each of x and y. The errand is put at y (`turned_back`), so
+    the journeys are h to y and y to h, and s is the costliest transfer.
+16. **A one-way commuter can be given a ride of one stop.** A card boards at a, gets a lift home, and
+    the next day boards at the following stop, 334 m on. That stop is given as the first day's exit.
+17. **Some slips pass with no warning.** `--hours 07:00-09:00 --hours 16:00-18:00` counts only the
+    second peak, and likewise for `--days` and `--dates`. A taps column named `Stop_ID` is ignored.
+18. **An id that comes back a month later on another route stops the run,** with exit code 1. NOTES.md
+    says so, but README.md says only that an id can be used again after 3 hours.
