@@ -243,7 +243,7 @@ const fork_stops = """
   """
 
 // A run is its id, route and arrivals, as in "r 1 a@8:00 b@8:10". A rider is a card and its taps,
-// as in "ann r@8:00:10 home@17:00:10".
+// which may name a stop, as in "ann r@8:00:10 home@17:00:10/n".
 fn with_riders(stops_file: Str, runs: [Str], riders: [Str], scene: fn()) {
   var arrival_rows = List<Text>(), tap_rows = List<Text>()
   for run in runs {
@@ -257,15 +257,16 @@ fn with_riders(stops_file: Str, runs: [Str], riders: [Str], scene: fn()) {
   for rider in riders {
     words = rider.words().list()
     for word in words[1..] {
-      (run, some(clock)) = word.cut('@') else panic("not a tap: {word}")
-      tap_rows.push("{words[0]},{time.format(at(clock))},{run}")
+      (tap, stop) = word.cut('/')
+      (run, some(clock)) = tap.cut('@') else panic("not a tap: {word}")
+      tap_rows.push("{words[0]},{time.format(at(clock))},{run},{stop else ""}")
     }
   }
 
   scenarios.run(main, autostart: false, () => {
     write_file("stops", stops_file)
     write_csv("arrivals", "run_id,route_id,stop_id,arrival_time", arrival_rows)
-    write_csv("taps", "card_id,tap_time,run_id", tap_rows)
+    write_csv("taps", "card_id,tap_time,run_id,stop_id", tap_rows)
     scene()
   })
 }
@@ -803,6 +804,61 @@ test "an exit for home on another branch doesn't turn an errand into a transfer"
     expect csv_lines("--assume-home --zone UTC --csv taps")[1..] == [
       "3,di,2027-01-04T08:00:10.000Z,2,1,north,a,fork,2027-01-04T08:15:00.000Z,,errand,same_route,0,910,",
       "4,di,2027-01-04T08:30:10.000Z,3,1,south,fork,s,2027-01-04T08:40:00.000Z,,home,,,,",
+    ]
+  })
+}
+
+// Stops b and c are 112 m apart, and the others are far more than a walk from each other.
+const line_stops = """
+  stop_id,stop_lat,stop_lon,district
+  a,0,0,West
+  b,0,0.02,Mid
+  c,0,0.021,Mid
+  d,0,0.05,East
+  n,0.03,0.05,North
+  """
+
+test "a rider can change to a bus whose arrival at their stop was lost" with scenarios {
+  runs = [
+    "r 1 a@8:00 b@8:05",
+    "p 2 b@8:08 d@8:16 n@8:26",
+    "x 2 a@8:04 d@8:20 n@8:30",
+    "w 2 n@17:00 a@17:30",
+  ]
+  riders = ["ann r@8:00:05/a x@8:10/b x@8:10:03/b w@17:00:05/n"]
+  with_riders(line_stops, runs, riders, () => {
+    expect csv_lines("--csv taps") == [
+      "2,ann,2027-01-04T08:00:05.000Z,1,1,r,a,b,2027-01-04T08:05:00.000Z,,transfer,,0,300,p",
+      "3,ann,2027-01-04T08:10:00.000Z,1,2,x,b,,,,repeat,,,,",
+      "4,ann,2027-01-04T08:10:03.000Z,1,2,x,b,n,2027-01-04T08:30:00.000Z,,stay,,,,",
+      "5,ann,2027-01-04T17:00:05.000Z,2,1,w,n,,,last_tap,unknown,,,,",
+    ]
+  })
+}
+
+test "a lost arrival is on its run's route, near its times, and no exit" with scenarios {
+  runs = [
+    "r 1 a@8:00 b@8:05 c@8:06",
+    "p 2 b@9:08 d@9:16 n@9:26",
+    "x 2 a@8:04 d@8:20 n@8:30",
+    "w 2 n@17:00 a@17:30",
+  ]
+  riders = [
+    "bob x@8:10/c w@17:00:05/n",
+    "cy x@9:00:01/b",
+    "di p@9:02/a w@17:00:05/n",
+    "ed x@8:04:05/a x@8:10/b p@9:08:05/b",
+  ]
+  with_riders(line_stops, runs, riders, () => {
+    expect csv_lines("--csv taps") == [
+      "2,bob,2027-01-04T08:10:00.000Z,1,1,,c,,,no_run,unknown,,,,",
+      "3,bob,2027-01-04T17:00:05.000Z,2,1,w,n,,,last_tap,unknown,,,,",
+      "4,cy,2027-01-04T09:00:01.000Z,3,1,,b,,,no_run,unknown,,,,",
+      "5,di,2027-01-04T09:02:00.000Z,4,1,p,a,n,2027-01-04T09:26:00.000Z,,stay,,,,",
+      "6,di,2027-01-04T17:00:05.000Z,5,1,w,n,,,last_tap,unknown,,,,",
+      "7,ed,2027-01-04T08:04:05.000Z,6,1,x,a,,,,repeat,,,,",
+      "8,ed,2027-01-04T08:10:00.000Z,6,1,x,b,,,too_far,unknown,,,,",
+      "9,ed,2027-01-04T09:08:05.000Z,7,1,p,b,,,last_tap,unknown,,,,",
     ]
   })
 }
