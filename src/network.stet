@@ -279,6 +279,13 @@ pub spec fn Network.stop_of(self, call: Call) -> StopId? {
   if @has(call) { @runs[call.run].arrivals[call.position].stop } else { none }
 }
 
+// Whether some run of the route is recorded at the stop.
+pub spec fn has_route_at(runs: [Run], route: Str, stop: StopId) -> Bool {
+  any run in runs {
+    run.route == route and any arrival in run.arrivals { arrival.stop == stop }
+  }
+}
+
 pub fn Network.arrival(self, call: Call) -> Arrival { @runs[call.run].arrivals[call.position] }
 
 pub fn Network.route(self, call: Call) -> Str { @runs[call.run].route }

@@ -1,6 +1,6 @@
 // Matches each tap to the place where the rider boarded, and gathers the taps of each card.
 import csv
-import ./network { Call, Network, RunId }
+import ./network { Call, Network, RunId, has_route_at }
 import ./stops { Code, StopId }
 
 // A tap can be this far from its bus's arrival, since a bus may stand at a terminal.
@@ -89,6 +89,11 @@ spec fn is_standing(city: Network, row: TapRow, call: Call) -> Bool {
     and city.stops.find(code) == city.arrival(call).stop
 }
 
+// Whether the row would be matched to the call if it named no stop.
+spec fn fits_by_time(city: Network, row: TapRow, call: Call) -> Bool {
+  fits(city, TapRow { ..row, stop_id: none }, call) and is_latest(city, call, row.tap_time + 15s)
+}
+
 pub fn locate(city: Network, row: TapRow) -> Boarding {
   // A rider is never put on a bus that doesn't fit their tap.
   claim if result is :on_run(call) { fits(city, row, call) }
@@ -119,9 +124,16 @@ pub fn locate(city: Network, row: TapRow) -> Boarding {
 
   // A tap that names none is at its run's latest call, if that fits, or else unknown.
   claim if row.stop_id is none {
-    result is not :at_stop(_) and every call: Call {
-      (result == :on_run(call))
-        == (fits(city, row, call) and is_latest(city, call, row.tap_time + 15s))
+    result is not :at_stop(_)
+      and every call: Call { (result == :on_run(call)) == fits_by_time(city, row, call) }
+  }
+
+  // Whichever of its arrivals are missing, nobody loses their bus by naming a stop on its route.
+  claim if row.stop_id is some(code) and city.stops.find(code) is some(stop) {
+    every call: Call {
+      if fits_by_time(city, row, call) and has_route_at(city.runs, city.route(call), stop) {
+        result is not :at_stop(_) | :unknown
+      }
     }
   }
 
