@@ -7,8 +7,8 @@
   It only matters when the next service day's first tap comes sooner than the rider could walk there.
 
 ## Rules that must always hold
-1. An inferred exit is later on the same run that the rider boarded, and at most `--max-ride` after
-   the ride's last tap.
+1. An inferred exit is a recorded arrival, later on the same run that the rider boarded, and at most
+   `--max-ride` after the ride's last tap.
 2. An inferred exit, even one for home, leaves time to walk to the rider's next boarding.
 3. A ride with no plausible exit stays unknown, and a ride that has one gets one.
 4. Every tap is counted in exactly one journey, and no journey mixes two cards.
@@ -25,6 +25,8 @@
     plus its exact share.
 12. `--assume-home` never changes an exit that's known without it, which taps make up a journey, or
     any transfer or errand. Without it, no exit is assumed.
+13. A tap that matches a recorded arrival is never put at an unrecorded one, and an unrecorded one is
+    never an exit or a bus let pass.
 
 ## Other rules
 - A run's arrivals are ordered by time, and equal times keep the file's order. So do a card's taps.
@@ -38,6 +40,11 @@
   another is at the run's visit there that's nearest in time. Either way, the arrival has to be
   within 30 minutes of the tap. So those who board a bus that has stood for longer match no run, even
   if it kept reporting the stop.
+- A tap that names a stop, and matches no arrival, is still on its run if a tap with no stop would
+  match, and some run of that route is recorded at that stop. For that tap, the bus reached the stop at
+  the tap's time, after every arrival up to then. Two such taps at one stop, with no recorded arrival
+  between, are at the same arrival. Nothing else counts it as one, not even the signs of an errand.
+- If a card's next tap is on the same run at an earlier arrival, no exit leaves time to walk to it.
 - A tap that matches no run is a journey of its own. If it names a listed stop, that gives it an
   origin, and the ride before it an exit. A tap that names an unlisted stop matches nothing.
 - A card's next tap on the same run, at the same arrival or a later one, repeats the one before. On

@@ -123,6 +123,11 @@ file that can't be read, and 3 if output was lost. Ten million taps took about 1
 Distances are straight lines. The options' defaults are in parentheses. They haven't been checked
 against a survey of real riders.
 
+**If an arrival is missing,** a tap that names that stop is still put on its run, provided that a tap
+with no stop would match the run, and some run of that route is recorded at the stop. For that tap
+alone, the bus reached the stop at the tap's time. That's never an exit or a bus let pass, so a rider
+who got off there is given another stop, or none. A tap that names no stop is put at the one before.
+
 **An exit is plausible** if the run reached it later than both the boarding stop and the tap, and it's:
 - reached at most `--max-ride` (2h) after the ride's last tap,
 - within `--max-walk` meters (800) of the next boarding,
@@ -159,8 +164,9 @@ come under "Exits for home", and not under the rules before it.
 Proved:
 - **Runs.** A run has only the arrivals recorded under its id, in order of time and at most 3 hours
   from one to the next. No arrival is lost, except that repeated reports of a stop are merged.
-- **Boardings.** A tap is only matched to an arrival that has its run id and any stop that it names,
-  and is within 30 minutes. It gets the one that NOTES.md's rule gives, if there is one.
+- **Boardings.** A tap is only matched to a recorded arrival that has its run id and any stop that it
+  names, and is within 30 minutes. It gets the one that NOTES.md's rule gives, if there is one.
+  Otherwise it's put on its run exactly when the rule above for a missing arrival says so.
 - **Exits.** An inferred exit is later on the run that was boarded, and leaves time to walk to the
   next boarding, by its tap and before that bus is at a later stop. It's at most `--max-ride` after
   the ride's last tap. A ride gets the best plausible exit after that tap, and stays unknown if there's

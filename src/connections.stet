@@ -2,10 +2,11 @@
 import ./limits { Limits, Span }
 import ./network { Call, Network }
 import ./rides { Ride }
+import ./taps { Pickup }
 
 pub data Connection {
   exit: Call,
-  boarding: Call,
+  boarding: Pickup,
   walk: Span,
   wait: Span,
   passed: List<Call>,  // The buses that the rider let pass, in order of time.
@@ -23,21 +24,19 @@ spec fn could_have_caught(
   other: Call,
 ) -> Bool {
   city.has(other)
-    and city.arrival(other).stop == city.arrival(connection.boarding).stop
+    and city.arrival(other).stop == connection.boarding.stop
     and city.arrival(connection.exit).time + connection.walk + limits.margin
       <= city.arrival(other).time
     and city.arrival(other).time <= next.taps[0].time
 }
 
 // README.md's rule for a bus that was worth catching, which `would_have_served` has to follow.
-spec fn was_useful(city: Network, other: Call, boarding: Call, exit: Call?) -> Bool {
-  if other.run == boarding.run or city.arrival(other).time >= city.arrival(boarding).time {
-    return false
-  }
+spec fn was_useful(city: Network, other: Call, boarding: Pickup, exit: Call?) -> Bool {
+  if other.run == boarding.run or city.arrival(other).time >= boarding.time { return false }
 
   own = city.runs[boarding.run]
   rival = city.runs[other.run]
-  if exit is none and (rival.route != own.route or boarding.position == own.arrivals.size - 1) {
+  if exit is none and (rival.route != own.route or boarding.ahead == own.arrivals.size) {
     return false
   }
 
@@ -48,14 +47,11 @@ spec fn was_useful(city: Network, other: Call, boarding: Call, exit: Call?) -> B
 }
 
 pub fn connect(city: Network, limits: Limits, ride: Ride, next: Ride) -> Gap {
-  claim (result is :unknown)
-    == (ride.exit is :unknown(_) or next.taps[0].boarding is not :on_run(_))
+  claim (result is :unknown) == (ride.exit is :unknown(_) or next.taps[0].pickup(city) is none)
 
   // The time from the exit to the next tap is a walk and then a wait, which may be a long one.
-  claim if ride.exit is :at(exit) and next.taps[0].boarding is :on_run(boarding) {
-    walk = limits.walk_time(
-      city.stops.meters_between(city.arrival(exit).stop, city.arrival(boarding).stop)
-    )
+  claim if ride.exit is :at(exit) and next.taps[0].pickup(city) is some(boarding) {
+    walk = limits.walk_time(city.stops.meters_between(city.arrival(exit).stop, boarding.stop))
     wait = next.taps[0].time - (city.arrival(exit).time + walk)
     if wait > limits.max_wait {
       result is :long
@@ -85,31 +81,31 @@ pub fn connect(city: Network, limits: Limits, ride: Ride, next: Ride) -> Gap {
   }
 
   exit = ride.exit.call() else return :unknown
-  boarding = next.first_tap().call() else return :unknown
+  boarding = next.first_tap().pickup(city) else return :unknown
   got_off = city.arrival(exit)
-  boarded = city.arrival(boarding)
-  walk = limits.walk_time(city.stops.meters_between(got_off.stop, boarded.stop))
+  walk = limits.walk_time(city.stops.meters_between(got_off.stop, boarding.stop))
   ready = got_off.time + walk
   tapped = next.first_tap().time
 
   // This comes before the search below, since a stay can span weeks of buses.
   if tapped - ready > limits.max_wait { return :long }
 
-  passed = city.calls_at(boarded.stop, ready + limits.margin, tapped)
+  passed = city.calls_at(boarding.stop, ready + limits.margin, tapped)
     .filter(other => would_have_served(city, other, boarding, next.exit.call()))
   :short(Connection { exit, boarding, walk, wait: tapped - ready, passed })
 }
 
 // Whether another bus came first, and would have got the rider there sooner. If their exit is
 // unknown, it has to be on the same route and go all the way to where theirs did.
-fn would_have_served(city: Network, other: Call, boarding: Call, exit: Call?) -> Bool {
+fn would_have_served(city: Network, other: Call, boarding: Pickup, exit: Call?) -> Bool {
+  require Int(boarding.run) < city.runs.size
   claim result == was_useful(city, other, boarding, exit)
 
   if other.run == boarding.run { return false }
-  if city.arrival(other).time >= city.arrival(boarding).time { return false }
-  if exit is none and city.route(other) != city.route(boarding) { return false }
+  if city.arrival(other).time >= boarding.time { return false }
+  if exit is none and city.route(other) != boarding.route(city) { return false }
 
   goal =
-    exit.map(call => city.arrival(call)) else city.arrivals_after(boarding).last() else return false
+    exit.map(call => city.arrival(call)) else boarding.arrivals_ahead(city).last() else return false
   city.arrivals_after(other).any(arrival => arrival.stop == goal.stop and arrival.time < goal.time)
 }

@@ -54,7 +54,7 @@ pub proof fn gains_add_up(
 pub spec fn goes_between(city: Network, journey: Journey, pair: Pair) -> Bool {
   start: StopId? = match journey.legs[0].ride.taps[0].boarding {
     :on_run(call) => city.stop_of(call)
-    :at_stop(stop) => stop
+    :unrecorded(_, stop) | :at_stop(stop) => stop
     :unknown => none
   }
 

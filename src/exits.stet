@@ -2,7 +2,7 @@
 import ./limits { Limits }
 import ./network { Arrival, Call, Network }
 import ./stops { StopId }
-import ./taps { Tap }
+import ./taps { Pickup, Tap }
 
 // Riders mind a minute on foot about twice as much as a minute on the bus.
 const walking_weight = 2
@@ -53,17 +53,22 @@ spec fn leads_to(
   following: Tap?,
   exit: Call,
 ) -> Bool {
-  boarded = tap.call() else return false
-  if exit.run != boarded.run or exit.position <= boarded.position { return false }
+  boarded = tap.pickup(city) else return false
+  if exit.run != boarded.run or exit.position < boarded.ahead { return false }
   if not city.has(exit) { return false }
 
   arrival = city.arrival(exit)
   meters = city.stops.meters_between(arrival.stop, target)
   arrival.time > tap.time
-    and arrival.time > city.arrival(boarded).time
+    and arrival.time > boarded.time
     and meters <= limits.max_walk
-    and meters < city.stops.meters_between(city.arrival(boarded).stop, target)
-    and if following is some(next) { leaves_time(city, limits, exit, next) }
+    and meters < city.stops.meters_between(boarded.stop, target)
+    and if following is some(next) {
+      leaves_time(city, limits, exit, next)
+        and if next.pickup(city) is some(again) {
+          again.run != exit.run or again.ahead > boarded.behind
+        }
+    }
 }
 
 // Whether the rider could have walked from `exit` to make `next`.
@@ -76,8 +81,8 @@ pub spec fn leaves_time(city: Network, limits: Limits, exit: Call, next: Tap) ->
 
 // Whether the tap's bus had reached its following stop before this time.
 spec fn had_gone_on(city: Network, tap: Tap, time: Moment) -> Bool {
-  tap.boarding is :on_run(call)
-    and city.runs[call.run].arrivals.get(call.position + 1) is some(following)
+  tap.pickup(city) is some(pickup)
+    and city.runs[pickup.run].arrivals.get(pickup.ahead) is some(following)
     and following.time < time
 }
 
@@ -139,24 +144,24 @@ pub fn infer_exit(city: Network, limits: Limits, tap: Tap, following: Tap?) -> E
   // Nor do they get off another bus, or at a call that theirs may have made already. Only the times
   // can show that, since a position depends on the file's order where they're equal.
   claim if result is :at(exit) {
-    tap.boarding is :on_run(start)
+    tap.pickup(city) is some(start)
       and exit.run == start.run
-      and exit.position > start.position
-      and city.arrival(exit).time > city.arrival(start).time
+      and exit.position >= start.ahead
+      and city.arrival(exit).time > start.time
   }
 
   // Whenever they tapped, they reach their next bus before it's known to be somewhere further on.
-  claim if result is :at(exit) and following is some(next) and next.boarding is :on_run(onward) {
+  claim if result is :at(exit) and following is some(next) and next.pickup(city) is some(onward) {
     got_off = city.arrival(exit)
-    meters = city.stops.meters_between(got_off.stop, city.arrival(onward).stop)
+    meters = city.stops.meters_between(got_off.stop, onward.stop)
     every later: Call {
-      if city.has(later) and later.run == onward.run and later.position > onward.position {
+      if city.has(later) and later.run == onward.run and later.position >= onward.ahead {
         got_off.time + limits.walk_time(meters) <= city.arrival(later).time
       }
     }
   }
 
-  if tap.call() is none { return :unknown(:no_run) }
+  if tap.pickup(city) is none { return :unknown(:no_run) }
 
   next = following else return :unknown(:last_tap)
   target = next.stop(city) else return :unknown(:next_unplaced)
@@ -182,13 +187,13 @@ pub fn exit_toward(
     == (result is :unknown(_)
       and any exit: Call { leads_to(city, limits, tap, target, following, exit) })
 
-  boarded = tap.call() else return :unknown(:no_run)
-  meters_at_start = city.stops.meters_between(city.arrival(boarded).stop, target)
-  on_board = max(tap.time, city.arrival(boarded).time)
+  boarded = tap.pickup(city) else return :unknown(:no_run)
+  meters_at_start = city.stops.meters_between(boarded.stop, target)
+  on_board = max(tap.time, boarded.time)
 
   var best: (Call, Moment)? = none, reason = Reason.too_far
   arrivals = city.runs[boarded.run].arrivals[..]
-  for position in boarded.position + 1..arrivals.size {
+  for position in boarded.ahead..arrivals.size {
     invariant if best is none {
       every exit: Call {
         exit.position >= position or not leads_to(city, limits, tap, target, following, exit)
@@ -214,7 +219,7 @@ pub fn exit_toward(
     // Someone who boards at the same stop each morning didn't ride one stop and walk back.
     if meters > limits.max_walk or meters >= meters_at_start { continue }
 
-    if following is some(next) and is_too_late(city, limits, arrival, next) {
+    if following is some(next) and is_too_late(city, limits, boarded, arrival, next) {
       reason = :too_late
       continue
     }
@@ -234,8 +239,16 @@ pub fn exit_toward(
   if best is some((exit, _)) { :at(exit) } else { :unknown(reason) }
 }
 
-// A tap whose stop is unknown may have been made at the exit itself.
-fn is_too_late(city: Network, limits: Limits, exit: Arrival, next: Tap) -> Bool {
+fn is_too_late(city: Network, limits: Limits, boarded: Pickup, exit: Arrival, next: Tap) -> Bool {
+  // Nobody catches their own bus at a stop that it had left before they boarded. The recorded times
+  // needn't show that, if they boarded at an unrecorded arrival.
+  if next.pickup(city) is some(again)
+      and again.run == boarded.run
+      and again.ahead <= boarded.behind {
+    return true
+  }
+
+  // A tap whose stop is unknown may have been made at the exit itself.
   meters = if next.stop(city) is some(stop) {
     city.stops.meters_between(exit.stop, stop)
   } else {

@@ -150,7 +150,7 @@ fn tap_record(city: Network, card: Str, tap: Tap, journey: Int, ride: Int) -> Ta
     tap_time: time.format(tap.time),
     journey,
     ride,
-    run_id: tap.call().map(call => copy city.runs[call.run].code),
+    run_id: tap.pickup(city).map(pickup => copy city.runs[pickup.run].code),
     stop_id: tap.stop(city).map(stop => code(city, stop)),
   }
 }

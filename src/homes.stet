@@ -52,9 +52,9 @@ pub fn home_exits(city: Network, limits: Limits, calendar: Calendar, rides: [Rid
   claim every i, assumed in result {
     if assumed is some(exit) {
       tap = rides[i].taps[rides[i].taps.size - 1]
-      tap.boarding is :on_run(start)
+      tap.pickup(city) is some(start)
         and exit.run == start.run
-        and exit.position > start.position
+        and exit.position >= start.ahead
         and tap.time < city.arrival(exit).time <= tap.time + limits.max_ride
     }
   }
@@ -75,6 +75,9 @@ pub fn home_exits(city: Network, limits: Limits, calendar: Calendar, rides: [Rid
   ends_by_day = ends_of(days)
   var exits = List<Call?>()
   for i, day in days {
+    invariant exits.size == i
+    invariant every done, assumed in exits { is_assumed(city, limits, rides, days, done, assumed) }
+
     ends = ends_by_day.get(day) else panic("every ride's day has its ends")
     exits.push(if i == ends.last { last_exit(city, limits, rides, ends) } else { none })
   }

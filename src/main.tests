@@ -863,6 +863,15 @@ test "a lost arrival is on its run's route, near its times, and no exit" with sc
   })
 }
 
+test "nobody leaves a bus and catches it at a stop before their lost arrival" with scenarios {
+  // The late tap is at a, and a2 is another bay in the same place.
+  runs = ["r 1 a@8:00 a2@8:20", "q 1 b@7:00"]
+  with_riders("{line_stops}\na2,0,0,West", runs, ["ann r@8:05/b r@8:22/a"], () => {
+    expect csv_lines("--csv taps")[0]
+      == "2,ann,2027-01-04T08:05:00.000Z,1,1,r,b,,,too_late,unknown,,,,"
+  })
+}
+
 test "a file from a spreadsheet is read, with its columns in any order" with scenarios {
   with_example(() => {
     write_file(

@@ -12,7 +12,7 @@ import ./network { Arrival, ArrivalRow, Builder, Call, Network, Run, RunId }
 import ./random_town { Sample, random_town }
 import ./rides { Ride }
 import ./stops { StopId }
-import ./taps { Boarding, Cards, Tap, TapRow }
+import ./taps { Boarding, Cards, Pickup, Tap, TapRow }
 import ./town { calendar_in, town_stops }
 
 fn listed_stop(city: Network, code: Str) -> StopId? {
@@ -64,9 +64,15 @@ fn model_boarding(city: Network, row: TapRow) -> Boarding {
     }
 
     visits = near.filter(call => stop_of(city, call) == stop)
-    nearest =
-      visits.min_by(call => (time_of(city, call) - row.tap_time).abs()) else return :at_stop(stop)
-    return :on_run(nearest)
+    nearest = visits.min_by(call => (time_of(city, call) - row.tap_time).abs())
+    if nearest is some(call) { return :on_run(call) }
+
+    :on_run(by_time) =
+      model_boarding(city, TapRow { ..row, stop_id: none }) else return :at_stop(stop)
+    on_route =
+      all_calls(city).filter(call => city.runs[call.run].route == city.runs[by_time.run].route)
+    is_served = on_route.any(call => stop_of(city, call) == stop)
+    return if is_served { :unrecorded(by_time.run, stop) } else { :at_stop(stop) }
   }
 
   if latest is some(call) and near.has(call) { :on_run(call) } else { :unknown }
@@ -96,8 +102,12 @@ fn time_of(city: Network, call: Call) -> Moment { city.runs[call.run].arrivals[c
 
 fn stop_of(city: Network, call: Call) -> StopId { city.runs[call.run].arrivals[call.position].stop }
 
+fn run_calls(city: Network, run: RunId) -> List<Call> {
+  all_calls(city).filter(call => call.run == run)
+}
+
 fn later_calls(city: Network, call: Call) -> List<Call> {
-  all_calls(city).filter(each => each.run == call.run and each.position > call.position)
+  run_calls(city, call.run).filter(each => each.position > call.position)
 }
 
 fn walk(city: Network, limits: Limits, from: Call, to: StopId) -> Duration {
@@ -108,31 +118,51 @@ fn walk(city: Network, limits: Limits, from: Call, to: StopId) -> Duration {
 pub fn tapped_stop(city: Network, tap: Tap) -> StopId? {
   match tap.boarding {
     :on_run(call) => stop_of(city, call)
-    :at_stop(stop) => stop
+    :unrecorded(_, stop) | :at_stop(stop) => stop
     :unknown => none
   }
 }
 
+// Where and when a tap's bus took the rider on, with its recorded calls before and after that.
+data Aboard { run: RunId, stop: StopId, time: Moment, earlier: List<Call>, later: List<Call> }
+
+fn aboard(city: Network, tap: Tap) -> Aboard? {
+  match tap.boarding {
+    :on_run(call) => Aboard {
+      run: call.run,
+      stop: stop_of(city, call),
+      time: time_of(city, call),
+      earlier: run_calls(city, call.run).filter(each => each.position < call.position),
+      later: later_calls(city, call),
+    }
+    :unrecorded(run, stop) => Aboard {
+      run,
+      stop,
+      time: tap.time,
+      earlier: run_calls(city, run).filter(call => time_of(city, call) <= tap.time),
+      later: run_calls(city, run).filter(call => time_of(city, call) > tap.time),
+    }
+    :at_stop(_) | :unknown => none
+  }
+}
+
+pub fn tapped_run(city: Network, tap: Tap) -> RunId? { aboard(city, tap)?.run }
+
 fn model_exit(city: Network, limits: Limits, tap: Tap, following: Tap?) -> Exit {
-  :on_run(boarded) = tap.boarding else return :unknown(:no_run)
+  boarded = aboard(city, tap) else return :unknown(:no_run)
   next = following else return :unknown(:last_tap)
   target = tapped_stop(city, next) else return :unknown(:next_unplaced)
-  nearby = later_calls(city, boarded).filter(call => {
+  nearby = boarded.later.filter(call => {
     meters = city.stops.meters_between(stop_of(city, call), target)
     time_of(city, call) > tap.time
-      and time_of(city, call) > time_of(city, boarded)
+      and time_of(city, call) > boarded.time
       and meters <= limits.max_walk
-      and meters < city.stops.meters_between(stop_of(city, boarded), target)
+      and meters < city.stops.meters_between(boarded.stop, target)
   })
 
   if nearby.is_empty() { return :unknown(:too_far) }
 
-  onward: List<Call> = if next.boarding is :on_run(call) { later_calls(city, call) } else { [] }
-  in_time = nearby.filter(call => {
-    ready = time_of(city, call) + walk(city, limits, call, target)
-    ready <= next.time and onward.all(later => ready <= time_of(city, later))
-  })
-
+  in_time = nearby.filter(call => not would_miss(city, limits, boarded, call, next))
   if in_time.is_empty() { return :unknown(:too_late) }
 
   plausible = in_time.filter(call => time_of(city, call) <= tap.time + limits.max_ride)
@@ -140,14 +170,20 @@ fn model_exit(city: Network, limits: Limits, tap: Tap, following: Tap?) -> Exit 
   if best is some(exit) { :at(exit) } else { :unknown(:too_long) }
 }
 
-fn model_passed(city: Network, from: Moment, next: Tap, boarded: Call, exit: Call?) -> List<Call> {
-  goal = exit else later_calls(city, boarded).last() else return []
+fn model_passed(
+  city: Network,
+  from: Moment,
+  next: Tap,
+  boarded: Aboard,
+  exit: Call?,
+) -> List<Call> {
+  goal = exit else boarded.later.last() else return []
   all_calls(city)
     .filter(call => {
       call.run != boarded.run
-        and stop_of(city, call) == stop_of(city, boarded)
+        and stop_of(city, call) == boarded.stop
         and from <= time_of(city, call) <= next.time
-        and time_of(city, call) < time_of(city, boarded)
+        and time_of(city, call) < boarded.time
         and (exit is not none or city.runs[call.run].route == city.runs[boarded.run].route)
         and later_calls(city, call).any(later => {
           stop_of(city, later) == stop_of(city, goal) and time_of(city, later) < time_of(city, goal)
@@ -160,13 +196,13 @@ fn model_passed(city: Network, from: Moment, next: Tap, boarded: Call, exit: Cal
 fn model_link(city: Network, limits: Limits, starts: [StopId], exit: Call, onward: Ride) -> Link {
   next = onward.taps[0]
   next_exit: Call? = if onward.exit is :at(call) { call } else { none }
-  :on_run(boarded) = next.boarding else return :unknown
-  turn = stop_of(city, boarded)
+  boarded = aboard(city, next) else return :unknown
+  turn = boarded.stop
   on_foot = walk(city, limits, exit, turn)
   ready = time_of(city, exit) + on_foot
   if next.time - ready > limits.max_wait { return :stay }
 
-  ends: List<Call> = if next_exit is some(call) { [call] } else { later_calls(city, boarded) }
+  ends: List<Call> = if next_exit is some(call) { [call] } else { boarded.later }
   turned_back = starts.any(start => ends.any(end => {
     direct = city.stops.meters_between(start, stop_of(city, end))
     by_turn =
@@ -177,14 +213,20 @@ fn model_link(city: Network, limits: Limits, starts: [StopId], exit: Call, onwar
   passed = model_passed(city, ready + limits.margin, next, boarded, next_exit)
   connection = Connection {
     exit,
-    boarding: boarded,
+    boarding: Pickup {
+      run: boarded.run,
+      stop: turn,
+      time: boarded.time,
+      behind: boarded.earlier.size,
+      ahead: run_calls(city, boarded.run).size - boarded.later.size,
+    },
     walk: on_foot,
     wait: next.time - ready,
     passed,
   }
 
   same_route = city.runs[exit.run].route == city.runs[boarded.run].route
-  first_bus = all_calls(city).filter(call => call.run == exit.run)
+  first_bus = run_calls(city, exit.run)
   other_branch = next_exit is some(end) and first_bus.all(call => {
     city.stops.meters_between(stop_of(city, call), stop_of(city, end)) > limits.max_walk
   })
@@ -201,14 +243,18 @@ fn model_link(city: Network, limits: Limits, starts: [StopId], exit: Call, onwar
 }
 
 fn model_is_repeat(city: Network, limits: Limits, tap: Tap, next: Tap) -> Bool {
-  :on_run(first) = tap.boarding else return false
-  :on_run(second) = next.boarding else return false
-  ahead = later_calls(city, first).filter(call => stop_of(city, call) != stop_of(city, first))
+  first = aboard(city, tap) else return false
+  second = aboard(city, next) else return false
+  if first.run != second.run { return false }
+
   inferred = model_exit(city, limits, tap, next)
   if next.time > tap.time + limits.max_ride and inferred is :unknown(_) { return false }
+  if first.stop == second.stop { return first == Aboard { ..second, time: first.time } }
 
-  has_left = inferred is :at(exit) and later_calls(city, exit).has(second)
-  second == first or (ahead.has(second) and not has_left)
+  is_ahead =
+    run_calls(city, first.run).all(call => first.later.has(call) or second.earlier.has(call))
+  has_left = inferred is :at(exit) and second.earlier.has(exit)
+  is_ahead and not has_left
 }
 
 // The legs of each of one card's journeys.
@@ -229,8 +275,8 @@ pub fn model_journeys(city: Network, limits: Limits, taps: [Tap]) -> List<List<L
   var journeys = List<List<Leg>>(), legs = List<Leg>(), starts = List<StopId>()
   for i, ride in rides {
     var then = Link.unknown
-    if ride.exit is :at(exit) and ride.taps[0].boarding is :on_run(boarded) {
-      starts.push(stop_of(city, boarded))
+    if ride.exit is :at(exit) and aboard(city, ride.taps[0]) is some(boarded) {
+      starts.push(boarded.stop)
       then = model_link(city, limits, starts, exit, rides[i + 1])
     }
 
@@ -257,24 +303,26 @@ fn model_home_exit(
 
   home = try tapped_stop(city, that_day[0].taps[0])
   tap = ride.taps[ride.taps.size - 1]
-  :on_run(boarded) = tap.boarding else return none
+  boarded = aboard(city, tap) else return none
   following = rides.get((try rides.find(ride)) + 1)
-  later_calls(city, boarded)
+  boarded.later
     .filter(call => {
       meters = city.stops.meters_between(stop_of(city, call), home)
       tap.time < time_of(city, call) <= tap.time + limits.max_ride
-        and time_of(city, call) > time_of(city, boarded)
+        and time_of(city, call) > boarded.time
         and meters <= limits.max_walk
-        and meters < city.stops.meters_between(stop_of(city, boarded), home)
-        and not (following is some(next) and would_miss(city, limits, call, next.taps[0]))
+        and meters < city.stops.meters_between(boarded.stop, home)
+        and not (following is some(next) and would_miss(city, limits, boarded, call, next.taps[0]))
     })
     .min_by(call => (time_of(city, call) + walk(city, limits, call, home) * 2, call.position))
 }
 
-fn would_miss(city: Network, limits: Limits, exit: Call, next: Tap) -> Bool {
+fn would_miss(city: Network, limits: Limits, boarded: Aboard, exit: Call, next: Tap) -> Bool {
+  if next.boarding is :on_run(call) and boarded.earlier.has(call) { return true }
+
   stop = tapped_stop(city, next) else stop_of(city, exit)
   ready = time_of(city, exit) + walk(city, limits, exit, stop)
-  onward: List<Call> = if next.boarding is :on_run(call) { later_calls(city, call) } else { [] }
+  onward: List<Call> = aboard(city, next)?.later else []
   ready > next.time or onward.any(later => ready > time_of(city, later))
 }
 
@@ -305,8 +353,9 @@ pub fn checked_network(sample: Sample) -> Network {
 fn kinds_of(city: Network, leg: Leg) -> List<Text> {
   exit = if leg.ride.exit is :unknown(reason) { reason.name } else { "exit" }
   then = match leg.then {
+    :transfer(connection) if connection.boarding.behind == connection.boarding.ahead => "unrecorded"
     :transfer(connection)
-      if city.route(connection.exit) == city.route(connection.boarding)
+      if city.route(connection.exit) == connection.boarding.route(city)
         and later_calls(city, connection.exit).size > 0 => "branch"
     :transfer(connection) => if connection.passed.is_empty() { "first_bus" } else { "later_bus" }
     :errand(_, sign) => sign.name
@@ -320,7 +369,7 @@ fn kinds_of(city: Network, leg: Leg) -> List<Text> {
 
 test "journeys match the model, in towns that have every kind of exit and link" {
   var rng = random.new(1), kinds = Set<Text>()
-  for _ in 0..300 {
+  for _ in 0..600 {
     sample = random_town(edit rng)
     city = checked_network(sample)
     var cards = Cards()
@@ -335,14 +384,14 @@ test "journeys match the model, in towns that have every kind of exit and link" 
   }
 
   exits = ["exit", "no_run", "last_tap", "next_unplaced", "too_far", "too_late", "too_long"]
-  transfers = ["first_bus", "later_bus", "branch"]
+  transfers = ["first_bus", "later_bus", "branch", "unrecorded"]
   ends = ["turned_back", "let_pass", "same_route", "stay", "unknown"]
   expect kinds == Set.of((exits[..] + transfers + ends).map(kind => copy kind))
 }
 
 test "exits for home match the model, on rides that had none for various reasons" {
   var rng = random.new(2), reasons = Set<Text>()
-  for _ in 0..300 {
+  for _ in 0..600 {
     sample = random_town(edit rng)
     city = checked_network(sample)
     for _, taps in model_cards(city, sample.taps) {

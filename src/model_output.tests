@@ -4,7 +4,9 @@ import ./connections { Connection }
 import ./exits { Reason }
 import ./journeys { Leg }
 import ./links { Sign }
-import ./model { checked_network, model_cards, model_homes, model_journeys, tapped_stop }
+import ./model {
+  checked_network, model_cards, model_homes, model_journeys, tapped_run, tapped_stop,
+}
 import ./model_period { ModelPeriod }
 import ./network { Call, Network }
 import ./random_town { Sample }
@@ -66,7 +68,7 @@ pub fn Expected.tap_lines(self) -> List<Text> {
   for journey, (card, legs) in @journeys {
     for ride, leg in legs {
       for tap in leg.ride.taps {
-        run = if tap.boarding is :on_run(call) { @city.runs[call.run].code[..] } else { "" }
+        run = if tapped_run(@city, tap) is some(id) { @city.runs[id].code[..] } else { "" }
         stop = if tapped_stop(@city, tap) is some(id) { @city.stops.all[id].code[..] } else { "" }
         outcome: Text = if leg.ride.taps.last() == tap { @outcome(leg) } else { ",,,repeat,,,," }
         start = "{tap.line},{card},{time.format(tap.time)}"
@@ -149,8 +151,12 @@ fn Expected.transfers(self) -> List<(List<Text>, List<Connection>)> {
   var by_place = Map<List<Text>, List<Connection>>()
   for leg in @legs() {
     :transfer(made) = leg.then else continue
-    var place = List<Text>()
-    for call in [made.exit, made.boarding] { place.append([@city.route(call), @stop_code(call)]) }
+    place: List<Text> = [
+      @city.route(made.exit),
+      @stop_code(made.exit),
+      @city.runs[made.boarding.run].route,
+      @city.stops.all[made.boarding.stop].code,
+    ]
     by_place.get_or_insert(place, []).push(made)
   }
 

@@ -49,10 +49,12 @@ pub type Network {
   pub readonly runs: List<Run>,
   calls_by_stop: SideTable<StopId, List<Call>>,  // Each list is in order of time.
   runs_by_code: Map<Text, List<RunId>>,          // So is each of these.
+  stops_by_route: Map<Text, Set<StopId>>,
 }
   claim every run in @runs { run.is_one_trip() }
   claim are_apart(@runs)
   claim is_index_by_code(@runs_by_code, @runs)
+  claim is_index_by_route(@stops_by_route, @runs)
   claim every stop, calls in @calls_by_stop.items {
     are_calls_at(@runs, stop, calls) and are_in_order(@runs, calls)
   }
@@ -82,6 +84,15 @@ spec fn is_index_by_code(index: Map<Text, List<RunId>>, runs: [Run]) -> Bool {
     and every id: RunId {
       if runs.get(Int(id)) is some(run) { index.get(run.code) is some(ids) and ids.has(id) }
     }
+}
+
+// Whether each route has all the stops where its runs are recorded, and no others.
+spec fn is_index_by_route(index: Map<Text, Set<StopId>>, runs: [Run]) -> Bool {
+  every route: Text {
+    every stop: StopId {
+      (index.get(route) is some(served) and served.has(stop)) == has_route_at(runs, route, stop)
+    }
+  }
 }
 
 spec fn is_call_at(runs: [Run], stop: Int, call: Call) -> Bool {
@@ -181,7 +192,8 @@ pub fn Builder.finish(take self) -> Network {
 
   calls_by_stop = index_by_stop(stops, runs)
   runs_by_code = index_by_code(runs)
-  Network { stops, runs, calls_by_stop, runs_by_code }
+  stops_by_route = index_by_route(runs)
+  Network { stops, runs, calls_by_stop, runs_by_code, stops_by_route }
 }
 
 fn index_by_code(runs: [Run]) -> Map<Text, List<RunId>> {
@@ -192,6 +204,19 @@ fn index_by_code(runs: [Run]) -> Map<Text, List<RunId>> {
     invariant is_index_by_code(index, runs[..id])
 
     index.get_or_insert(run.code, []).push(RunId(id))
+  }
+
+  index
+}
+
+fn index_by_route(runs: [Run]) -> Map<Text, Set<StopId>> {
+  claim is_index_by_route(result, runs)
+
+  var index = Map<Text, Set<StopId>>()
+  for id, run in runs {
+    invariant is_index_by_route(index, runs[..id])
+
+    index.get_or_insert(run.route, Set()).extend(run.arrivals.map(arrival => arrival.stop))
   }
 
   index
@@ -289,6 +314,13 @@ pub spec fn has_route_at(runs: [Run], route: Str, stop: StopId) -> Bool {
 pub fn Network.arrival(self, call: Call) -> Arrival { @runs[call.run].arrivals[call.position] }
 
 pub fn Network.route(self, call: Call) -> Str { @runs[call.run].route }
+
+// Whether this run, or any other on its route, is recorded at the stop.
+pub fn Network.is_on_route(self, run: RunId, stop: StopId) -> Bool {
+  claim result == has_route_at(@runs, @runs[run].route, stop)
+
+  @stops_by_route[@runs[run].route].has(stop)
+}
 
 // The arrivals that the run still had ahead of it.
 pub fn Network.arrivals_after(self, call: Call) -> [Arrival] {

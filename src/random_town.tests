@@ -1,5 +1,5 @@
-// The rows of small random towns, full of loops, ties, ids that come back and repeated taps. Times
-// and limits fall on the edges of the rules, and just past them.
+// The rows of small random towns, full of loops, ties, ids that come back, lost arrivals and
+// repeated taps. Times and limits fall on the edges of the rules, and just past them.
 import random { Rng }
 import ./limits { Limits }
 import ./network { ArrivalRow }
@@ -22,6 +22,8 @@ pub fn random_town(edit rng: Rng) -> Sample {
   for card in 0..50 { taps.append(random_taps(edit rng, "card{card}", arrivals)) }
 
   rng.shuffle(edit arrivals)
+  if rng.below(2) == 0 { arrivals.truncate(arrivals.size * 4 / 5) }
+
   rng.shuffle(edit taps)
   Sample {
     arrivals,

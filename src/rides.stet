@@ -25,28 +25,30 @@ spec fn is_sound(city: Network, limits: Limits, ride: Ride, following: Tap?) -> 
 spec fn is_one_boarding(city: Network, limits: Limits, taps: [Tap]) -> Bool {
   every i in 1..taps.size {
     is_repeat(city, limits, taps[i - 1], taps[i])
-      and follow_on_one_run(taps[i - 1], taps[taps.size - 1])
+      and follow_on_one_run(city, taps[i - 1], taps[taps.size - 1])
   }
 }
 
-spec fn follow_on_one_run(first: Tap, second: Tap) -> Bool {
-  first.boarding is :on_run(start)
-    and second.boarding is :on_run(again)
+spec fn follow_on_one_run(city: Network, first: Tap, second: Tap) -> Bool {
+  first.pickup(city) is some(start)
+    and second.pickup(city) is some(again)
     and again.run == start.run
-    and again.position >= start.position
+    and again.behind >= start.behind
+    and again.ahead >= start.ahead
 }
 
 // NOTES.md's rule for a repeat, which `stayed_aboard` has to follow.
 spec fn is_repeat(city: Network, limits: Limits, first: Tap, second: Tap) -> Bool {
-  if not follow_on_one_run(first, second) { return false }
+  if not follow_on_one_run(city, first, second) { return false }
 
-  :on_run(start) = first.boarding else return false
-  :on_run(again) = second.boarding else return false
+  start = first.pickup(city) else return false
+  again = second.pickup(city) else return false
   inferred = known_exit(city, limits, first, second) else return true
   match inferred {
-    :at(exit) => exit.position >= again.position
+    :at(exit) => exit.position >= again.behind
     :unknown(_) => second.time - first.time <= limits.max_ride
-      and (start == again or city.stop_of(start) != city.stop_of(again))
+      and (start.stop != again.stop
+        or (start.behind == again.behind and start.ahead == again.ahead))
   }
 }
 
@@ -55,9 +57,9 @@ fn known_exit(city: Network, limits: Limits, tap: Tap, next: Tap) -> Exit? {
   infer_exit(city, limits, tap, next)
 }
 
-spec fn can_board_after(exit: Exit, next: Tap) -> Bool {
-  if exit is :at(off) and next.boarding is :on_run(on) {
-    on.run != off.run or on.position > off.position
+spec fn can_board_after(city: Network, exit: Exit, next: Tap) -> Bool {
+  if exit is :at(off) and next.pickup(city) is some(on) {
+    on.run != off.run or on.behind > off.position
   }
 }
 
@@ -65,7 +67,7 @@ spec fn can_board_after(exit: Exit, next: Tap) -> Bool {
 spec fn has_no_long_gap(city: Network, limits: Limits, taps: [Tap]) -> Bool {
   every i in 1..taps.size {
     latest = taps[i - 1].time + limits.max_ride
-    taps[i].time <= latest or (taps[i].call() is some(call) and city.arrival(call).time <= latest)
+    taps[i].time <= latest or (taps[i].pickup(city) is some(pickup) and pickup.time <= latest)
   }
 }
 
@@ -95,7 +97,7 @@ pub fn rides_of(city: Network, limits: Limits, taps: [Tap]) -> List<Ride> {
 
   // Whatever counts as a repeat, nobody is said to leave a bus that they're next seen on, unless
   // it's at a later call.
-  claim every i in 1..result.size { can_board_after(result[i - 1].exit, result[i].taps[0]) }
+  claim every i in 1..result.size { can_board_after(city, result[i - 1].exit, result[i].taps[0]) }
 
   // Nor is anybody said to stay on a bus from one tap to another that's more than a ride away.
   claim every ride in result { has_no_long_gap(city, limits, ride.taps) }
@@ -161,13 +163,13 @@ fn group_repeats(city: Network, limits: Limits, taps: [Tap]) -> List<RideTaps> {
 fn stayed_aboard(city: Network, limits: Limits, tap: Tap, next: Tap) -> Bool {
   claim result == is_repeat(city, limits, tap, next)
 
-  start = tap.call() else return false
-  again = next.call() else return false
-  if again.run != start.run or again.position < start.position { return false }
+  start = tap.pickup(city) else return false
+  again = next.pickup(city) else return false
+  if again.run != start.run or again.progress() < start.progress() { return false }
 
   match infer_exit(city, limits, tap, next) {
-    :at(exit) => exit.position >= again.position
+    :at(exit) => exit.position >= again.behind
     :unknown(_) => next.time - tap.time <= limits.max_ride
-      and (again == start or city.arrival(again).stop != city.arrival(start).stop)
+      and (again.progress() == start.progress() or again.stop != start.stop)
   }
 }

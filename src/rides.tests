@@ -6,6 +6,8 @@ fn described(taps: [Str], limits: Limits = Limits {}) -> List<Text> {
     "E1 a1@8:00 b1@8:02 c1@8:04",
     "W1 c1x@17:00 b1x@17:02 a1x@17:04",
     "L1 a1@8:00 e1@9:50 h1@10:10 c1@11:30",
+    "N1 a1@9:00 a3@9:10 a5@9:20",
+    "N2 a2@6:00 a2x@6:01",
   ])
 
   rides_of(city, limits, taps.map(tap => tap_at(city, tap))).map(ride => match ride.exit {
@@ -38,6 +40,19 @@ test "taps that are more than a ride apart are two rides, if the first has no ex
   short = Limits { max_ride: 10m }
   expect described(["L1@8:00", "L1@8:10"], short) == ["2 last_tap"]
   expect described(["L1@8:00", "L1@8:10:01"], short) == ["1 too_far", "1 last_tap"]
+}
+
+// Only N2 is recorded at a2 and a2x.
+test "taps at an unrecorded stop are at one arrival, unless a recorded one comes between" {
+  expect described(["N1@9:00 a2", "N1@9:09:59 a2", "X@17:00 a5"]) == ["2 a5", "1 no_run"]
+  expect described(["N1@9:00 a2", "N1@9:10 a2"]) == ["1 too_far", "1 last_tap"]
+}
+
+test "an unrecorded arrival comes after every recorded one up to its tap" {
+  expect described(["N1@9:05 a2", each("N1@9:06 a2x", "N1@9:06 a3")]) == ["2 last_tap"]
+  expect described(["N1@9:05 a2", "N1@9:06 a1"]) == ["1 too_far", "1 last_tap"]
+  expect described(["N1@9:09:50", "N1@9:10 a2"]) == ["2 last_tap"]
+  expect described(["N1@9:09:50", "N1@9:09:59 a2"]) == ["1 too_far", "1 last_tap"]
 }
 
 test "taps that match no run aren't taken for repeats, or skipped" {

@@ -1,6 +1,6 @@
 // Matches each tap to the place where the rider boarded, and gathers the taps of each card.
 import csv
-import ./network { Call, Network, RunId, has_route_at }
+import ./network { Arrival, Call, Network, RunId, has_route_at }
 import ./stops { Code, StopId }
 
 // A tap can be this far from its bus's arrival, since a bus may stand at a terminal.
@@ -13,20 +13,62 @@ pub data TapRow { card_id: Code, tap_time: Moment, run_id: Text?, stop_id: Text?
 
 pub TapRow is csv.Csv
 
-// As much as the records say about where a rider boarded.
-pub type Boarding = on_run(Call) | at_stop(StopId) | unknown
+// As much as the records say about where a rider boarded. With `unrecorded`, the run's arrival at
+// that stop is missing. It has no Call, so it can't be taken for an exit or a bus let pass.
+pub type Boarding = on_run(Call) | unrecorded(RunId, StopId) | at_stop(StopId) | unknown
 
 // `line` is the tap's line in its file.
 pub data Tap { line: Int, time: Moment, boarding: Boarding }
 
-pub fn Tap.call(self) -> Call? {
-  if @boarding is :on_run(call) { call } else { none }
+// The arrival at which a rider tapped, whether or not it was recorded. Of the run's recorded ones,
+// those in `..behind` came before it, and those in `ahead..` came after it.
+pub data Pickup { run: RunId, stop: StopId, time: Moment, behind: Size, ahead: Size }
+
+// Orders the pickups on one run. Unrecorded ones tie unless there's a recorded arrival between
+// them.
+pub fn Pickup.progress(self) -> (Size, Size) { (@behind, @ahead) }
+
+pub fn Pickup.route(self, city: Network) -> Str { city.runs[@run].route }
+
+pub fn Pickup.arrivals_ahead(self, city: Network) -> [Arrival] {
+  city.runs[@run].arrivals[@ahead..]
+}
+
+pub fn Tap.pickup(self, city: Network) -> Pickup? {
+  claim (result is none) == (@boarding is :at_stop(_) | :unknown)
+  claim if @boarding is :on_run(call) and result is some(pickup) {
+    pickup.run == call.run
+      and city.arrival(call) == Arrival { stop: pickup.stop, time: pickup.time }
+      and pickup.behind == call.position == pickup.ahead - 1
+  }
+
+  // An arrival that's missing was at the tap's time, after every recorded one up to then.
+  claim if @boarding is :unrecorded(run, stop) and result is some(pickup) {
+    (pickup.run, pickup.stop, pickup.time) == (run, stop, @time)
+      and pickup.behind == pickup.ahead
+      and pickup.ahead <= city.runs[run].arrivals.size
+      and every i, arrival in city.runs[run].arrivals {
+        (i < pickup.ahead) == (arrival.time <= @time)
+      }
+  }
+
+  match @boarding {
+    :on_run(call) => {
+      Arrival { stop, time } = city.arrival(call)
+      Pickup { run: call.run, stop, time, behind: call.position, ahead: call.position + 1 }
+    }
+    :unrecorded(run, stop) => {
+      reached = city.runs[run].arrivals.partition_point(arrival => arrival.time <= @time)
+      Pickup { run, stop, time: @time, behind: reached, ahead: reached }
+    }
+    :at_stop(_) | :unknown => none
+  }
 }
 
 pub fn Tap.stop(self, city: Network) -> StopId? {
   match @boarding {
     :on_run(call) => city.arrival(call).stop
-    :at_stop(stop) => stop
+    :unrecorded(_, stop) | :at_stop(stop) => stop
     :unknown => none
   }
 }
@@ -34,7 +76,7 @@ pub fn Tap.stop(self, city: Network) -> StopId? {
 // The latest that the rider can have boarded. A tap that names its stop may come after the bus had
 // reached the next one, if the rider paid late or the fare box's clock is fast.
 pub fn Tap.boarded_by(self, city: Network) -> Moment {
-  if @boarding is :on_run(call) and city.arrivals_after(call).first() is some(following) {
+  if @pickup(city) is some(pickup) and pickup.arrivals_ahead(city).first() is some(following) {
     min(@time, following.time)
   } else {
     @time
@@ -106,7 +148,7 @@ pub fn locate(city: Network, row: TapRow) -> Boarding {
     }
   }
 
-  // Any other tap that names a stop is at the nearest call that fits, or else just at that stop.
+  // Any other tap that names a stop is at the nearest call that fits.
   claim if row.stop_id is not none {
     every other: Call {
       if fits(city, row, other)
@@ -118,7 +160,16 @@ pub fn locate(city: Network, row: TapRow) -> Boarding {
     }
   }
 
-  claim if row.stop_id is some(code) and result is not :on_run(_) {
+  // If none does, it's only put on a run that fits its time, and whose route has that stop.
+  claim if result is :unrecorded(run, stop) {
+    row.stop_id is some(code)
+      and city.stops.find(code) == stop
+      and has_route_at(city.runs, city.runs[run].route, stop)
+      and any call: Call { call.run == run and fits_by_time(city, row, call) }
+  }
+
+  // Otherwise it's just at that stop.
+  claim if row.stop_id is some(code) and result is not :on_run(_) | :unrecorded(_, _) {
     result == if city.stops.find(code) is some(stop) { :at_stop(stop) } else { :unknown }
   }
 
@@ -152,8 +203,11 @@ pub fn locate(city: Network, row: TapRow) -> Boarding {
   }
 
   stop = city.stops.find(stop_code) else return :unknown
-  if run is some(id) and call_at_stop(city, id, stop, row.tap_time) is some(call) {
+  id = run else return :at_stop(stop)
+  if call_at_stop(city, id, stop, row.tap_time) is some(call) {
     :on_run(call)
+  } else if call_by_time(city, id, row.tap_time) is not none and city.is_on_route(id, stop) {
+    :unrecorded(id, stop)
   } else {
     :at_stop(stop)
   }

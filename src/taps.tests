@@ -6,6 +6,7 @@ fn located(tap: Str, run: Str = loop_run) -> Text {
   city = town([run])
   match locate(city, tap_row("ann", tap)) {
     :on_run(call) => "call {call.position}"
+    :unrecorded(_, stop) => "unrecorded {city.stops.all[stop].code}"
     :at_stop(stop) => "stop {city.stops.all[stop].code}"
     :unknown => "unknown"
   }
@@ -35,10 +36,16 @@ test "a rider who boards a loop while it stands at its terminal is at the start 
   expect located("L1@8:31 a1", "L1 a1@8:00 c1@8:35 c3@8:40 a1@8:45") == "stop a1"
 }
 
+test "a tap with no arrival at its stop is on its run, if that fits its time" {
+  expect located("L1@8:35 b1") == "call 1"
+  expect located(each("L1@7:30 b1", "L1@8:35:01 b1", "L1@8:50 b1")) == "unrecorded b1"
+  expect located("L1@7:29:59 b1") == "stop b1"
+}
+
 test "a tap that matches no run keeps its stop, if that's a known one" {
   expect located("X9@8:00 a1") == "stop a1"
   expect located("L1@8:00 c3") == "stop c3"
-  expect located("L1@8:35:01 b1") == "stop b1"
+  expect located("L1@8:50:01 b1") == "stop b1"
   expect located("L1@8:00 z9") == "unknown"
   expect located("X9@8:00") == "unknown"
 }

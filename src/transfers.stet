@@ -63,7 +63,8 @@ pub proof fn gains_add_up(
 pub spec fn share(city: Network, link: Link, transfer: Transfer) -> Cost {
   if link is :transfer(made)
       and is_at(city, made.exit, transfer.from_route, transfer.exit)
-      and is_at(city, made.boarding, transfer.to_route, transfer.boarding) {
+      and city.runs.get(Int(made.boarding.run))?.route == transfer.to_route
+      and made.boarding.stop == transfer.boarding {
     Cost { count: 1, walk: made.walk, wait: made.wait, let_pass: min(made.passed.size, 1) }
   } else {
     Cost {}
@@ -93,8 +94,8 @@ pub fn Costs.add(edit self, city: Network, link: Link) {
   transfer = Transfer {
     from_route: city.route(connection.exit),
     exit: city.arrival(connection.exit).stop,
-    to_route: city.route(connection.boarding),
-    boarding: city.arrival(connection.boarding).stop,
+    to_route: connection.boarding.route(city),
+    boarding: connection.boarding.stop,
   }
 
   let_pass = if connection.passed.is_empty() { 0 } else { 1 }
