@@ -872,6 +872,32 @@ test "nobody leaves a bus and catches it at a stop before their lost arrival" wi
   })
 }
 
+test "with --tap-slack 59s, taps that are cut to the minute are at their own stops" with scenarios {
+  runs = ["r 1 a@8:00:40 b@8:05:20", "x 2 a@8:04:10 b@8:10:59 d@8:20 n@8:30", "w 2 n@17:00 a@17:30"]
+  riders = ["ann r@8:00 x@8:10 w@17:00", "bob x@8:19"]
+  with_riders(line_stops, runs, riders, () => {
+    expect csv_lines("--csv taps --tap-slack 59s") == [
+      "2,ann,2027-01-04T08:00:00.000Z,1,1,r,a,b,2027-01-04T08:05:20.000Z,,transfer,,0,280,",
+      "3,ann,2027-01-04T08:10:00.000Z,1,2,x,b,n,2027-01-04T08:30:00.000Z,,stay,,,,",
+      "4,ann,2027-01-04T17:00:00.000Z,2,1,w,n,,,last_tap,unknown,,,,",
+      "5,bob,2027-01-04T08:19:00.000Z,3,1,x,b,,,last_tap,unknown,,,,",
+    ]
+  })
+}
+
+test "--tap-slack is from 0s to 5m" with scenarios {
+  with_example(() => {
+    for slack in ["0s", "5m"] {
+      expect run_command("stops arrivals taps --tap-slack {slack}").exit_code == 0
+    }
+
+    result =
+      run_command("stops arrivals taps --tap-slack {each("301s", "300001ms", "-1s", "soon")}")
+    expect result.exit_code == 2 and result.stdout == ""
+    expect result.stderr.starts_with("riders: --tap-slack")
+  })
+}
+
 test "a file from a spreadsheet is read, with its columns in any order" with scenarios {
   with_example(() => {
     write_file(
