@@ -898,6 +898,20 @@ test "--tap-slack is from 0s to 5m" with scenarios {
   })
 }
 
+type Seconds = Int where 0 <= it <= 300
+
+test "a slow tap is at its own stop just when the slack covers it, and keeps its time" (
+  slack: Seconds,
+  drawn: Seconds,
+) with scenarios {
+  slow = each(drawn, slack, slack + 1)
+  with_riders(line_stops, ["r 1 a@8:00 b@8:10 d@8:20"], ["ann r@8:00:{600 - slow}"], () => {
+    (tapped, stop) = (time.format(at("8:10") - 1s * slow), if slow <= slack { "b" } else { "a" })
+    expect csv_lines("--csv taps --tap-slack {slack}s")
+      == ["2,ann,{tapped},1,1,r,{stop},,,last_tap,unknown,,,,"]
+  })
+}
+
 test "a file from a spreadsheet is read, with its columns in any order" with scenarios {
   with_example(() => {
     write_file(
