@@ -35,7 +35,7 @@
 - An id that's on two routes is refused, as is an arrival at an unlisted stop or a stop listed twice.
 - A stop that a run reports several times in a row was reached at the first of those times. An
   arrival that's listed twice counts once, but a tap counts each time that it's listed.
-- A tap with no stop is at the last stop that its run had reached, allowing 15 seconds for a slow
+- A tap with no stop is at the last stop that its run had reached, allowing `--tap-slack` for a slow
   clock, or at the first if the run hadn't begun. So is a tap that names that stop. One that names
   another is at the run's visit there that's nearest in time. Either way, the arrival has to be
   within 30 minutes of the tap. So those who board a bus that has stood for longer match no run, even

@@ -110,6 +110,11 @@ Times need an offset, as in `2027-01-04T08:00:00-05:00`. A card's last ride has 
 its exit stays unknown, so give several days at once, with card ids that stay the same, or else use
 `--assume-home`.
 
+**If your taps are cut to the minute, add `--tap-slack 59s`,** or many that name no stop will land a
+stop early. Such a tap is put at the last stop that its bus had reached by the tap's time plus this
+slack, which allows for a slow clock. It's 15s by default, has to be from 0s to 5m, and moves no tap's
+time. Too much puts taps a stop late, and so can 59s where a bus reaches two stops in one minute.
+
 **If two of a run's arrivals have the same time, list them in the order that the bus made them,**
 since no stop sequence is read, and the file's order is all that says which came first. Neither is
 ever the exit for a rider who boarded at the other. But a tap at that time that names no stop is put

@@ -1,6 +1,7 @@
 // Reads the authority's three CSV files, a row at a time.
 import csv
 import io
+import ./limits { Slack }
 import ./network { ArrivalRow, Builder, Network }
 import ./stops { StopRow, Stops }
 import ./taps { Cards, TapRow }
@@ -17,9 +18,9 @@ pub fn read_network(stops_file: Path, arrivals_file: Path) -> Network {
   builder.finish()
 }
 
-pub fn read_taps(city: Network, file: Path) -> Cards {
+pub fn read_taps(city: Network, slack: Slack, file: Path) -> Cards {
   var cards = Cards()
-  each_row<TapRow>(file, ["stop_id"], (row, line) => cards.add(city, row, line))
+  each_row<TapRow>(file, ["stop_id"], (row, line) => cards.add(city, slack, row, line))
   cards
 }
 

@@ -1,8 +1,9 @@
-// What a rider is assumed to be willing and able to do.
+// What a rider is assumed to be willing and able to do, and how slow a fare box may be.
 import ./geo { Meters }
 
 pub type MetersPerMinute = Int where it >= 1
 pub type Span = Duration where it >= 0s, "can't be negative"
+pub type Slack = Duration where 0s <= it <= 5m, "must be from 0s to 5m"
 
 pub data Limits {
   // Both of these are measured in a straight line, so they're lower than along the streets.
@@ -22,6 +23,9 @@ pub data Limits {
   // The records don't say where a trip ends, so a stop that's reached longer than this after a tap
   // is taken to be on a later one.
   max_ride: Span = 2h,
+
+  // A fare box's clock may be this far behind the clock that records arrivals.
+  tap_slack: Slack = 15s,
 }
 
 // Rounded up to a whole second, so that nobody is assumed to walk faster than the limit.

@@ -8,7 +8,7 @@ import tzdata
 import ./export
 import ./geo { Meters }
 import ./input { BadInput, read_network, read_taps }
-import ./limits { Limits, MetersPerMinute, Span }
+import ./limits { Limits, MetersPerMinute, Slack, Span }
 import ./period { Calendar, ClockTime, Dates, Days, Hours, Period }
 import ./report
 import ./totals { add_up }
@@ -38,6 +38,7 @@ data Options {
   max_wait: Span = usual.max_wait,  // the longest wait that can be a transfer
   margin: Span = usual.margin,  // the time to spare that a rider needs to catch a bus
   patience: Span = usual.patience,  // how long a transfer can go on after a bus is let pass
+  tap_slack: Slack = usual.tap_slack,  // how slow a fare box's clock may be, from 0s to 5m
 }
 
 Options is cli.Cli {
@@ -56,7 +57,8 @@ Options is cli.Cli {
   max_ride as "--max-ride TIME",
   max_wait as "--max-wait TIME",
   margin as "--margin TIME",
-  patience as "--patience TIME"
+  patience as "--patience TIME",
+  tap_slack as "--tap-slack TIME"
 }
 
 fn Options.limits(self) -> Limits {
@@ -67,6 +69,7 @@ fn Options.limits(self) -> Limits {
     max_wait: @max_wait,
     margin: @margin,
     patience: @patience,
+    tap_slack: @tap_slack,
   }
 }
 
@@ -94,8 +97,8 @@ type OutputLost { reason: Text }
 
 fn run(options: Options, period: Period?, home_days: Calendar?) {
   city = read_network(options.stops.path(), options.arrivals.path())
-  cards = read_taps(city, options.taps.path())
   limits = options.limits()
+  cards = read_taps(city, limits.tap_slack, options.taps.path())
   layout = report.Layout {
     top: options.top,
     has_period: period is not none,

@@ -141,6 +141,7 @@ fn write_town(sample: Sample) -> Text {
   limits = sample.limits
   "--max-walk {limits.max_walk} --walk-speed {limits.walk_speed} --max-wait {limits.max_wait}"
     + " --margin {limits.margin} --patience {limits.patience} --max-ride {limits.max_ride}"
+    + " --tap-slack {limits.tap_slack}"
 }
 
 // The lines below the header.

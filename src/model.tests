@@ -49,11 +49,11 @@ fn reached(reports: [Arrival]) -> List<Arrival> {
   reports.chunks_by(report => report.stop).map(stand => stand[0])
 }
 
-fn model_boarding(city: Network, row: TapRow) -> Boarding {
+fn model_boarding(city: Network, slack: Duration, row: TapRow) -> Boarding {
   calls = all_calls(city).filter(call => row.run_id == city.runs[call.run].code)
   near = calls.filter(call => (time_of(city, call) - row.tap_time).abs() <= 30m)
   latest = near.first().map(first => {
-    calls.last_where(call => call.run == first.run and time_of(city, call) <= row.tap_time + 15s)
+    calls.last_where(call => call.run == first.run and time_of(city, call) <= row.tap_time + slack)
       else Call { run: first.run, position: 0 }
   })
 
@@ -68,7 +68,7 @@ fn model_boarding(city: Network, row: TapRow) -> Boarding {
     if nearest is some(call) { return :on_run(call) }
 
     :on_run(by_time) =
-      model_boarding(city, TapRow { ..row, stop_id: none }) else return :at_stop(stop)
+      model_boarding(city, slack, TapRow { ..row, stop_id: none }) else return :at_stop(stop)
     on_route =
       all_calls(city).filter(call => city.runs[call.run].route == city.runs[by_time.run].route)
     is_served = on_route.any(call => stop_of(city, call) == stop)
@@ -79,10 +79,15 @@ fn model_boarding(city: Network, row: TapRow) -> Boarding {
 }
 
 // Each card's taps. The first is on line 2 of its file, below the header.
-pub fn model_cards(city: Network, rows: [TapRow]) -> Map<Text, List<Tap>> {
+pub fn model_cards(city: Network, sample: Sample) -> Map<Text, List<Tap>> {
   var cards = Map<Text, List<Tap>>()
-  for i, row in rows {
-    tap = Tap { line: i + 2, time: row.tap_time, boarding: model_boarding(city, row) }
+  for i, row in sample.taps {
+    tap = Tap {
+      line: i + 2,
+      time: row.tap_time,
+      boarding: model_boarding(city, sample.limits.tap_slack, row),
+    }
+
     cards.get_or_insert(row.card_id, []).push(tap)
   }
 
@@ -373,9 +378,9 @@ test "journeys match the model, in towns that have every kind of exit and link" 
     sample = random_town(edit rng)
     city = checked_network(sample)
     var cards = Cards()
-    for i, row in sample.taps { cards.add(city, row, i + 2) }
+    for i, row in sample.taps { cards.add(city, sample.limits.tap_slack, row, i + 2) }
 
-    expect cards.taps == model_cards(city, sample.taps)
+    expect cards.taps == model_cards(city, sample)
     for _, taps in cards.taps {
       journeys = journeys_of(city, sample.limits, taps).map(journey => copy journey.legs)
       expect journeys == model_journeys(city, sample.limits, taps)
@@ -394,7 +399,7 @@ test "exits for home match the model, on rides that had none for various reasons
   for _ in 0..600 {
     sample = random_town(edit rng)
     city = checked_network(sample)
-    for _, taps in model_cards(city, sample.taps) {
+    for _, taps in model_cards(city, sample) {
       // The card's own times are used, so that a day often starts between two of its taps.
       days = random_period(edit rng, taps.map(tap => tap.time))
       calendar = calendar_in(days.name, days.day_start else "04:00")
@@ -410,6 +415,5 @@ test "exits for home match the model, on rides that had none for various reasons
     }
   }
 
-  // These towns hardly ever have an exit for home after `too_late`, so homes.tests has that case.
-  expect reasons.keys().sorted().join(" ") == "last_tap next_unplaced too_far too_long"
+  expect reasons.keys().sorted().join(" ") == "last_tap next_unplaced too_far too_late too_long"
 }

@@ -23,7 +23,7 @@ pub type Expected {
 pub fn Expected.new(sample: Sample, home_days: ModelPeriod? = none) -> Expected {
   city = checked_network(sample)
   var journeys = List<(Text, List<Leg>)>()
-  for card, taps in model_cards(city, sample.taps) {
+  for card, taps in model_cards(city, sample) {
     var own = model_journeys(city, sample.limits, taps)
     if home_days is some(days) { own = model_homes(city, sample.limits, days, own) }
     for legs in own { journeys.push((card, legs)) }

@@ -42,6 +42,7 @@ fn random_limits(edit rng: Rng) -> Limits {
     patience: pick(edit rng, [0s, 3m, 2h]),
     max_wait: pick(edit rng, [0s, 20m, 1h, 48h]),
     max_ride: pick(edit rng, [0s, 4m, 40m, 3h, 48h]),
+    tap_slack: pick(edit rng, [0s, 15s, 59s, 1m, 5m]),
   }
 }
 

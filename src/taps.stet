@@ -1,13 +1,11 @@
 // Matches each tap to the place where the rider boarded, and gathers the taps of each card.
 import csv
+import ./limits { Slack }
 import ./network { Arrival, Call, Network, RunId, has_route_at }
 import ./stops { Code, StopId }
 
 // A tap can be this far from its bus's arrival, since a bus may stand at a terminal.
 const longest_stand = 30m
-
-// A fare box's clock may be this far behind the clock that records arrivals.
-const clock_error = 15s
 
 pub data TapRow { card_id: Code, tap_time: Moment, run_id: Text?, stop_id: Text? = none }
 
@@ -90,19 +88,19 @@ pub fn Cards.new() -> Cards { Cards {} }
 
 pub spec fn Cards.tap_count(self) -> Int { @taps.values().sum(taps => taps.size) }
 
-pub fn Cards.add(edit self, city: Network, row: TapRow, line: Int) {
+pub fn Cards.add(edit self, city: Network, slack: Slack, row: TapRow, line: Int) {
   // A tap is kept under its own card, even if it matches no run or stop.
   claim @tap_count() == (old self).tap_count() + 1
   claim @taps.get(row.card_id) is some(taps)
     and taps.last() is some(tap)
-    and tap == Tap { line, time: row.tap_time, boarding: locate(city, row) }
+    and tap == Tap { line, time: row.tap_time, boarding: locate(city, slack, row) }
   claim @taps.get(row.card_id) is some(taps)
     and taps[..taps.size - 1] == ((old @taps).get(row.card_id) else [])
   claim every other: Text {
     other == row.card_id or @taps.get(other) == (old @taps).get(other)
   }
 
-  tap = Tap { line, time: row.tap_time, boarding: locate(city, row) }
+  tap = Tap { line, time: row.tap_time, boarding: locate(city, slack, row) }
   @taps.get_or_insert(row.card_id, []).push(tap)
 }
 
@@ -124,25 +122,25 @@ spec fn is_latest(city: Network, call: Call, time: Moment) -> Bool {
 }
 
 // Whether the call's run was last seen at the stop that the row names, when the rider tapped.
-spec fn is_standing(city: Network, row: TapRow, call: Call) -> Bool {
+spec fn is_standing(city: Network, slack: Slack, row: TapRow, call: Call) -> Bool {
   city.has(call)
-    and is_latest(city, call, row.tap_time + 15s)
+    and is_latest(city, call, row.tap_time + slack)
     and row.stop_id is some(code)
     and city.stops.find(code) == city.arrival(call).stop
 }
 
 // Whether the row would be matched to the call if it named no stop.
-spec fn fits_by_time(city: Network, row: TapRow, call: Call) -> Bool {
-  fits(city, TapRow { ..row, stop_id: none }, call) and is_latest(city, call, row.tap_time + 15s)
+spec fn fits_by_time(city: Network, slack: Slack, row: TapRow, call: Call) -> Bool {
+  fits(city, TapRow { ..row, stop_id: none }, call) and is_latest(city, call, row.tap_time + slack)
 }
 
-pub fn locate(city: Network, row: TapRow) -> Boarding {
+pub fn locate(city: Network, slack: Slack, row: TapRow) -> Boarding {
   // A rider is never put on a bus that doesn't fit their tap.
   claim if result is :on_run(call) { fits(city, row, call) }
 
   // A rider who taps where their bus is standing isn't put on another of its visits there.
   claim every call: Call {
-    if is_standing(city, row, call) {
+    if is_standing(city, slack, row, call) {
       (if fits(city, row, call) { result == :on_run(call) })
         and if result is :on_run(picked) { picked.run != call.run or picked == call }
     }
@@ -151,8 +149,9 @@ pub fn locate(city: Network, row: TapRow) -> Boarding {
   // Any other tap that names a stop is at the nearest call that fits.
   claim if row.stop_id is not none {
     every other: Call {
-      if fits(city, row, other)
-          and every call: Call { call.run != other.run or not is_standing(city, row, call) } {
+      if fits(city, row, other) and every call: Call {
+        call.run != other.run or not is_standing(city, slack, row, call)
+      } {
         result is :on_run(call)
           and (city.arrival(call).time - row.tap_time).abs()
             <= (city.arrival(other).time - row.tap_time).abs()
@@ -165,7 +164,7 @@ pub fn locate(city: Network, row: TapRow) -> Boarding {
     row.stop_id is some(code)
       and city.stops.find(code) == stop
       and has_route_at(city.runs, city.runs[run].route, stop)
-      and any call: Call { call.run == run and fits_by_time(city, row, call) }
+      and any call: Call { call.run == run and fits_by_time(city, slack, row, call) }
   }
 
   // Otherwise it's just at that stop.
@@ -175,14 +174,15 @@ pub fn locate(city: Network, row: TapRow) -> Boarding {
 
   // A tap that names none is at its run's latest call, if that fits, or else unknown.
   claim if row.stop_id is none {
-    result is not :at_stop(_)
-      and every call: Call { (result == :on_run(call)) == fits_by_time(city, row, call) }
+    result is not :at_stop(_) and every call: Call {
+      (result == :on_run(call)) == fits_by_time(city, slack, row, call)
+    }
   }
 
   // Whichever of its arrivals are missing, nobody loses their bus by naming a stop on its route.
   claim if row.stop_id is some(code) and city.stops.find(code) is some(stop) {
     every call: Call {
-      if fits_by_time(city, row, call) and has_route_at(city.runs, city.route(call), stop) {
+      if fits_by_time(city, slack, row, call) and has_route_at(city.runs, city.route(call), stop) {
         result is not :at_stop(_) | :unknown
       }
     }
@@ -195,7 +195,7 @@ pub fn locate(city: Network, row: TapRow) -> Boarding {
   }
 
   stop_code = row.stop_id else {
-    return if run is some(id) and call_by_time(city, id, row.tap_time) is some(call) {
+    return if run is some(id) and call_by_time(city, slack, id, row.tap_time) is some(call) {
       :on_run(call)
     } else {
       :unknown
@@ -204,9 +204,9 @@ pub fn locate(city: Network, row: TapRow) -> Boarding {
 
   stop = city.stops.find(stop_code) else return :unknown
   id = run else return :at_stop(stop)
-  if call_at_stop(city, id, stop, row.tap_time) is some(call) {
+  if call_at_stop(city, slack, id, stop, row.tap_time) is some(call) {
     :on_run(call)
-  } else if call_by_time(city, id, row.tap_time) is not none and city.is_on_route(id, stop) {
+  } else if call_by_time(city, slack, id, row.tap_time) is not none and city.is_on_route(id, stop) {
     :unrecorded(id, stop)
   } else {
     :at_stop(stop)
@@ -214,20 +214,20 @@ pub fn locate(city: Network, row: TapRow) -> Boarding {
 }
 
 // The last stop that the run had reached, or its first if it hadn't begun.
-fn latest_call(city: Network, run: RunId, time: Moment) -> Call {
-  reached = city.runs[run].arrivals.partition_point(arrival => arrival.time <= time + clock_error)
+fn latest_call(city: Network, slack: Slack, run: RunId, time: Moment) -> Call {
+  reached = city.runs[run].arrivals.partition_point(arrival => arrival.time <= time + slack)
   Call { run, position: if reached == 0 { 0 } else { reached - 1 } }
 }
 
-fn call_by_time(city: Network, run: RunId, time: Moment) -> Call? {
-  call = latest_call(city, run, time)
+fn call_by_time(city: Network, slack: Slack, run: RunId, time: Moment) -> Call? {
+  call = latest_call(city, slack, run, time)
   if (city.arrival(call).time - time).abs() <= longest_stand { call } else { none }
 }
 
 // If the run loops, this is the visit that it was making, or else the one that's closest in time.
-fn call_at_stop(city: Network, run: RunId, stop: StopId, time: Moment) -> Call? {
-  if city.arrival(latest_call(city, run, time)).stop == stop {
-    return call_by_time(city, run, time)
+fn call_at_stop(city: Network, slack: Slack, run: RunId, stop: StopId, time: Moment) -> Call? {
+  if city.arrival(latest_call(city, slack, run, time)).stop == stop {
+    return call_by_time(city, slack, run, time)
   }
 
   city.calls_at(stop, time - longest_stand, time + longest_stand)

@@ -1,10 +1,10 @@
-import ./town { at, tap_row, town }
+import ./town { at, tap_row, town, usual_slack }
 
 const loop_run = "L1 a1@8:00 b1@8:05 b2@8:10 a1@8:15 a2@8:20"
 
 fn located(tap: Str, run: Str = loop_run) -> Text {
   city = town([run])
-  match locate(city, tap_row("ann", tap)) {
+  match locate(city, usual_slack, tap_row("ann", tap)) {
     :on_run(call) => "call {call.position}"
     :unrecorded(_, stop) => "unrecorded {city.stops.all[stop].code}"
     :at_stop(stop) => "stop {city.stops.all[stop].code}"
@@ -53,7 +53,9 @@ test "a tap that matches no run keeps its stop, if that's a known one" {
 test "taps are gathered by card" {
   city = town([loop_run])
   var cards = Cards()
-  for line, card in ["ann", "bo", "ann"] { cards.add(city, tap_row(card, "X9@8:00"), line) }
+  for line, card in ["ann", "bo", "ann"] {
+    cards.add(city, usual_slack, tap_row(card, "X9@8:00"), line)
+  }
 
   expect cards.taps.map((_, taps) => taps.map(tap => tap.line)) == [[0, 2], [1]]
   expect cards.taps["bo"][0].time == at("8:00")

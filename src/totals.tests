@@ -1,4 +1,4 @@
-import ./town { tap_row, town }
+import ./town { tap_row, town, usual_slack }
 
 const runs = [
   "E1 a1@8:00 e1@8:08",
@@ -12,7 +12,7 @@ const runs = [
 fn totals_of(city: Network, riders: [List<Text>]) -> Totals {
   var cards = Cards()
   for card, taps in riders {
-    for tap in taps { cards.add(city, tap_row("{card}", tap), 0) }
+    for tap in taps { cards.add(city, usual_slack, tap_row("{card}", tap), 0) }
   }
 
   add_up(city, Limits {}, none, cards, none)

@@ -2,12 +2,15 @@
 // a2 is north of it, and a1x is 30 m north of it, across the street.
 import time
 import tzdata
+import ./limits { Limits }
 import ./network { ArrivalRow, Builder, Network }
 import ./period { Calendar, ClockTime }
 import ./stops { StopId, StopRow, Stops }
 import ./taps { Tap, TapRow, locate }
 
 const meters_per_degree = 111_195.0
+
+pub const usual_slack = Limits {}.tap_slack
 
 pub fn stop_rows() -> List<StopRow> {
   var rows = List<StopRow>()
@@ -83,5 +86,5 @@ pub fn tap_row(card_id: Str, tap: Str) -> TapRow {
 
 pub fn tap_at(city: Network, tap: Str, line: Int = 0) -> Tap {
   row = tap_row("ann", tap)
-  Tap { line, time: row.tap_time, boarding: locate(city, row) }
+  Tap { line, time: row.tap_time, boarding: locate(city, usual_slack, row) }
 }
