@@ -913,6 +913,25 @@ test "a slow tap is at its own stop just when the slack covers it, and keeps its
   })
 }
 
+test "a rider doesn't outwalk a slow bus, but can cut across a loop" with scenarios {
+  runs = [
+    "r 1 a@8:00 b@8:05 c@8:09 d@8:20",
+    "loop 3 a@8:00 b@8:05 n@8:20 c@8:35 d@8:45",
+    "w 1 d@17:00 a@17:20",
+  ]
+  riders = ["ann r@8:00:05 r@8:09:05 w@17:00:05", "bob loop@8:00:05 loop@8:35:05 w@17:00:05"]
+  with_riders(line_stops, runs, riders, () => {
+    expect csv_lines("--csv taps") == [
+      "2,ann,2027-01-04T08:00:05.000Z,1,1,r,a,,,,repeat,,,,",
+      "3,ann,2027-01-04T08:09:05.000Z,1,1,r,c,d,2027-01-04T08:20:00.000Z,,stay,,,,",
+      "4,ann,2027-01-04T17:00:05.000Z,2,1,w,d,,,last_tap,unknown,,,,",
+      "5,bob,2027-01-04T08:00:05.000Z,3,1,loop,a,b,2027-01-04T08:05:00.000Z,,errand,let_pass,96,1709,r",
+      "6,bob,2027-01-04T08:35:05.000Z,4,1,loop,c,d,2027-01-04T08:45:00.000Z,,stay,,,,",
+      "7,bob,2027-01-04T17:00:05.000Z,5,1,w,d,,,last_tap,unknown,,,,",
+    ]
+  })
+}
+
 test "a file from a spreadsheet is read, with its columns in any order" with scenarios {
   with_example(() => {
     write_file(
