@@ -63,6 +63,20 @@ spec fn can_board_after(city: Network, exit: Exit, next: Tap) -> Bool {
   }
 }
 
+// Whether the rider is said to leave a bus and board it again, though it never went over a walk
+// from where they did. Taps that are more than a ride apart may be on two trips.
+spec fn outwalks_bus(city: Network, limits: Limits, ride: Ride, next: Tap) -> Bool {
+  ride.exit is :at(off)
+    and next.pickup(city) is some(on)
+    and on.run == off.run
+    and next.time - ride.taps[ride.taps.size - 1].time <= limits.max_ride
+    and every position, arrival in city.runs[on.run].arrivals {
+      if off.position <= position < on.ahead {
+        city.stops.meters_between(arrival.stop, on.stop) <= limits.max_walk
+      }
+    }
+}
+
 // Whether each tap, or else its bus's arrival, came within a ride's length of the tap before.
 spec fn has_no_long_gap(city: Network, limits: Limits, taps: [Tap]) -> Bool {
   every i in 1..taps.size {
@@ -98,6 +112,11 @@ pub fn rides_of(city: Network, limits: Limits, taps: [Tap]) -> List<Ride> {
   // Whatever counts as a repeat, nobody is said to leave a bus that they're next seen on, unless
   // it's at a later call.
   claim every i in 1..result.size { can_board_after(city, result[i - 1].exit, result[i].taps[0]) }
+
+  // Nor do they get ahead of it on foot, unless it went out of its way.
+  claim every i in 1..result.size {
+    not outwalks_bus(city, limits, result[i - 1], result[i].taps[0])
+  }
 
   // Nor is anybody said to stay on a bus from one tap to another that's more than a ride away.
   claim every ride in result { has_no_long_gap(city, limits, ride.taps) }
