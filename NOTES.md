@@ -47,9 +47,10 @@
 - If a card's next tap is on the same run at an earlier arrival, no exit leaves time to walk to it.
 - A tap that matches no run is a journey of its own. If it names a listed stop, that gives it an
   origin, and the ride before it an exit. A tap that names an unlisted stop matches nothing.
-- A card's next tap on the same run, at the same arrival or a later one, repeats the one before. On
-  a loop it's a new ride if the bus has come back to the same stop, or the likeliest exit is before
-  it. It's also a new ride if it's over `--max-ride` later, and the tap before has no plausible exit.
+- A card's next tap on the same run, at the same arrival or a later one, repeats the one before. But
+  it's a new ride if the bus has come back to the same stop. It's also one if the likeliest exit is
+  before it, and the bus called in between somewhere over `--max-walk` from its stop. And it's one if
+  it's over `--max-ride` later, and the likeliest exit is before it, or there's none.
 - A ride begins at its first tap, and its exit is inferred from its last. Every tap in it is counted,
   whether it's for a companion or a slip.
 - The next boarding is always the card's very next ride, however many days later that is.

@@ -144,6 +144,11 @@ Of those, it picks the one with the earliest arrival plus twice the walk, since 
 ride than walk. If there's none, the exit is unknown and the journey ends. The reason given is
 `too_long` if there would have been one but for `--max-ride`.
 
+**A second tap on the same run** is usually part of the same ride, as for a companion. But a rider
+may cut across a loop on foot, and board the same bus again. So it's a new ride if the likeliest exit
+is before that tap's stop, and the bus called in between somewhere over `--max-walk` from that stop.
+**Smaller loops are missed,** since they look like a slow bus. NOTES.md has the other rules for repeats.
+
 **A connection was let pass** if it reached the boarding stop before the rider's bus and by their
 tap, at least `--margin` (2m) after they could have walked there, and went on to reach their exit
 sooner. If that exit is unknown, it has to be on their route and reach their bus's last stop sooner.
@@ -177,12 +182,10 @@ Proved:
   the ride's last tap. A ride gets the best plausible exit after that tap, and stays unknown if there's
   none. The reason is `too_long` exactly when only `--max-ride` left it without one.
 - **Journeys.** Every tap is kept under its own card, and is in exactly one of that card's journeys.
-- **Repeated taps.** Taps share a ride by NOTES.md's rule for repeats, except that what it says of
-  loops is applied to every run. Two taps in a row that are over `--max-ride` apart share one only if
-  the bus reached the second tap's stop within that limit. Nobody should be said to get off a bus and
-  straight back on, but **that's proved only for getting back on where they got off.** If a bus is
-  slow between two nearby stops, a second tap can be taken for a rider who walked ahead and boarded it
-  again, which splits their journey (the bug in [REVIEWS.md](REVIEWS.md)).
+- **Repeated taps.** Taps share a ride exactly when NOTES.md's rule for repeats says so. Two taps in a
+  row that are over `--max-ride` apart share one only if the bus reached the second tap's stop within
+  that limit. Nobody is said to get off a bus and back on, except at a later arrival. If the two taps
+  are within `--max-ride`, the bus also has to have been over `--max-walk` from there since the exit.
 - **Transfers.** If a ride has an exit and the next tap matches a run, the wait is a stay, an errand
   or a transfer by the rules above. Otherwise it's unknown. A journey goes on only through transfers,
   and a transfer's walk and wait run from its exit to the next tap. Boarding the same route is never

@@ -258,7 +258,13 @@ fn model_is_repeat(city: Network, limits: Limits, tap: Tap, next: Tap) -> Bool {
 
   is_ahead =
     run_calls(city, first.run).all(call => first.later.has(call) or second.earlier.has(call))
-  has_left = inferred is :at(exit) and second.earlier.has(exit)
+  has_left = inferred is :at(exit)
+    and second.earlier.has(exit)
+    and (next.time > tap.time + limits.max_ride or later_calls(city, exit).any(call => {
+      second.earlier.has(call)
+        and city.stops.meters_between(stop_of(city, call), second.stop) > limits.max_walk
+    }))
+
   is_ahead and not has_left
 }
 

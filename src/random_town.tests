@@ -46,9 +46,10 @@ fn random_limits(edit rng: Rng) -> Limits {
   }
 }
 
-// Runs that keep to a few paths give riders buses to let pass.
+// Runs that keep to a few paths give riders buses to let pass, and branches to change between.
 fn regular_run(edit rng: Rng, number: Int) -> List<ArrivalRow> {
-  (route, path) = pick(edit rng, [("A", "a1 b1 d1"), ("B", "d1x d2 d4"), ("C", "d2 d4 g4")])
+  (route, path) =
+    pick(edit rng, [("A", "a1 b1 d1"), ("A", "a1 b1 d4"), ("B", "d1x d2 d4"), ("C", "d2 d4 g4")])
   var rows = List<ArrivalRow>(), time = at("8:00") + 1m * rng.below(60)
   for stop in path.words() {
     rows.push(ArrivalRow {
@@ -94,7 +95,9 @@ fn random_run(edit rng: Rng, number: Int) -> List<ArrivalRow> {
 fn random_taps(edit rng: Rng, card: Str, arrivals: [ArrivalRow]) -> List<TapRow> {
   var rows = List<TapRow>()
   for _ in 0..rng.below(8) {
-    arrival = arrivals[rng.below(arrivals.size)]
+    stays_on = rng.below(4) == 0
+    same_run = arrivals.filter(each => stays_on and rows.last()?.run_id == each.run_id)
+    arrival = pick(edit rng, if same_run.is_empty() { arrivals } else { same_run[..] })
     offset = if rng.below(4) == 0 {
       pick(edit rng, [-30m - 1s, -30m, -16s, -15s, 30m, 30m + 1s])
     } else {

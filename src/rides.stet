@@ -2,7 +2,7 @@
 import ./exits { Exit, infer_exit, is_plausible }
 import ./limits { Limits }
 import ./network { Call, Network }
-import ./taps { Tap }
+import ./taps { Pickup, Tap }
 
 // A card is tapped more than once on a ride if it pays for a companion, or by mistake.
 pub type RideTaps = List<Tap> where it.size > 0
@@ -46,6 +46,11 @@ spec fn is_repeat(city: Network, limits: Limits, first: Tap, second: Tap) -> Boo
   inferred = known_exit(city, limits, first, second) else return true
   match inferred {
     :at(exit) => exit.position >= again.behind
+      or (second.time - first.time <= limits.max_ride
+        and every position in exit.position + 1..again.behind {
+          city.stops.meters_between(city.runs[again.run].arrivals[position].stop, again.stop)
+            <= limits.max_walk
+        })
     :unknown(_) => second.time - first.time <= limits.max_ride
       and (start.stop != again.stop
         or (start.behind == again.behind and start.ahead == again.ahead))
@@ -186,9 +191,16 @@ fn stayed_aboard(city: Network, limits: Limits, tap: Tap, next: Tap) -> Bool {
   again = next.pickup(city) else return false
   if again.run != start.run or again.progress() < start.progress() { return false }
 
+  is_soon = next.time - tap.time <= limits.max_ride
   match infer_exit(city, limits, tap, next) {
-    :at(exit) => exit.position >= again.behind
-    :unknown(_) => next.time - tap.time <= limits.max_ride
-      and (again.progress() == start.progress() or again.stop != start.stop)
+    :at(exit) => exit.position >= again.behind or (is_soon and not loops(city, limits, exit, again))
+    :unknown(_) => is_soon and (again.progress() == start.progress() or again.stop != start.stop)
   }
+}
+
+// A bus that stayed within a walk of where it was going may just have been slow.
+fn loops(city: Network, limits: Limits, from: Call, to: Pickup) -> Bool {
+  city.runs[to.run].arrivals[from.position + 1..to.behind].any(arrival => {
+    city.stops.meters_between(arrival.stop, to.stop) > limits.max_walk
+  })
 }

@@ -8,6 +8,7 @@ fn described(taps: [Str], limits: Limits = Limits {}) -> List<Text> {
     "L1 a1@8:00 e1@9:50 h1@10:10 c1@11:30",
     "N1 a1@9:00 a3@9:10 a5@9:20",
     "N2 a2@6:00 a2x@6:01",
+    "Q1 a1@8:00 e1@8:10 e3@8:20 e1x@8:30 i1@8:40",
   ])
 
   rides_of(city, limits, taps.map(tap => tap_at(city, tap))).map(ride => match ride.exit {
@@ -40,6 +41,19 @@ test "taps that are more than a ride apart are two rides, if the first has no ex
   short = Limits { max_ride: 10m }
   expect described(["L1@8:00", "L1@8:10"], short) == ["2 last_tap"]
   expect described(["L1@8:00", "L1@8:10:01"], short) == ["1 too_far", "1 last_tap"]
+}
+
+test "a loop has to go over a walk from the second tap's stop, to the meter" {
+  // From e3 to e1x is 970 m.
+  taps = ["Q1@8:00", "Q1@8:30"]
+  expect described(taps, Limits { max_walk: 969 }) == ["1 e1", "1 last_tap"]
+  expect described(taps, Limits { max_walk: 970 }) == ["2 last_tap"]
+}
+
+test "taps that are more than a ride apart need no loop to be two rides" {
+  limits = Limits { max_walk: 970, max_ride: 30m }
+  expect described(["Q1@8:00", "Q1@8:30"], limits) == ["2 last_tap"]
+  expect described(["Q1@8:00", "Q1@8:30:01"], limits) == ["1 e1", "1 last_tap"]
 }
 
 // Only N2 is recorded at a2 and a2x.
