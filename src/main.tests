@@ -932,6 +932,41 @@ test "a rider doesn't outwalk a slow bus, but can cut across a loop" with scenar
   })
 }
 
+test "a rider who taps again on the way off keeps their exit" with scenarios {
+  runs = ["r 1 a@8:00 b@8:05 d@8:20", "x 2 d@8:25 n@8:40", "w 2 n@17:00 a@17:30"]
+  riders = [
+    "ann r@8:00:05 r@8:19:50 x@8:25:05",
+    "bob r@8:00:05 r@8:20:10 x@8:25:05",
+    "cy r@8:00:05 r@8:20:10 w@17:00:05",
+  ]
+  with_riders(line_stops, runs, riders, () => {
+    expect csv_lines("--csv taps") == [
+      "2,ann,2027-01-04T08:00:05.000Z,1,1,r,a,,,,repeat,,,,",
+      "3,ann,2027-01-04T08:19:50.000Z,1,1,r,d,d,2027-01-04T08:20:00.000Z,,transfer,,0,305,",
+      "4,ann,2027-01-04T08:25:05.000Z,1,2,x,d,,,last_tap,unknown,,,,",
+      "5,bob,2027-01-04T08:00:05.000Z,2,1,r,a,,,,repeat,,,,",
+      "6,bob,2027-01-04T08:20:10.000Z,2,1,r,d,d,2027-01-04T08:20:00.000Z,,transfer,,0,305,",
+      "7,bob,2027-01-04T08:25:05.000Z,2,2,x,d,,,last_tap,unknown,,,,",
+      "8,cy,2027-01-04T08:00:05.000Z,3,1,r,a,,,,repeat,,,,",
+      "9,cy,2027-01-04T08:20:10.000Z,3,1,r,d,,,too_far,unknown,,,,",
+      "10,cy,2027-01-04T17:00:05.000Z,4,1,w,n,,,last_tap,unknown,,,,",
+    ]
+  })
+}
+
+test "so does one who's going home" with scenarios {
+  runs = ["r 1 a@8:00 b@8:05 d@8:20", "w 1 d@17:00 b@17:15 a@17:20"]
+  riders = ["ann r@8:00:05 r@8:20:10 w@17:00:05 w@17:20:10"]
+  with_riders(line_stops, runs, riders, () => {
+    expect csv_lines("--csv taps --assume-home --zone UTC") == [
+      "2,ann,2027-01-04T08:00:05.000Z,1,1,r,a,,,,repeat,,,,",
+      "3,ann,2027-01-04T08:20:10.000Z,1,1,r,d,d,2027-01-04T08:20:00.000Z,,stay,,,,",
+      "4,ann,2027-01-04T17:00:05.000Z,2,1,w,d,,,,repeat,,,,",
+      "5,ann,2027-01-04T17:20:10.000Z,2,1,w,a,a,2027-01-04T17:20:00.000Z,,home,,,,",
+    ]
+  })
+}
+
 test "a file from a spreadsheet is read, with its columns in any order" with scenarios {
   with_example(() => {
     write_file(
