@@ -108,6 +108,32 @@ pub spec fn is_best(
   }
 }
 
+// Whether a ride's first tap alone would give it an exit that its last tap doesn't rule out. That
+// tap has to be at a later, recorded arrival, with time to walk from there to another run.
+pub spec fn is_owed_exit(
+  city: Network,
+  limits: Limits,
+  first: Tap,
+  last: Tap,
+  target: StopId,
+  following: Tap?,
+) -> Bool {
+  start = first.pickup(city) else return false
+  :on_run(seen) = last.boarding else return false
+  if not city.has(seen) or seen.run != start.run or seen.position < start.ahead { return false }
+
+  reached = city.arrival(seen).time
+  first.time <= last.time
+    and reached > max(first.time, start.time)
+    and (if following is some(next) {
+      leaves_time(city, limits, seen, next) and next.pickup(city)?.run != seen.run
+    })
+    and any exit: Call {
+      is_plausible_for(city, limits, first, target, following, exit)
+        and (exit == seen or city.arrival(exit).time > max(last.time, reached))
+    }
+}
+
 // `following` is the same card's next tap.
 pub fn infer_exit(city: Network, limits: Limits, tap: Tap, following: Tap?) -> Exit {
   claim if result is :at(exit) {

@@ -1,5 +1,5 @@
 // Assumes that a rider ends each service day at the stop where they began it.
-import ./exits { exit_toward, is_best, is_plausible_for }
+import ./exits { exit_toward, is_best, is_owed_exit, is_plausible_for }
 import ./limits { Limits }
 import ./network { Call, Network }
 import ./period { Calendar }
@@ -33,9 +33,10 @@ spec fn is_assumed(
   (tap, following) = (ride.taps[ride.taps.size - 1], rides.get(i + 1).map(next => next.taps[0]))
   match assumed {
     some(exit) => is_best(city, limits, tap, home, following, exit)
-    none => every exit: Call {
-      not is_plausible_for(city, limits, tap, home, following, exit)
-    }
+    none => not is_owed_exit(city, limits, ride.taps[0], tap, home, following)
+      and every exit: Call {
+        not is_plausible_for(city, limits, tap, home, following, exit)
+      }
   }
 }
 

@@ -1,5 +1,5 @@
 // Turns one card's taps into rides, each with its exit.
-import ./exits { Exit, infer_exit, is_plausible }
+import ./exits { Exit, infer_exit, is_owed_exit, is_plausible }
 import ./limits { Limits }
 import ./network { Call, Network }
 import ./taps { Pickup, Tap }
@@ -105,6 +105,15 @@ pub fn rides_of(city: Network, limits: Limits, taps: [Tap]) -> List<Ride> {
       ride.taps[ride.taps.size - 1],
       result.get(i + 1).map(next => next.taps[0]),
     )
+  }
+
+  // Tapping again doesn't cost a rider their exit.
+  claim every i in 1..result.size {
+    (ride, next) = (result[i - 1], result[i].taps[0])
+    if next.stop(city) is some(target)
+        and is_owed_exit(city, limits, ride.taps[0], ride.taps[ride.taps.size - 1], target, next) {
+      ride.exit is :at(_)
+    }
   }
 
   // Taps share a ride exactly when they're repeats.
