@@ -1,14 +1,14 @@
 # Notes
 
 ## Open questions
-- **Should an exit for home have to leave time to walk to the card's next boarding?** The ticket for
-  `--assume-home` doesn't ask for that, but SPEC.md and rule 2 ask it of every inferred exit, so it
-  does. Otherwise a rider who taps at 03:50 and 04:05 could be said to leave the first bus at 04:10.
-  It only matters when the next service day's first tap comes sooner than the rider could walk there.
+- **Can a rider let a bus pass before they tap on their way off?** That exit has the arrival's time,
+  so the walk, the wait and the buses let pass all count from then. A rider whose bus arrives at 08:20,
+  and who taps on it at 08:26, is taken to have been able to catch one at 08:23 (rule 7). It only
+  matters when that tap comes later than the arrival plus the walk and `--margin`.
 
 ## Rules that must always hold
-1. An inferred exit is a recorded arrival, later on the same run that the rider boarded, and at most
-   `--max-ride` after the ride's last tap.
+1. An inferred exit is a recorded arrival of the run boarded, later than the ride's first tap and
+   stop, and at most `--max-ride` after its last tap.
 2. An inferred exit, even one for home, leaves time to walk to the rider's next boarding.
 3. A ride with no plausible exit stays unknown, and a ride that has one gets one.
 4. Every tap is counted in exactly one journey, and no journey mixes two cards.
@@ -51,8 +51,7 @@
   it's a new ride if the bus has come back to the same stop. It's also one if the likeliest exit is
   before it, and the bus called in between somewhere over `--max-walk` from its stop. And it's one if
   it's over `--max-ride` later, and the likeliest exit is before it, or there's none.
-- A ride begins at its first tap, and its exit is inferred from its last. Every tap in it is counted,
-  whether it's for a companion or a slip.
+- A ride begins at its first tap. Every tap in it is counted, whether it's for a companion or a slip.
 - The next boarding is always the card's very next ride, however many days later that is.
 - Spaces around a cell are dropped. A row of over 1 MiB is refused, as a quote that was never closed.
 - District pairs are listed by their journeys, with unknown ends last. Ties go by name, as do those
@@ -73,7 +72,6 @@
 - `--estimate` is allowed with `--csv taps` and `--csv transfers`, and changes nothing there.
 - An exit for home is the best of those that keep rule 2. The walk to the next boarding may be over
   `--max-walk`. If the next tap's stop is unknown, the exit just can't be later than that tap.
-- If a ride has repeated taps, its exit for home comes after the last one's stop, like any other exit.
 - An exit for home is no evidence of where a change took the rider (rule 8). For the signs of an
   errand and the buses let pass, that ride's exit is still unknown.
 - If the clocks go back over `--day-start`, the earlier service day resumes. Its first and last rides

@@ -77,11 +77,12 @@ That sets no period. A ride belongs to the service day of its first tap, by `--z
 `--day-start`. A card's home for the day is the stop where its first ride of that day began, and it
 has none if that stop is unknown.
 
-Only the day's last ride is tried, and only if it's on a known run and has no exit, for whatever
-reason. Its exit is picked as in [How it decides](#how-it-decides), but has to be within `--max-walk`
-of home, and closer to home than the stop of the ride's last tap. It's the walk home that counts
-twice, and a tie goes to the earlier stop. If the card taps again, the exit still has to leave time
-to walk there, however far that is. With no such exit, the ride keeps the reason that it had.
+Only the day's last ride is tried, and only if it's on a known run and neither try gave it an exit, for
+whatever reason. Its exit is picked as in [How it decides](#how-it-decides), but has to be within
+`--max-walk` of home, and closer to home than the stop of the ride's last tap, or on the second try
+its first. It's the walk home that counts twice, and a tie goes to the earlier stop. If the card taps
+again, the exit still has to leave time to walk there, however far that is. With no such exit, the
+ride keeps the reason that it had.
 
 The exit gives its journey a destination, also in periods and estimates. The report counts it under
 "exits inferred", and again in "of those, assumed to lead home". In `--csv taps`, its `then` is
@@ -141,8 +142,13 @@ who got off there is given another stop, or none. A tap that names no stop is pu
   that its bus reached the following stop.
 
 Of those, it picks the one with the earliest arrival plus twice the walk, since riders would rather
-ride than walk. If there's none, the exit is unknown and the journey ends. The reason given is
-`too_long` if there would have been one but for `--max-ride`.
+ride than walk.
+
+If there's none, **a second try** allows for a rider who tapped again on the way off. The last tap's
+own arrival is the exit, if it would be plausible had the ride's first tap been its only one, and the
+card's next tap isn't on the same run. That exit has the arrival's time, even if the last tap came
+later. Otherwise the exit is unknown and the journey ends. The reason comes from the first try, and is
+`too_long` if that would have found one but for `--max-ride`.
 
 **A second tap on the same run** is usually part of the same ride, as for a companion. But a rider
 may cut across a loop on foot, and board the same bus again. So it's a new ride if the likeliest exit
@@ -177,10 +183,11 @@ Proved:
 - **Boardings.** A tap is only matched to a recorded arrival that has its run id and any stop that it
   names, and is within 30 minutes. It gets the one that NOTES.md's rule gives, if there is one.
   Otherwise it's put on its run exactly when the rule above for a missing arrival says so.
-- **Exits.** An inferred exit is later on the run that was boarded, and leaves time to walk to the
-  next boarding, by its tap and before that bus is at a later stop. It's at most `--max-ride` after
-  the ride's last tap. A ride gets the best plausible exit after that tap, and stays unknown if there's
-  none. The reason is `too_long` exactly when only `--max-ride` left it without one.
+- **Exits.** An inferred exit is a recorded arrival of the run boarded, later than the ride's first
+  tap and stop, and at most `--max-ride` after its last tap. It leaves time to walk to the next
+  boarding, by its tap and before that bus is at a later stop. A ride gets the best plausible exit
+  after its last tap, or else the one that the second try allows, and otherwise stays unknown. The
+  reason is then `too_long` exactly when only `--max-ride` left the first try without one.
 - **Journeys.** Every tap is kept under its own card, and is in exactly one of that card's journeys.
 - **Repeated taps.** Taps share a ride exactly when NOTES.md's rule for repeats says so. Two taps in a
   row that are over `--max-ride` apart share one only if the bus reached the second tap's stop within
@@ -194,8 +201,9 @@ Proved:
 - **Connections let pass.** On a transfer or an errand, a bus is noted exactly when it meets the rule
   above, so the rider could have caught it, and none is missed. None is noted on any other wait.
 - **Exits for home.** A ride gets one exactly when the rule above gives it one, and none is better.
-  (A ride's service day is proved for local dates in the years 0 to 9999.) It's later on the run that
-  was boarded, at most `--max-ride` after the last tap, and leaves time to walk to any next boarding.
+  (A ride's service day is proved for local dates in the years 0 to 9999.) It's a recorded arrival of
+  the run boarded, later than the ride's first tap and stop, at most `--max-ride` after the last tap,
+  and leaves time to walk to any next boarding.
   Assuming them changes no known exit, journey's taps, transfer or errand. If they aren't asked for,
   the journeys are just those above.
 - **Periods.** A journey is in a period exactly when its first tap meets the rule above, for taps

@@ -108,6 +108,21 @@ pub spec fn is_best(
   }
 }
 
+// README.md's rule for a second try, where a ride has no exit after its last tap.
+pub spec fn is_tapped_exit(
+  city: Network,
+  limits: Limits,
+  first: Tap,
+  last: Tap,
+  target: StopId,
+  following: Tap?,
+  exit: Call,
+) -> Bool {
+  last.boarding == :on_run(exit)
+    and is_plausible_for(city, limits, first, target, following, exit)
+    and if following is some(next) and next.pickup(city) is some(onward) { onward.run != exit.run }
+}
+
 // Whether a ride's first tap alone would give it an exit that its last tap doesn't rule out. That
 // tap has to be at a later, recorded arrival, with time to walk from there to another run.
 pub spec fn is_owed_exit(
@@ -214,9 +229,6 @@ pub fn exit_toward(
       and any exit: Call { leads_to(city, limits, tap, target, following, exit) })
 
   boarded = tap.pickup(city) else return :unknown(:no_run)
-  meters_at_start = city.stops.meters_between(boarded.stop, target)
-  on_board = max(tap.time, boarded.time)
-
   var best: (Call, Moment)? = none, reason = Reason.too_far
   arrivals = city.runs[boarded.run].arrivals[..]
   for position in boarded.ahead..arrivals.size {
@@ -238,31 +250,69 @@ pub fn exit_toward(
     }
 
     arrival = arrivals[position]
-    if arrival.time <= on_board { continue }
+    if objection(city, limits, tap, boarded, target, following, arrival) is some(why) {
+      if why is not :too_far { reason = why }
 
-    meters = city.stops.meters_between(arrival.stop, target)
-
-    // Someone who boards at the same stop each morning didn't ride one stop and walk back.
-    if meters > limits.max_walk or meters >= meters_at_start { continue }
-
-    if following is some(next) and is_too_late(city, limits, boarded, arrival, next) {
-      reason = :too_late
+      // The run's later arrivals are past the limit too.
+      if why is :too_long { break }
       continue
     }
 
-    // The run's later arrivals are past the limit too.
-    if arrival.time - tap.time > limits.max_ride {
-      reason = :too_long
-      break
-    }
-
     // The nearest stop isn't the likeliest if the bus takes a long way round to it.
-    felt_arrival = arrival.time + limits.walk_time(meters) * walking_weight
+    walk = limits.walk_time(city.stops.meters_between(arrival.stop, target))
+    felt_arrival = arrival.time + walk * walking_weight
     if best is some((_, earliest)) and earliest <= felt_arrival { continue }
     best = (Call { run: boarded.run, position }, felt_arrival)
   }
 
   if best is some((exit, _)) { :at(exit) } else { :unknown(reason) }
+}
+
+// The arrival of a ride's last tap, if the rider could have made that tap on their way off.
+pub fn tapped_exit(
+  city: Network,
+  limits: Limits,
+  first: Tap,
+  last: Tap,
+  target: StopId,
+  following: Tap?,
+) -> Call? {
+  claim every exit: Call {
+    (result == exit) == is_tapped_exit(city, limits, first, last, target, following, exit)
+  }
+
+  :on_run(exit) = last.boarding else return none
+  boarded = try first.pickup(city)
+  if exit.run != boarded.run or exit.position < boarded.ahead { return none }
+  if following?.pickup(city)?.run == exit.run { return none }
+
+  if objection(city, limits, first, boarded, target, following, city.arrival(exit)) is none {
+    exit
+  } else {
+    none
+  }
+}
+
+// Why a later arrival of the run that was boarded isn't a plausible exit, if it isn't.
+fn objection(
+  city: Network,
+  limits: Limits,
+  tap: Tap,
+  boarded: Pickup,
+  target: StopId,
+  following: Tap?,
+  exit: Arrival,
+) -> Reason? {
+  if exit.time <= max(tap.time, boarded.time) { return :too_far }
+
+  // Someone who boards at the same stop each morning didn't ride one stop and walk back.
+  meters = city.stops.meters_between(exit.stop, target)
+  if meters > limits.max_walk or meters >= city.stops.meters_between(boarded.stop, target) {
+    return :too_far
+  }
+
+  if following is some(next) and is_too_late(city, limits, boarded, exit, next) { return :too_late }
+  if exit.time - tap.time > limits.max_ride { :too_long } else { none }
 }
 
 fn is_too_late(city: Network, limits: Limits, boarded: Pickup, exit: Arrival, next: Tap) -> Bool {

@@ -1,9 +1,11 @@
 // Assumes that a rider ends each service day at the stop where they began it.
-import ./exits { exit_toward, is_best, is_owed_exit, is_plausible_for }
+import ./exits { exit_toward, is_best, is_owed_exit, is_plausible_for, is_tapped_exit, tapped_exit }
 import ./limits { Limits }
 import ./network { Call, Network }
 import ./period { Calendar }
-import ./rides { Ride }
+import ./rides { Ride, RideTaps, are_in_order, is_possible }
+import ./stops { StopId }
+import ./taps { Tap }
 
 // The positions of a service day's first and last rides.
 data Ends { first: Size, last: Size }
@@ -30,12 +32,30 @@ spec fn is_assumed(
 
   first = days.find(days[i]) else return false
   home = rides[first].taps[0].stop(city) else return assumed is none
-  (tap, following) = (ride.taps[ride.taps.size - 1], rides.get(i + 1).map(next => next.taps[0]))
+  leads_home(city, limits, ride.taps, home, rides.get(i + 1).map(next => next.taps[0]), assumed)
+}
+
+// Whether this is the best exit for home after the last tap, or else one at that tap, or else none.
+spec fn leads_home(
+  city: Network,
+  limits: Limits,
+  taps: RideTaps,
+  home: StopId,
+  following: Tap?,
+  assumed: Call?,
+) -> Bool {
+  (first, last) = (taps[0], taps[taps.size - 1])
+  has_none_after = every exit: Call {
+    not is_plausible_for(city, limits, last, home, following, exit)
+  }
+
   match assumed {
-    some(exit) => is_best(city, limits, tap, home, following, exit)
-    none => not is_owed_exit(city, limits, ride.taps[0], tap, home, following)
+    some(exit) => is_best(city, limits, last, home, following, exit)
+      or (has_none_after and is_tapped_exit(city, limits, first, last, home, following, exit))
+    none => has_none_after
+      and not is_owed_exit(city, limits, first, last, home, following)
       and every exit: Call {
-        not is_plausible_for(city, limits, tap, home, following, exit)
+        not is_tapped_exit(city, limits, first, last, home, following, exit)
       }
   }
 }
@@ -52,11 +72,18 @@ pub fn home_exits(city: Network, limits: Limits, calendar: Calendar, rides: [Rid
   // Nor does it take a rider off another bus, or off their own before they got on.
   claim every i, assumed in result {
     if assumed is some(exit) {
-      tap = rides[i].taps[rides[i].taps.size - 1]
+      (first, last) = (rides[i].taps[0], rides[i].taps[rides[i].taps.size - 1])
+      tap = if last.boarding == :on_run(exit) { first } else { last }
       tap.pickup(city) is some(start)
         and exit.run == start.run
         and exit.position >= start.ahead
         and tap.time < city.arrival(exit).time <= tap.time + limits.max_ride
+    }
+  }
+
+  claim every i, assumed in result {
+    if assumed is some(exit) and are_in_order(city, rides[i].taps) {
+      is_possible(city, limits, rides[i].taps[0], rides.get(i + 1).map(next => next.taps[0]), exit)
     }
   }
 
@@ -103,10 +130,26 @@ fn ends_of(days: [Int]) -> Map<Int, Ends> {
 }
 
 fn last_exit(city: Network, limits: Limits, rides: [Ride], ends: Ends) -> Call? {
+  claim if rides[ends.last].exit is :unknown(_)
+      and rides[ends.first].taps[0].stop(city) is some(stop) {
+    leads_home(
+      city,
+      limits,
+      rides[ends.last].taps,
+      stop,
+      rides.get(ends.last + 1).map(next => next.taps[0]),
+      result,
+    )
+  } else {
+    result is none
+  }
+
   ride = rides[ends.last]
   if ride.exit is :at(_) { return none }
 
   home = try rides[ends.first].first_tap().stop(city)
   following = rides.get(ends.last + 1).map(next => next.first_tap())
-  exit_toward(city, limits, ride.taps[ride.taps.size - 1], home, following).call()
+  last = ride.taps[ride.taps.size - 1]
+  exit_toward(city, limits, last, home, following).call()
+    else tapped_exit(city, limits, ride.first_tap(), last, home, following)
 }

@@ -31,13 +31,23 @@ test "nothing is assumed without a home, a run or a stop that's closer to home" 
   expect assumed(commute, ["X@7:00", "E1@8:00", "W1@17:00"]) == "- - -"
   expect assumed(commute, ["E1@8:00", "X@17:00 e1x"]) == "- -"
   expect assumed(commute, ["W1@17:04"]) == "-"
-  expect assumed(commute, ["E1@8:04", "W1@17:00", "W1@17:04"]) == "- -"
+  expect assumed(commute, ["E1@8:04", "W1@17:04"]) == "- -"
 }
 
 test "only the day's last ride is tried, and only if it has no exit" {
   expect assumed(commute, ["E1@8:00", "W1@17:00", "X@27:59:59 i5"]) == "- - -"
   expect assumed(commute, ["E1@8:00", "W1@17:00", each("X@28:00 i5", "X@28:00")]) == "- a1x -"
   expect assumed(commute, ["E1@8:00", "W1@17:00", "X@28:00 c1"]) == "- - -"
+}
+
+test "a tap on the way off can be at the exit for home, unless it leads to the next boarding" {
+  day = ["E1@8:00", "W1@17:00", "W1@17:08:10"]
+  expect assumed(commute, day) == "- a1x"
+  expect assumed(commute, ["E1@8:04", "W1@17:00", "W1@17:04"]) == "- c1x"
+  expect assumed(commute, day[..] + ["X@32:00 i5"]) == "- a1x -"
+  expect assumed(commute, day[..] + ["X@32:00 a2"]) == "- - -"
+  expect assumed(commute, ["E1@8:00", "W1@17:00", "W1@17:04", "X@32:00 c2"]) == "- - -"
+  expect assumed(commute, ["E1@8:00", "W1@17:00", "W1@17:06"]) == "- a1x"
 }
 
 const owl = ["W1 e1x@27:55 c1x@28:01 b1x@28:03 a1x@28:05"]

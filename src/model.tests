@@ -153,11 +153,17 @@ fn aboard(city: Network, tap: Tap) -> Aboard? {
 
 pub fn tapped_run(city: Network, tap: Tap) -> RunId? { aboard(city, tap)?.run }
 
-fn model_exit(city: Network, limits: Limits, tap: Tap, following: Tap?) -> Exit {
+// The call, if any, that a second try may take as the exit of a ride with this last tap.
+fn way_off(city: Network, last: Tap, following: Tap?) -> List<Call> {
+  :on_run(call) = last.boarding else return []
+  if following is some(next) and tapped_run(city, next) == call.run { [] } else { [call] }
+}
+
+fn model_exit(city: Network, limits: Limits, tap: Tap, following: Tap?, choices: [Call]) -> Exit {
   boarded = aboard(city, tap) else return :unknown(:no_run)
   next = following else return :unknown(:last_tap)
   target = tapped_stop(city, next) else return :unknown(:next_unplaced)
-  nearby = boarded.later.filter(call => {
+  nearby = choices.filter(call => boarded.later.has(call)).filter(call => {
     meters = city.stops.meters_between(stop_of(city, call), target)
     time_of(city, call) > tap.time
       and time_of(city, call) > boarded.time
@@ -252,7 +258,7 @@ fn model_is_repeat(city: Network, limits: Limits, tap: Tap, next: Tap) -> Bool {
   second = aboard(city, next) else return false
   if first.run != second.run { return false }
 
-  inferred = model_exit(city, limits, tap, next)
+  inferred = model_exit(city, limits, tap, next, all_calls(city))
   if next.time > tap.time + limits.max_ride and inferred is :unknown(_) { return false }
   if first.stop == second.stop { return first == Aboard { ..second, time: first.time } }
 
@@ -280,7 +286,13 @@ pub fn model_journeys(city: Network, limits: Limits, taps: [Tap]) -> List<List<L
   rides = List.filled_by(groups.size, i => {
     group = groups[i]
     next = groups.get(i + 1).map(following => following[0])
-    Ride { taps: group, exit: model_exit(city, limits, group[group.size - 1], next) }
+    last = group[group.size - 1]
+    first_try = model_exit(city, limits, last, next, all_calls(city))
+    second_try = model_exit(city, limits, group[0], next, way_off(city, last, next))
+    Ride {
+      taps: group,
+      exit: [first_try, second_try].first_where(exit => exit is :at(_)) else first_try,
+    }
   })
 
   var journeys = List<List<Leg>>(), legs = List<Leg>(), starts = List<StopId>()
@@ -313,17 +325,30 @@ fn model_home_exit(
   if that_day.last() != ride or ride.exit is :at(_) { return none }
 
   home = try tapped_stop(city, that_day[0].taps[0])
-  tap = ride.taps[ride.taps.size - 1]
-  boarded = aboard(city, tap) else return none
-  following = rides.get((try rides.find(ride)) + 1)
-  boarded.later
+  last = ride.taps[ride.taps.size - 1]
+  following = rides.get((try rides.find(ride)) + 1).map(next => next.taps[0])
+  best_for_home(city, limits, last, home, following, all_calls(city))
+    else best_for_home(city, limits, ride.taps[0], home, following, way_off(city, last, following))
+}
+
+fn best_for_home(
+  city: Network,
+  limits: Limits,
+  tap: Tap,
+  home: StopId,
+  following: Tap?,
+  choices: [Call],
+) -> Call? {
+  boarded = try aboard(city, tap)
+  choices
+    .filter(call => boarded.later.has(call))
     .filter(call => {
       meters = city.stops.meters_between(stop_of(city, call), home)
       tap.time < time_of(city, call) <= tap.time + limits.max_ride
         and time_of(city, call) > boarded.time
         and meters <= limits.max_walk
         and meters < city.stops.meters_between(boarded.stop, home)
-        and not (following is some(next) and would_miss(city, limits, boarded, call, next.taps[0]))
+        and not (following is some(next) and would_miss(city, limits, boarded, call, next))
     })
     .min_by(call => (time_of(city, call) + walk(city, limits, call, home) * 2, call.position))
 }
@@ -362,7 +387,11 @@ pub fn checked_network(sample: Sample) -> Network {
 }
 
 fn kinds_of(city: Network, leg: Leg) -> List<Text> {
-  exit = if leg.ride.exit is :unknown(reason) { reason.name } else { "exit" }
+  exit = match leg.ride.exit {
+    :at(call) => if leg.ride.taps.last()?.boarding == :on_run(call) { "tapped" } else { "exit" }
+    :unknown(reason) => reason.name
+  }
+
   then = match leg.then {
     :transfer(connection) if connection.boarding.behind == connection.boarding.ahead => "unrecorded"
     :transfer(connection)
@@ -394,14 +423,16 @@ test "journeys match the model, in towns that have every kind of exit and link" 
     }
   }
 
-  exits = ["exit", "no_run", "last_tap", "next_unplaced", "too_far", "too_late", "too_long"]
+  exits = [
+    "exit", "tapped", "no_run", "last_tap", "next_unplaced", "too_far", "too_late", "too_long",
+  ]
   transfers = ["first_bus", "later_bus", "branch", "unrecorded"]
   ends = ["turned_back", "let_pass", "same_route", "stay", "unknown"]
   expect kinds == Set.of((exits[..] + transfers + ends).map(kind => copy kind))
 }
 
 test "exits for home match the model, on rides that had none for various reasons" {
-  var rng = random.new(2), reasons = Set<Text>()
+  var rng = random.new(2), reasons = Set<Text>(), kinds = Set<Text>()
   for _ in 0..600 {
     sample = random_town(edit rng)
     city = checked_network(sample)
@@ -416,10 +447,12 @@ test "exits for home match the model, on rides that had none for various reasons
       for n, legs in plain {
         if journeys[n] != legs and legs[legs.size - 1].ride.exit is :unknown(reason) {
           reasons.add(reason.name)
+          kinds.extend(kinds_of(city, journeys[n][legs.size - 1]))
         }
       }
     }
   }
 
+  expect kinds.keys().sorted().join(" ") == "exit home tapped"
   expect reasons.keys().sorted().join(" ") == "last_tap next_unplaced too_far too_late too_long"
 }

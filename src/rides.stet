@@ -1,5 +1,7 @@
 // Turns one card's taps into rides, each with its exit.
-import ./exits { Exit, infer_exit, is_owed_exit, is_plausible }
+import ./exits {
+  Exit, infer_exit, is_owed_exit, is_plausible, is_tapped_exit, leaves_time, tapped_exit,
+}
 import ./limits { Limits }
 import ./network { Call, Network }
 import ./taps { Pickup, Tap }
@@ -11,14 +13,37 @@ pub data Ride { taps: RideTaps, exit: Exit }
 
 pub fn Ride.first_tap(self) -> Tap { @taps[0] }
 
-// A ride has a plausible exit if there is one, and otherwise none.
+// A ride has a plausible exit after its last tap if there is one, or else at that tap, or else
+// none.
 spec fn is_sound(city: Network, limits: Limits, ride: Ride, following: Tap?) -> Bool {
   tap = ride.taps[ride.taps.size - 1]
   next = following else return ride.exit is :unknown(_)
+  target = next.stop(city) else return ride.exit is :unknown(_)
+  has_none_after = every exit: Call { not is_plausible(city, limits, tap, next, exit) }
   match ride.exit {
     :at(exit) => is_plausible(city, limits, tap, next, exit)
-    :unknown(_) => every exit: Call { not is_plausible(city, limits, tap, next, exit) }
+      or (has_none_after and is_tapped_exit(city, limits, ride.taps[0], tap, target, next, exit))
+    :unknown(_) => has_none_after and every exit: Call {
+      not is_tapped_exit(city, limits, ride.taps[0], tap, target, next, exit)
+    }
   }
+}
+
+// Whether `exit` is a recorded arrival of the run boarded, after the ride's first tap and its stop,
+// and leaves time to walk to the next boarding.
+pub spec fn is_possible(
+  city: Network,
+  limits: Limits,
+  first: Tap,
+  following: Tap?,
+  exit: Call,
+) -> Bool {
+  first.pickup(city) is some(start)
+    and city.has(exit)
+    and exit.run == start.run
+    and exit.position >= start.ahead
+    and city.arrival(exit).time > max(first.time, start.time)
+    and if following is some(next) { leaves_time(city, limits, exit, next) }
 }
 
 // Whether each tap repeats the one before, so that all are on the last one's run and no further on.
@@ -35,6 +60,16 @@ spec fn follow_on_one_run(city: Network, first: Tap, second: Tap) -> Bool {
     and again.run == start.run
     and again.behind >= start.behind
     and again.ahead >= start.ahead
+}
+
+// Whether a ride's last tap is no earlier than its first, in time or along its run.
+pub spec fn are_in_order(city: Network, taps: RideTaps) -> Bool {
+  (first, last) = (taps[0], taps[taps.size - 1])
+  first == last or (first.time <= last.time and follow_on_one_run(city, first, last))
+}
+
+spec fn is_by_time(taps: [Tap]) -> Bool {
+  every i in 1..taps.size { taps[i - 1].time <= taps[i].time }
 }
 
 // NOTES.md's rule for a repeat, which `stayed_aboard` has to follow.
@@ -93,27 +128,14 @@ spec fn has_no_long_gap(city: Network, limits: Limits, taps: [Tap]) -> Bool {
 // The taps have to be in order of time.
 pub fn rides_of(city: Network, limits: Limits, taps: [Tap]) -> List<Ride> {
   claim result.flat_map(ride => ride.taps) == taps
+
+  // All that's claimed of `exit_of` holds for each ride.
   claim every i, ride in result {
-    is_sound(city, limits, ride, result.get(i + 1).map(next => next.taps[0]))
+    ride.exit == exit_of(city, limits, ride.taps, result.get(i + 1).map(next => next.taps[0]))
   }
 
-  // All that's claimed of `infer_exit` holds for each ride.
-  claim every i, ride in result {
-    ride.exit == infer_exit(
-      city,
-      limits,
-      ride.taps[ride.taps.size - 1],
-      result.get(i + 1).map(next => next.taps[0]),
-    )
-  }
-
-  // Tapping again doesn't cost a rider their exit.
-  claim every i in 1..result.size {
-    (ride, next) = (result[i - 1], result[i].taps[0])
-    if next.stop(city) is some(target)
-        and is_owed_exit(city, limits, ride.taps[0], ride.taps[ride.taps.size - 1], target, next) {
-      ride.exit is :at(_)
-    }
+  claim if is_by_time(taps) {
+    every ride in result { are_in_order(city, ride.taps) }
   }
 
   // Taps share a ride exactly when they're repeats.
@@ -140,20 +162,19 @@ pub fn rides_of(city: Network, limits: Limits, taps: [Tap]) -> List<Ride> {
   for i, group in boardings {
     invariant rides.size == i
     invariant every done, ride in rides {
-      ride.exit == infer_exit(
-        city,
-        limits,
-        ride.taps[ride.taps.size - 1],
-        boardings.get(done + 1).map(following => following[0]),
-      )
+      ride.exit
+        == exit_of(city, limits, ride.taps, boardings.get(done + 1).map(following => following[0]))
     }
 
-    invariant every done in 0..i {
-      is_sound(city, limits, rides[done], boardings.get(done + 1).map(following => following[0]))
+    invariant every done, ride in rides {
+      if boardings.get(done + 1) is some(after) {
+        can_board_after(city, ride.exit, after[0])
+          and not outwalks_bus(city, limits, ride, after[0])
+      }
     }
 
     next = boardings.get(i + 1).map(following => following[0])
-    rides.push(Ride { taps: group, exit: infer_exit(city, limits, group[group.size - 1], next) })
+    rides.push(Ride { taps: group, exit: exit_of(city, limits, group, next) })
   }
 
   // This shows that the claims' next tap is the one that the loop used.
@@ -166,10 +187,50 @@ pub fn rides_of(city: Network, limits: Limits, taps: [Tap]) -> List<Ride> {
   rides
 }
 
+fn exit_of(city: Network, limits: Limits, taps: RideTaps, following: Tap?) -> Exit {
+  claim is_sound(city, limits, Ride { taps, exit: result }, following)
+
+  // Unless the second try finds an exit, all that's claimed of `infer_exit` holds.
+  spec first_try = infer_exit(city, limits, taps[taps.size - 1], following)
+  claim result == first_try or (first_try is :unknown(_) and result is :at(_))
+
+  // A rider who's next seen on the same bus left it at an earlier call, and didn't just outwalk it.
+  claim if following is some(next) and not is_repeat(city, limits, taps[taps.size - 1], next) {
+    can_board_after(city, result, next)
+      and not outwalks_bus(city, limits, Ride { taps, exit: result }, next)
+  }
+
+  // Whichever try finds it, nobody gets off before they got on, or too late for their next bus.
+  claim if result is :at(exit) and are_in_order(city, taps) {
+    is_possible(city, limits, taps[0], following, exit)
+  }
+
+  // Tapping again doesn't cost a rider their exit.
+  claim if following is some(next)
+      and next.stop(city) is some(target)
+      and is_owed_exit(city, limits, taps[0], taps[taps.size - 1], target, next) {
+    result is :at(_)
+  }
+
+  last = taps[taps.size - 1]
+  after_last = infer_exit(city, limits, last, following)
+  if after_last is :unknown(_)
+      and following?.stop(city) is some(target)
+      and tapped_exit(city, limits, taps[0], last, target, following) is some(exit) {
+    :at(exit)
+  } else {
+    after_last
+  }
+}
+
 fn group_repeats(city: Network, limits: Limits, taps: [Tap]) -> List<RideTaps> {
   claim result.flat_map(group => group) == taps
   claim every group in result { is_one_boarding(city, limits, group) }
   claim every group in result { has_no_long_gap(city, limits, group) }
+  claim if is_by_time(taps) {
+    every group in result { group[0].time <= group[group.size - 1].time }
+  }
+
   claim every i in 1..result.size {
     (last, next) = (result[i - 1][result[i - 1].size - 1], result[i][0])
     not is_repeat(city, limits, last, next)
@@ -178,6 +239,7 @@ fn group_repeats(city: Network, limits: Limits, taps: [Tap]) -> List<RideTaps> {
   var groups = List<RideTaps>()
   for i, tap in taps {
     invariant groups.flat_map(group => group) == taps[..i]
+    invariant if groups.last() is some(group) { i > 0 and group[group.size - 1] == taps[i - 1] }
 
     if edit groups.last() is some(group)
         and stayed_aboard(city, limits, group[group.size - 1], tap) {

@@ -56,6 +56,30 @@ test "taps that are more than a ride apart need no loop to be two rides" {
   expect described(["Q1@8:00", "Q1@8:30:01"], limits) == ["1 e1", "1 last_tap"]
 }
 
+test "the last tap's own arrival is only the exit if there's none after it" {
+  expect described(["E1@8:00", "E1@8:02", "X@17:00 b2"]) == ["2 b1", "1 no_run"]
+  expect described(["E1@8:00", "E1@8:02", "X@17:00 c1"]) == ["2 c1", "1 no_run"]
+  expect described(["E1@8:00", "E1@8:02", "E1@8:04", "X@17:00 b2"]) == ["3 too_far", "1 no_run"]
+}
+
+test "that arrival has to be plausible for the first tap, or the ride keeps its reason" {
+  expect described(["L1@8:10", "L1@10:10", "X@17:00 h1"]) == ["2 h1", "1 no_run"]
+  expect described(["L1@8:09:59", "L1@9:50", "L1@10:10", "X@17:00 h1"]) == ["3 too_far", "1 no_run"]
+  expect described(["E1@8:02 a1", "E1@8:02", "X@17:00 b2"]) == ["2 too_far", "1 no_run"]
+
+  // The walk of 26 s counts from the arrival, and not from the tap.
+  expect described(["E1@8:00", "E1@8:04:20", "X@8:04:26 c1x"]) == ["2 c1", "1 no_run"]
+  expect described(["E1@8:00", "E1@8:04:20", "X@8:04:25 c1x"]) == ["2 too_far", "1 no_run"]
+}
+
+test "nor is it the exit if it's unrecorded, or the next tap is on the same run" {
+  expect described(["N1@9:00", "N1@9:05 a2", "X@17:00 b2"], Limits { max_walk: 500 })
+    == ["2 too_far", "1 no_run"]
+  short = Limits { max_ride: 10m }
+  expect described(["E1@8:00", "E1@8:04", "E1@8:15"], short) == ["2 too_far", "1 last_tap"]
+  expect described(["E1@8:00", "E1@8:04", "X@8:15 c1"], short) == ["2 c1", "1 no_run"]
+}
+
 // Only N2 is recorded at a2 and a2x.
 test "taps at an unrecorded stop are at one arrival, unless a recorded one comes between" {
   expect described(["N1@9:00 a2", "N1@9:09:59 a2", "X@17:00 a5"]) == ["2 a5", "1 no_run"]
