@@ -524,18 +524,19 @@ test "--zone and --day-start change nothing alone" with scenarios {
   })
 }
 
-table BadPeriod | options: Str                                | named: Str {
-  dates_alone   | "--dates 2027-01-04"                        | "--zone"
-  days_alone    | "--days mon"                                | "--zone"
-  hours_alone   | "--hours 07:00-09:00"                       | "--zone"
-  unknown_zone  | "--zone Mars/Olympus --days mon"            | "--zone"
-  unused_zone   | "--zone Mars/Olympus"                       | "--zone"
-  unknown_day   | "--zone UTC --days mon,tues"                | "--days"
-  no_such_date  | "--zone UTC --dates 2027-02-29"             | "--dates"
-  backward      | "--zone UTC --dates 2027-01-05..2027-01-04" | "--dates"
-  no_such_hour  | "--zone UTC --hours 22:00-24:00"            | "--hours"
-  equal_ends    | "--zone UTC --hours 07:00-07:00"            | "--hours"
-  short_start   | "--day-start 4:00"                          | "--day-start"
+table BadPeriod | options: Str                                         | named: Str {
+  dates_alone   | "--dates 2027-01-04"                                 | "--zone"
+  days_alone    | "--days mon"                                         | "--zone"
+  hours_alone   | "--hours 07:00-09:00"                                | "--zone"
+  unknown_zone  | "--zone Mars/Olympus --days mon"                     | "--zone"
+  unused_zone   | "--zone Mars/Olympus"                                | "--zone"
+  unknown_day   | "--zone UTC --days mon,tues"                         | "--days"
+  no_such_date  | "--zone UTC --dates 2027-02-29"                      | "--dates"
+  backward      | "--zone UTC --dates 2027-01-05..2027-01-04"          | "--dates"
+  no_such_hour  | "--zone UTC --hours 22:00-24:00"                     | "--hours"
+  equal_ends    | "--zone UTC --hours 07:00-07:00"                     | "--hours"
+  short_start   | "--day-start 4:00"                                   | "--day-start"
+  both_peaks    | "--zone UTC --hours 07:00-09:00 --hours=16:00-18:00" | "--hours"
 }
 
 test "a period that's wrong is refused, with the option at fault" with scenarios {
