@@ -549,6 +549,27 @@ test "a period that's wrong is refused, with the option at fault" with scenarios
   })
 }
 
+test "no part of a period can be given twice, however it's written" with scenarios {
+  (name, first, other) = each(
+    ("--dates", "2027-01-04", "2027-01-05"),
+    ("--days", "mon", "tue"),
+    ("--hours", "07:00-09:00", "16:00-18:00"),
+  )
+  again = "{name}{each(" ", "=")}{each(first, other)}"
+  with_example(() => {
+    result = run_command("{name} {first} stops arrivals taps --zone UTC {again}")
+    expect result.exit_code == 2 and result.stdout == ""
+    expect result.stderr.starts_with("riders: {name}")
+  })
+}
+
+test "any other option that's given twice has its last value" with scenarios {
+  with_example(() => {
+    expect run_command("stops arrivals taps --top 0 --max-wait 1m --top 20 --max-wait 1h")
+      == run_command("stops arrivals taps")
+  })
+}
+
 // One route calls at four districts. A rider boards once, and may tap at a stop that evening, which
 // gives their journey a destination.
 fn with_four_districts(scene: fn()) {
