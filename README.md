@@ -42,9 +42,10 @@ For the weekday morning peak, give it all the taps, and add:
 | `--zone America/Toronto` | The time zone whose clocks these go by, summer time included, whatever offsets the files use. |
 | `--day-start 04:00` | The start of the service day, which is 04:00 by default. For `--dates` and `--days`, a tap that's earlier on the clock belongs to the date before. |
 
-Any of the first three sets a period, and needs `--zone`. The last two change nothing alone, and CSV
-times stay in UTC. The zones' rules are built in (IANA's 2026f), so if yours changes its rules, build
-the command again with a newer Stet.
+Any of the first three sets a period, and needs `--zone`. Each is refused if it's given twice, so for
+both peaks, run the command once for each. The last two change nothing alone, and CSV times stay in
+UTC. The zones' rules are built in (IANA's 2026f), so if yours changes its rules, build the command
+again with a newer Stet.
 
 A journey is in the period if its first tap meets every option that's given. It then counts whole,
 with its taps, rides, transfers and the errand that ends it, however late they come. Exits and

@@ -93,6 +93,18 @@ fn Options.home_days(self, given: Calendar?) -> Calendar? {
   given else fail cli.invalid("riders", "--zone is needed with --assume-home")
 }
 
+// std/cli keeps a repeated option's last value, which would drop part of a period. It can only
+// refuse repeats of every option, and its help says that a List can be repeated.
+fn check_period_given_once() {
+  args = Env.args()
+  before_operands = args[..args.find_where(arg => arg == "--") else args.size]
+  for name in ["--dates", "--days", "--hours"] {
+    if before_operands.count(arg => arg == name or arg.starts_with("{name}=")) > 1 {
+      fail cli.invalid("riders", "{system.unquoted_line(name)} was given twice")
+    }
+  }
+}
+
 type OutputLost { reason: Text }
 
 fn run(options: Options, period: Period?, home_days: Calendar?) {
@@ -126,6 +138,7 @@ fn report_error(exit_code: u8, message: Str) -> u8 {
 
 fn main() -> u8 {
   options = cli.read<Options>("riders") catch e { return cli.report(e) }
+  check_period_given_once() catch e { return cli.report(e) }
   calendar = options.calendar() catch e { return cli.report(e) }
   period = options.period(calendar) catch e { return cli.report(e) }
   home_days = options.home_days(calendar) catch e { return cli.report(e) }

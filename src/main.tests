@@ -563,6 +563,14 @@ test "no part of a period can be given twice, however it's written" with scenari
   })
 }
 
+test "a file that's named like an option isn't taken for one" with scenarios {
+  with_example(() => {
+    write_file("--days", taps)
+    expect run_command("--zone UTC --days mon -- stops arrivals --days")
+      == run_command("--zone UTC --days mon stops arrivals taps")
+  })
+}
+
 test "any other option that's given twice has its last value" with scenarios {
   with_example(() => {
     expect run_command("stops arrivals taps --top 0 --max-wait 1m --top 20 --max-wait 1h")
