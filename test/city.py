@@ -195,6 +195,31 @@ def check_accuracy(rows):
         assert share >= least, name
 
 
+def check_flaws(rows):
+    """Flawed records give nearly as many journeys as sound ones, and keep the rules on exits."""
+    named = [(ride, ride.time, stop_id(ride.stop)) for ride in rides]
+    by_minute = [(ride, ride.time // 60 * 60, "") for ride in rides]
+    tapped_off = [(ride, ride.time, "") for ride in rides]
+    tapped_off += [(ride, ride.run.times[ride.exit] + rng.randrange(-10, 11), "") for ride in rides[::10]]
+    for name, kept, taps, options, most in [
+        ("a tenth of arrivals lost", [each for each in arrivals if rng.random() >= 0.1], named, [], 1.02),
+        ("taps cut to the minute", arrivals, by_minute, ["--tap-slack", "59s"], 1.02),
+        ("a tenth of riders tapping off", arrivals, tapped_off, [], 1.01),
+    ]:
+        write("arrivals.csv", "run_id,route_id,stop_id,arrival_time", kept)
+        write("taps.csv", "card_id,tap_time,run_id,stop_id",
+              ((ride.card, stamp(when), ride.run.id, stop) for ride, when, stop in taps))
+        flawed = infer("taps", *options)
+        assert sorted(int(row["line"]) for row in flawed) == list(range(2, len(taps) + 2))
+        recorded = {(run, code, when[:-1] + ".000Z") for run, _, code, when in kept}
+        for row in flawed:
+            assert row["run_id"] == taps[int(row["line"]) - 2][0].run.id, row
+            assert not row["exit_time"] or (row["run_id"], row["exit_stop_id"], row["exit_time"]) in recorded, row
+        journeys, sound = int(flawed[-1]["journey"]), int(rows[-1]["journey"])
+        print(f"{name}: {journeys} journeys, against {sound}")
+        assert 0.99 * sound <= journeys <= most * sound, name
+
+
 def district(code):
     return code and "D%d%d" % (stops[code][1] // 7, stops[code][2] // 7)
 
@@ -203,12 +228,12 @@ departures = make_runs()
 arrival_times = {stop: [when for when, _ in runs] for stop, runs in departures.items()}
 stops = {stop_id(stop): stop for stop in departures}
 crossings = [(x, y) for x in range(0, SIDE, 3) for y in range(0, SIDE, 3)]
+arrivals = [(run.id, run.route, code, stamp(when)) for code, stop in stops.items() for when, run in departures[stop]]
 rides = make_rides()
 
 write("stops.csv", "stop_id,stop_lat,stop_lon,district",
       ((code, *place(stop), district(code)) for code, stop in stops.items()))
-write("arrivals.csv", "run_id,route_id,stop_id,arrival_time",
-      ((run.id, run.route, code, stamp(when)) for code, stop in stops.items() for when, run in departures[stop]))
+write("arrivals.csv", "run_id,route_id,stop_id,arrival_time", arrivals)
 write("taps.csv", "card_id,tap_time,run_id",
       ((ride.card, stamp(ride.time), ride.run.id) for ride in rides))
 
@@ -217,3 +242,4 @@ check_rules(rows)
 check_period(rows)
 check_home(rows)
 check_accuracy(rows)
+check_flaws(rows)
