@@ -242,4 +242,6 @@ Only tested:
   checks by another formula.
 - Accuracy. In the simulated city of test/city.py, 89% of rides get an exit, 97% of transfers are
   found, and 94% of errands end a journey. Its riders mostly board again where they got off, and its
-  records have no gaps, so expect less from real data.
+  records have no gaps, so expect less from real data. Its count of journeys rises by under 2% if a
+  tenth of arrivals are lost and taps name their stops, if taps are cut to the minute and have
+  `--tap-slack 59s`, or if a tenth of rides end with another tap.

@@ -1,4 +1,6 @@
 # Reviews
+The bug below has since been fixed. So have gaps 9 (by `--tap-slack`) and 10, gap 2 for taps that name
+a stop, and gap 17 for repeated options. The owner has decided that the other gaps stay as built.
 
 ## 2027-01-07, at 0f0276b
 One bug was found, and some gaps are left for the owner to decide.
