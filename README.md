@@ -60,6 +60,7 @@ once add up to the whole, except that transfer times are rounded as they're writ
 `--estimate` adds a last column to the district table: "Estimated" in the report, and
 `estimated_journeys` in CSV. Each origin's journeys with no destination are shared among its known
 destinations, in proportion to their journeys from there. With a period, only its journeys count.
+The option is allowed with the other tables, and changes nothing in them.
 
 Each share is rounded down, and those left over go one each to the largest remainders. A tie goes to
 the destination with more journeys, and then to the first by name. A known pair's estimate is its own
@@ -147,9 +148,10 @@ ride than walk.
 
 If there's none, **a second try** allows for a rider who tapped again on the way off. The last tap's
 own arrival is the exit, if it would be plausible had the ride's first tap been its only one, and the
-card's next tap isn't on the same run. That exit has the arrival's time, even if the last tap came
-later. Otherwise the exit is unknown and the journey ends. The reason comes from the first try, and is
-`too_long` if that would have found one but for `--max-ride`.
+card's next tap isn't on the same run. The walk, the wait and the buses let pass then count from the
+bus's arrival, even if the last tap came later, since the rider could have got off then. Otherwise the
+exit is unknown and the journey ends. The reason comes from the first try, and is `too_long` if that
+would have found one but for `--max-ride`.
 
 **A second tap on the same run** is usually part of the same ride, as for a companion. But a rider
 may cut across a loop on foot, and board the same bus again. So it's a new ride if the likeliest exit
