@@ -22,53 +22,43 @@ pub fn Exit.call(self) -> Call? {
   if self is :at(call) { call } else { none }
 }
 
-// Whether the rider who made `tap` could have got off at `exit`, and gone on to make `next`.
-pub spec fn is_plausible(city: Network, limits: Limits, tap: Tap, next: Tap, exit: Call) -> Bool {
-  next.stop(city) is some(target) and is_plausible_for(city, limits, tap, target, next, exit)
+// Where a rider was bound, which is their next boarding or their home, and their next tap, which
+// they had to make in either case.
+pub data Goal { stop: StopId, next_tap: Tap? }
+
+// The goal of a rider who was bound for this tap's stop, if that's known.
+pub fn Goal.of_boarding(city: Network, next_tap: Tap?) -> Goal? {
+  Goal { stop: try next_tap?.stop(city), next_tap }
 }
 
-// The same for a rider who was bound for `target`, which needn't be where they tapped next.
-pub spec fn is_plausible_for(
-  city: Network,
-  limits: Limits,
-  tap: Tap,
-  target: StopId,
-  following: Tap?,
-  exit: Call,
-) -> Bool {
-  leads_to(city, limits, tap, target, following, exit)
-    and city.arrival(exit).time - tap.time <= limits.max_ride
+// Whether the rider who made `tap` could have got off at `exit` for their goal.
+pub spec fn is_plausible(city: Network, limits: Limits, tap: Tap, goal: Goal, exit: Call) -> Bool {
+  leads_to(city, limits, tap, goal, exit) and city.arrival(exit).time - tap.time <= limits.max_ride
 }
 
-// Whether `exit` would be plausible if a ride could be of any length.
-spec fn leads_to_next(city: Network, limits: Limits, tap: Tap, next: Tap, exit: Call) -> Bool {
-  next.stop(city) is some(target) and leads_to(city, limits, tap, target, next, exit)
-}
-
-spec fn leads_to(
-  city: Network,
-  limits: Limits,
-  tap: Tap,
-  target: StopId,
-  following: Tap?,
-  exit: Call,
-) -> Bool {
+// All that makes an exit plausible, apart from the ride's length. It's later on the run boarded,
+// within a walk of the goal and closer to it, and early enough for the next tap.
+spec fn leads_to(city: Network, limits: Limits, tap: Tap, goal: Goal, exit: Call) -> Bool {
   boarded = tap.pickup(city) else return false
   if exit.run != boarded.run or exit.position < boarded.ahead { return false }
   if not city.has(exit) { return false }
 
   arrival = city.arrival(exit)
-  meters = city.stops.meters_between(arrival.stop, target)
+  meters = city.stops.meters_between(arrival.stop, goal.stop)
   arrival.time > tap.time
     and arrival.time > boarded.time
     and meters <= limits.max_walk
-    and meters < city.stops.meters_between(boarded.stop, target)
-    and if following is some(next) {
-      leaves_time(city, limits, exit, next)
-        and if next.pickup(city) is some(again) {
-          again.run != exit.run or again.ahead > boarded.behind
-        }
+    and meters < city.stops.meters_between(boarded.stop, goal.stop)
+    and if goal.next_tap is some(next) {
+      leaves_time(city, limits, exit, next) and not is_back_along_run(city, boarded, next)
     }
+}
+
+// Nobody gets off a bus and then catches it at a stop that it had left before they boarded. The
+// times usually rule that out. They don't if the rider boarded at an unrecorded arrival, `next` is
+// a late tap that names the stop before that, and the exit is in the same place as that stop.
+spec fn is_back_along_run(city: Network, boarded: Pickup, next: Tap) -> Bool {
+  next.pickup(city) is some(again) and again.run == boarded.run and again.ahead <= boarded.behind
 }
 
 // Whether the rider could have walked from `exit` to make `next`.
@@ -86,24 +76,17 @@ spec fn had_gone_on(city: Network, tap: Tap, time: Moment) -> Bool {
     and following.time < time
 }
 
-// The arrival at `exit`, plus twice the walk from there to the next boarding.
-spec fn felt_time(city: Network, limits: Limits, exit: Call, target: StopId) -> Moment {
+// The arrival at `exit`, plus twice the walk from there to the goal.
+spec fn felt_time(city: Network, limits: Limits, exit: Call, goal: Goal) -> Moment {
   arrival = city.arrival(exit)
-  arrival.time + limits.walk_time(city.stops.meters_between(arrival.stop, target)) * 2
+  arrival.time + limits.walk_time(city.stops.meters_between(arrival.stop, goal.stop)) * 2
 }
 
 // Whether `exit` is plausible, and no plausible exit is better.
-pub spec fn is_best(
-  city: Network,
-  limits: Limits,
-  tap: Tap,
-  target: StopId,
-  following: Tap?,
-  exit: Call,
-) -> Bool {
-  is_plausible_for(city, limits, tap, target, following, exit) and every other: Call {
-    if is_plausible_for(city, limits, tap, target, following, other) {
-      felt_time(city, limits, exit, target) <= felt_time(city, limits, other, target)
+pub spec fn is_best(city: Network, limits: Limits, tap: Tap, goal: Goal, exit: Call) -> Bool {
+  is_plausible(city, limits, tap, goal, exit) and every other: Call {
+    if is_plausible(city, limits, tap, goal, other) {
+      felt_time(city, limits, exit, goal) <= felt_time(city, limits, other, goal)
     }
   }
 }
@@ -114,25 +97,19 @@ pub spec fn is_tapped_exit(
   limits: Limits,
   first: Tap,
   last: Tap,
-  target: StopId,
-  following: Tap?,
+  goal: Goal,
   exit: Call,
 ) -> Bool {
   last.boarding == :on_run(exit)
-    and is_plausible_for(city, limits, first, target, following, exit)
-    and if following is some(next) and next.pickup(city) is some(onward) { onward.run != exit.run }
+    and is_plausible(city, limits, first, goal, exit)
+    and if goal.next_tap is some(next) and next.pickup(city) is some(onward) {
+      onward.run != exit.run
+    }
 }
 
 // Whether a ride's first tap alone would give it an exit that its last tap doesn't rule out. That
 // tap has to be at a later, recorded arrival, with time to walk from there to another run.
-pub spec fn is_owed_exit(
-  city: Network,
-  limits: Limits,
-  first: Tap,
-  last: Tap,
-  target: StopId,
-  following: Tap?,
-) -> Bool {
+pub spec fn is_owed_exit(city: Network, limits: Limits, first: Tap, last: Tap, goal: Goal) -> Bool {
   start = first.pickup(city) else return false
   :on_run(seen) = last.boarding else return false
   if not city.has(seen) or seen.run != start.run or seen.position < start.ahead { return false }
@@ -140,38 +117,20 @@ pub spec fn is_owed_exit(
   reached = city.arrival(seen).time
   first.time <= last.time
     and reached > max(first.time, start.time)
-    and (if following is some(next) {
+    and (if goal.next_tap is some(next) {
       leaves_time(city, limits, seen, next) and next.pickup(city)?.run != seen.run
     })
     and any exit: Call {
-      is_plausible_for(city, limits, first, target, following, exit)
+      is_plausible(city, limits, first, goal, exit)
         and (exit == seen or city.arrival(exit).time > max(last.time, reached))
     }
 }
 
 // `following` is the same card's next tap.
 pub fn infer_exit(city: Network, limits: Limits, tap: Tap, following: Tap?) -> Exit {
-  claim if result is :at(exit) {
-    following is some(next) and is_plausible(city, limits, tap, next, exit)
-  }
-
-  claim if result is :unknown(_) and following is some(next) {
-    every exit: Call { not is_plausible(city, limits, tap, next, exit) }
-  }
-
-  // The limit on a ride's length is blamed exactly when it's all that ruled an exit out.
-  claim (result == :unknown(:too_long))
-    == (result is :unknown(_)
-      and following is some(next)
-      and any exit: Call { leads_to_next(city, limits, tap, next, exit) })
-
-  // No plausible exit is better than the one that's picked.
-  claim if result is :at(exit) and following is some(next) and next.stop(city) is some(target) {
-    every other: Call {
-      if is_plausible(city, limits, tap, next, other) {
-        felt_time(city, limits, exit, target) <= felt_time(city, limits, other, target)
-      }
-    }
+  claim match Goal.of_boarding(city, following) {
+    some(goal) => result == exit_toward(city, limits, tap, goal)
+    none => result is :unknown(reason) and reason is not :too_long
   }
 
   // Whatever counts as plausible, nobody gets off before they got on, or is on two buses at once.
@@ -203,30 +162,21 @@ pub fn infer_exit(city: Network, limits: Limits, tap: Tap, following: Tap?) -> E
   }
 
   if tap.pickup(city) is none { return :unknown(:no_run) }
+  if following is none { return :unknown(:last_tap) }
 
-  next = following else return :unknown(:last_tap)
-  target = next.stop(city) else return :unknown(:next_unplaced)
-  exit_toward(city, limits, tap, target, following)
+  goal = Goal.of_boarding(city, following) else return :unknown(:next_unplaced)
+  exit_toward(city, limits, tap, goal)
 }
 
-// The likeliest exit for a rider who was bound for `target`, and was next seen at `following`.
-pub fn exit_toward(
-  city: Network,
-  limits: Limits,
-  tap: Tap,
-  target: StopId,
-  following: Tap?,
-) -> Exit {
+// The likeliest exit after `tap`.
+pub fn exit_toward(city: Network, limits: Limits, tap: Tap, goal: Goal) -> Exit {
   claim match result {
-    :at(exit) => is_best(city, limits, tap, target, following, exit)
-    :unknown(_) => every exit: Call {
-      not is_plausible_for(city, limits, tap, target, following, exit)
-    }
+    :at(exit) => is_best(city, limits, tap, goal, exit)
+    :unknown(_) => every exit: Call { not is_plausible(city, limits, tap, goal, exit) }
   }
 
   claim (result == :unknown(:too_long))
-    == (result is :unknown(_)
-      and any exit: Call { leads_to(city, limits, tap, target, following, exit) })
+    == (result is :unknown(_) and any exit: Call { leads_to(city, limits, tap, goal, exit) })
 
   boarded = tap.pickup(city) else return :unknown(:no_run)
   var best: (Call, Moment)? = none, reason = Reason.too_far
@@ -234,23 +184,22 @@ pub fn exit_toward(
   for position in boarded.ahead..arrivals.size {
     invariant if best is none {
       every exit: Call {
-        exit.position >= position or not leads_to(city, limits, tap, target, following, exit)
+        exit.position >= position or not leads_to(city, limits, tap, goal, exit)
       }
     }
 
     invariant if best is some((exit, earliest)) {
-      is_plausible_for(city, limits, tap, target, following, exit)
-        and earliest == felt_time(city, limits, exit, target)
+      is_plausible(city, limits, tap, goal, exit)
+        and earliest == felt_time(city, limits, exit, goal)
         and every other: Call {
-          if other.position < position
-              and is_plausible_for(city, limits, tap, target, following, other) {
-            earliest <= felt_time(city, limits, other, target)
+          if other.position < position and is_plausible(city, limits, tap, goal, other) {
+            earliest <= felt_time(city, limits, other, goal)
           }
         }
     }
 
     arrival = arrivals[position]
-    if objection(city, limits, tap, boarded, target, following, arrival) is some(why) {
+    if objection(city, limits, tap, boarded, goal, arrival) is some(why) {
       if why is not :too_far { reason = why }
 
       // The run's later arrivals are past the limit too.
@@ -259,7 +208,7 @@ pub fn exit_toward(
     }
 
     // The nearest stop isn't the likeliest if the bus takes a long way round to it.
-    walk = limits.walk_time(city.stops.meters_between(arrival.stop, target))
+    walk = limits.walk_time(city.stops.meters_between(arrival.stop, goal.stop))
     felt_arrival = arrival.time + walk * walking_weight
     if best is some((_, earliest)) and earliest <= felt_arrival { continue }
     best = (Call { run: boarded.run, position }, felt_arrival)
@@ -269,24 +218,17 @@ pub fn exit_toward(
 }
 
 // The arrival of a ride's last tap, if the rider could have made that tap on their way off.
-pub fn tapped_exit(
-  city: Network,
-  limits: Limits,
-  first: Tap,
-  last: Tap,
-  target: StopId,
-  following: Tap?,
-) -> Call? {
+pub fn tapped_exit(city: Network, limits: Limits, first: Tap, last: Tap, goal: Goal) -> Call? {
   claim every exit: Call {
-    (result == exit) == is_tapped_exit(city, limits, first, last, target, following, exit)
+    (result == exit) == is_tapped_exit(city, limits, first, last, goal, exit)
   }
 
   :on_run(exit) = last.boarding else return none
   boarded = try first.pickup(city)
   if exit.run != boarded.run or exit.position < boarded.ahead { return none }
-  if following?.pickup(city)?.run == exit.run { return none }
+  if goal.next_tap?.pickup(city)?.run == exit.run { return none }
 
-  if objection(city, limits, first, boarded, target, following, city.arrival(exit)) is none {
+  if objection(city, limits, first, boarded, goal, city.arrival(exit)) is none {
     exit
   } else {
     none
@@ -299,19 +241,21 @@ fn objection(
   limits: Limits,
   tap: Tap,
   boarded: Pickup,
-  target: StopId,
-  following: Tap?,
+  goal: Goal,
   exit: Arrival,
 ) -> Reason? {
   if exit.time <= max(tap.time, boarded.time) { return :too_far }
 
   // Someone who boards at the same stop each morning didn't ride one stop and walk back.
-  meters = city.stops.meters_between(exit.stop, target)
-  if meters > limits.max_walk or meters >= city.stops.meters_between(boarded.stop, target) {
+  meters = city.stops.meters_between(exit.stop, goal.stop)
+  if meters > limits.max_walk or meters >= city.stops.meters_between(boarded.stop, goal.stop) {
     return :too_far
   }
 
-  if following is some(next) and is_too_late(city, limits, boarded, exit, next) { return :too_late }
+  if goal.next_tap is some(next) and is_too_late(city, limits, boarded, exit, next) {
+    return :too_late
+  }
+
   if exit.time - tap.time > limits.max_ride { :too_long } else { none }
 }
 

@@ -96,8 +96,8 @@ test "with nothing to go by, the exit stays unknown" {
 }
 
 fn exit_for(city: Network, target: Str, next: Str?) -> Text? {
-  following = next.map(each => tap_at(city, each))
-  exit = exit_toward(city, Limits {}, tap_at(city, "E1@8:00"), stop_id(city, target), following)
+  goal = Goal { stop: stop_id(city, target), next_tap: next.map(each => tap_at(city, each)) }
+  exit = exit_toward(city, Limits {}, tap_at(city, "E1@8:00"), goal)
   city.stops.all[city.arrival(try exit.call()).stop].code
 }
 

@@ -1,11 +1,11 @@
 // Assumes that a rider ends each service day at the stop where they began it.
-import ./exits { exit_toward, is_best, is_owed_exit, is_plausible_for, is_tapped_exit, tapped_exit }
+import ./exits {
+  Goal, exit_toward, is_best, is_owed_exit, is_plausible, is_tapped_exit, tapped_exit,
+}
 import ./limits { Limits }
 import ./network { Call, Network }
 import ./period { Calendar }
 import ./rides { Ride, RideTaps, are_in_order, is_possible }
-import ./stops { StopId }
-import ./taps { Tap }
 
 // The positions of a service day's first and last rides.
 data Ends { first: Size, last: Size }
@@ -32,7 +32,8 @@ spec fn is_assumed(
 
   first = days.find(days[i]) else return false
   home = rides[first].taps[0].stop(city) else return assumed is none
-  leads_home(city, limits, ride.taps, home, rides.get(i + 1).map(next => next.taps[0]), assumed)
+  goal = Goal { stop: home, next_tap: rides.get(i + 1).map(next => next.taps[0]) }
+  leads_home(city, limits, ride.taps, goal, assumed)
 }
 
 // Whether this is the best exit for home after the last tap, or else one at that tap, or else none.
@@ -40,23 +41,18 @@ spec fn leads_home(
   city: Network,
   limits: Limits,
   taps: RideTaps,
-  home: StopId,
-  following: Tap?,
+  goal: Goal,
   assumed: Call?,
 ) -> Bool {
   (first, last) = (taps[0], taps[taps.size - 1])
-  has_none_after = every exit: Call {
-    not is_plausible_for(city, limits, last, home, following, exit)
-  }
+  has_none_after = every exit: Call { not is_plausible(city, limits, last, goal, exit) }
 
   match assumed {
-    some(exit) => is_best(city, limits, last, home, following, exit)
-      or (has_none_after and is_tapped_exit(city, limits, first, last, home, following, exit))
+    some(exit) => is_best(city, limits, last, goal, exit)
+      or (has_none_after and is_tapped_exit(city, limits, first, last, goal, exit))
     none => has_none_after
-      and not is_owed_exit(city, limits, first, last, home, following)
-      and every exit: Call {
-        not is_tapped_exit(city, limits, first, last, home, following, exit)
-      }
+      and not is_owed_exit(city, limits, first, last, goal)
+      and every exit: Call { not is_tapped_exit(city, limits, first, last, goal, exit) }
   }
 }
 
@@ -136,8 +132,7 @@ fn last_exit(city: Network, limits: Limits, rides: [Ride], ends: Ends) -> Call? 
       city,
       limits,
       rides[ends.last].taps,
-      stop,
-      rides.get(ends.last + 1).map(next => next.taps[0]),
+      Goal { stop, next_tap: rides.get(ends.last + 1).map(next => next.taps[0]) },
       result,
     )
   } else {
@@ -148,8 +143,8 @@ fn last_exit(city: Network, limits: Limits, rides: [Ride], ends: Ends) -> Call? 
   if ride.exit is :at(_) { return none }
 
   home = try rides[ends.first].first_tap().stop(city)
-  following = rides.get(ends.last + 1).map(next => next.first_tap())
+  goal = Goal { stop: home, next_tap: rides.get(ends.last + 1).map(next => next.first_tap()) }
   last = ride.taps[ride.taps.size - 1]
-  exit_toward(city, limits, last, home, following).call()
-    else tapped_exit(city, limits, ride.first_tap(), last, home, following)
+  exit_toward(city, limits, last, goal).call()
+    else tapped_exit(city, limits, ride.first_tap(), last, goal)
 }

@@ -1,6 +1,6 @@
 // Turns one card's taps into rides, each with its exit.
 import ./exits {
-  Exit, infer_exit, is_owed_exit, is_plausible, is_tapped_exit, leaves_time, tapped_exit,
+  Exit, Goal, infer_exit, is_owed_exit, is_plausible, is_tapped_exit, leaves_time, tapped_exit,
 }
 import ./limits { Limits }
 import ./network { Call, Network }
@@ -17,14 +17,13 @@ pub fn Ride.first_tap(self) -> Tap { @taps[0] }
 // none.
 spec fn is_sound(city: Network, limits: Limits, ride: Ride, following: Tap?) -> Bool {
   tap = ride.taps[ride.taps.size - 1]
-  next = following else return ride.exit is :unknown(_)
-  target = next.stop(city) else return ride.exit is :unknown(_)
-  has_none_after = every exit: Call { not is_plausible(city, limits, tap, next, exit) }
+  goal = Goal.of_boarding(city, following) else return ride.exit is :unknown(_)
+  has_none_after = every exit: Call { not is_plausible(city, limits, tap, goal, exit) }
   match ride.exit {
-    :at(exit) => is_plausible(city, limits, tap, next, exit)
-      or (has_none_after and is_tapped_exit(city, limits, ride.taps[0], tap, target, next, exit))
+    :at(exit) => is_plausible(city, limits, tap, goal, exit)
+      or (has_none_after and is_tapped_exit(city, limits, ride.taps[0], tap, goal, exit))
     :unknown(_) => has_none_after and every exit: Call {
-      not is_tapped_exit(city, limits, ride.taps[0], tap, target, next, exit)
+      not is_tapped_exit(city, limits, ride.taps[0], tap, goal, exit)
     }
   }
 }
@@ -206,17 +205,16 @@ fn exit_of(city: Network, limits: Limits, taps: RideTaps, following: Tap?) -> Ex
   }
 
   // Tapping again doesn't cost a rider their exit.
-  claim if following is some(next)
-      and next.stop(city) is some(target)
-      and is_owed_exit(city, limits, taps[0], taps[taps.size - 1], target, next) {
+  claim if Goal.of_boarding(city, following) is some(goal)
+      and is_owed_exit(city, limits, taps[0], taps[taps.size - 1], goal) {
     result is :at(_)
   }
 
   last = taps[taps.size - 1]
   after_last = infer_exit(city, limits, last, following)
   if after_last is :unknown(_)
-      and following?.stop(city) is some(target)
-      and tapped_exit(city, limits, taps[0], last, target, following) is some(exit) {
+      and Goal.of_boarding(city, following) is some(goal)
+      and tapped_exit(city, limits, taps[0], last, goal) is some(exit) {
     :at(exit)
   } else {
     after_last
