@@ -1,4 +1,10 @@
 // Estimates where a rider got off from where they boarded next, or from where they live.
+//
+// This file has the code. exit_rule.stet has the rule that it's proved to follow, and
+// exit_checks.stet has separate checks, which would catch a mistake in that rule.
+part exit_rule
+
+import ./exit_checks { is_possible }
 import ./limits { Limits }
 import ./network { Arrival, Call, Network }
 import ./stops { StopId }
@@ -26,150 +32,45 @@ pub fn Exit.call(self) -> Call? {
 // they had to make in either case.
 pub data Goal { stop: StopId, next_tap: Tap? }
 
-// The goal of a rider who was bound for this tap's stop, if that's known.
-pub fn Goal.of_boarding(city: Network, next_tap: Tap?) -> Goal? {
-  Goal { stop: try next_tap?.stop(city), next_tap }
-}
+// The exit of a ride with these first and last taps, going by where the card was tapped next.
+pub fn infer_exit(city: Network, limits: Limits, first: Tap, last: Tap, next_tap: Tap?) -> Exit {
+  claim match next_tap?.stop(city) {
+    some(stop) => result == exit_toward(city, limits, first, last, Goal { stop, next_tap })
+    none => result is :unknown(:no_run | :last_tap | :next_unplaced)
+  }
 
-// Whether the rider who made `tap` could have got off at `exit` for their goal.
-pub spec fn is_plausible(city: Network, limits: Limits, tap: Tap, goal: Goal, exit: Call) -> Bool {
-  leads_to(city, limits, tap, goal, exit) and city.arrival(exit).time - tap.time <= limits.max_ride
-}
-
-// All that makes an exit plausible, apart from the ride's length. It's later on the run boarded,
-// within a walk of the goal and closer to it, and early enough for the next tap.
-spec fn leads_to(city: Network, limits: Limits, tap: Tap, goal: Goal, exit: Call) -> Bool {
-  boarded = tap.pickup(city) else return false
-  if exit.run != boarded.run or exit.position < boarded.ahead { return false }
-  if not city.has(exit) { return false }
-
-  arrival = city.arrival(exit)
-  meters = city.stops.meters_between(arrival.stop, goal.stop)
-  arrival.time > tap.time
-    and arrival.time > boarded.time
-    and meters <= limits.max_walk
-    and meters < city.stops.meters_between(boarded.stop, goal.stop)
-    and if goal.next_tap is some(next) {
-      leaves_time(city, limits, exit, next) and not is_back_along_run(city, boarded, next)
-    }
-}
-
-// Nobody gets off a bus and then catches it at a stop that it had left before they boarded. The
-// times usually rule that out. They don't if the rider boarded at an unrecorded arrival, `next` is
-// a late tap that names the stop before that, and the exit is in the same place as that stop.
-spec fn is_back_along_run(city: Network, boarded: Pickup, next: Tap) -> Bool {
-  next.pickup(city) is some(again) and again.run == boarded.run and again.ahead <= boarded.behind
-}
-
-// Whether the rider could have walked from `exit` to make `next`.
-pub spec fn leaves_time(city: Network, limits: Limits, exit: Call, next: Tap) -> Bool {
-  arrival = city.arrival(exit)
-  stop = next.stop(city) else return arrival.time <= next.time
-  ready = arrival.time + limits.walk_time(city.stops.meters_between(arrival.stop, stop))
-  ready <= next.time and not had_gone_on(city, next, ready)
-}
-
-// Whether the tap's bus had reached its following stop before this time.
-spec fn had_gone_on(city: Network, tap: Tap, time: Moment) -> Bool {
-  tap.pickup(city) is some(pickup)
-    and city.runs[pickup.run].arrivals.get(pickup.ahead) is some(following)
-    and following.time < time
-}
-
-// The arrival at `exit`, plus twice the walk from there to the goal.
-spec fn felt_time(city: Network, limits: Limits, exit: Call, goal: Goal) -> Moment {
-  arrival = city.arrival(exit)
-  arrival.time + limits.walk_time(city.stops.meters_between(arrival.stop, goal.stop)) * 2
-}
-
-// Whether `exit` is plausible, and no plausible exit is better.
-pub spec fn is_best(city: Network, limits: Limits, tap: Tap, goal: Goal, exit: Call) -> Bool {
-  is_plausible(city, limits, tap, goal, exit) and every other: Call {
-    if is_plausible(city, limits, tap, goal, other) {
-      felt_time(city, limits, exit, goal) <= felt_time(city, limits, other, goal)
-    }
+  if next_tap?.stop(city) is some(stop) {
+    exit_toward(city, limits, first, last, Goal { stop, next_tap })
+  } else if last.pickup(city) is none {
+    :unknown(:no_run)
+  } else if next_tap is none {
+    :unknown(:last_tap)
+  } else {
+    :unknown(:next_unplaced)
   }
 }
 
-// README.md's rule for a second try, where a ride has no exit after its last tap.
-pub spec fn is_tapped_exit(
-  city: Network,
-  limits: Limits,
-  first: Tap,
-  last: Tap,
-  goal: Goal,
-  exit: Call,
-) -> Bool {
-  last.boarding == :on_run(exit)
-    and is_plausible(city, limits, first, goal, exit)
-    and if goal.next_tap is some(next) and next.pickup(city) is some(onward) {
-      onward.run != exit.run
-    }
+// Every exit is picked here, whether the goal is the next boarding or home.
+pub fn exit_toward(city: Network, limits: Limits, first: Tap, last: Tap, goal: Goal) -> Exit {
+  claim follows_rule(city, limits, first, last, goal, result.call())
+
+  // The limit on a ride's length is blamed exactly when it's all that stopped the first try.
+  claim (result == :unknown(:too_long))
+    == (result is :unknown(_) and any exit: Call { leads_to(city, limits, last, goal, exit) })
+
+  // Whatever the rule says, the rider could have got off there.
+  claim if result is :at(exit) { is_possible(city, limits, first, last, goal.next_tap, exit) }
+
+  first_try = best_exit(city, limits, last, goal)
+  if first_try is :unknown(_) and tapped_exit(city, limits, first, last, goal) is some(exit) {
+    :at(exit)
+  } else {
+    first_try
+  }
 }
 
-// Whether a ride's first tap alone would give it an exit that its last tap doesn't rule out. That
-// tap has to be at a later, recorded arrival, with time to walk from there to another run.
-pub spec fn is_owed_exit(city: Network, limits: Limits, first: Tap, last: Tap, goal: Goal) -> Bool {
-  start = first.pickup(city) else return false
-  :on_run(seen) = last.boarding else return false
-  if not city.has(seen) or seen.run != start.run or seen.position < start.ahead { return false }
-
-  reached = city.arrival(seen).time
-  first.time <= last.time
-    and reached > max(first.time, start.time)
-    and (if goal.next_tap is some(next) {
-      leaves_time(city, limits, seen, next) and next.pickup(city)?.run != seen.run
-    })
-    and any exit: Call {
-      is_plausible(city, limits, first, goal, exit)
-        and (exit == seen or city.arrival(exit).time > max(last.time, reached))
-    }
-}
-
-// `following` is the same card's next tap.
-pub fn infer_exit(city: Network, limits: Limits, tap: Tap, following: Tap?) -> Exit {
-  claim match Goal.of_boarding(city, following) {
-    some(goal) => result == exit_toward(city, limits, tap, goal)
-    none => result is :unknown(reason) and reason is not :too_long
-  }
-
-  // Whatever counts as plausible, nobody gets off before they got on, or is on two buses at once.
-  claim if result is :at(exit) and following is some(next) {
-    tap.time < city.arrival(exit).time <= next.time
-  }
-
-  // Nor do they ride for longer than the limit, however long their bus keeps its id.
-  claim if result is :at(exit) { city.arrival(exit).time <= tap.time + limits.max_ride }
-
-  // Nor do they get off another bus, or at a call that theirs may have made already. Only the times
-  // can show that, since a position depends on the file's order where they're equal.
-  claim if result is :at(exit) {
-    tap.pickup(city) is some(start)
-      and exit.run == start.run
-      and exit.position >= start.ahead
-      and city.arrival(exit).time > start.time
-  }
-
-  // Whenever they tapped, they reach their next bus before it's known to be somewhere further on.
-  claim if result is :at(exit) and following is some(next) and next.pickup(city) is some(onward) {
-    got_off = city.arrival(exit)
-    meters = city.stops.meters_between(got_off.stop, onward.stop)
-    every later: Call {
-      if city.has(later) and later.run == onward.run and later.position >= onward.ahead {
-        got_off.time + limits.walk_time(meters) <= city.arrival(later).time
-      }
-    }
-  }
-
-  if tap.pickup(city) is none { return :unknown(:no_run) }
-  if following is none { return :unknown(:last_tap) }
-
-  goal = Goal.of_boarding(city, following) else return :unknown(:next_unplaced)
-  exit_toward(city, limits, tap, goal)
-}
-
-// The likeliest exit after `tap`.
-pub fn exit_toward(city: Network, limits: Limits, tap: Tap, goal: Goal) -> Exit {
+// The first try, which is the likeliest exit after `tap`.
+fn best_exit(city: Network, limits: Limits, tap: Tap, goal: Goal) -> Exit {
   claim match result {
     :at(exit) => is_best(city, limits, tap, goal, exit)
     :unknown(_) => every exit: Call { not is_plausible(city, limits, tap, goal, exit) }
@@ -217,8 +118,8 @@ pub fn exit_toward(city: Network, limits: Limits, tap: Tap, goal: Goal) -> Exit 
   if best is some((exit, _)) { :at(exit) } else { :unknown(reason) }
 }
 
-// The arrival of a ride's last tap, if the rider could have made that tap on their way off.
-pub fn tapped_exit(city: Network, limits: Limits, first: Tap, last: Tap, goal: Goal) -> Call? {
+// The second try, which is the last tap's arrival, if the rider could have tapped on their way off.
+fn tapped_exit(city: Network, limits: Limits, first: Tap, last: Tap, goal: Goal) -> Call? {
   claim every exit: Call {
     (result == exit) == is_tapped_exit(city, limits, first, last, goal, exit)
   }

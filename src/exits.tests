@@ -8,7 +8,8 @@ fn exit_from(run: Str, tap: Str, next: Str?, limits: Limits = Limits {}) -> Text
 }
 
 fn exit_in(city: Network, tap: Str, next: Str?, limits: Limits = Limits {}) -> Text {
-  match infer_exit(city, limits, tap_at(city, tap), next.map(each => tap_at(city, each))) {
+  only_tap = tap_at(city, tap)
+  match infer_exit(city, limits, only_tap, only_tap, next.map(each => tap_at(city, each))) {
     :at(call) => city.stops.all[city.arrival(call).stop].code
     :unknown(reason) => reason.name
   }
@@ -97,7 +98,8 @@ test "with nothing to go by, the exit stays unknown" {
 
 fn exit_for(city: Network, target: Str, next: Str?) -> Text? {
   goal = Goal { stop: stop_id(city, target), next_tap: next.map(each => tap_at(city, each)) }
-  exit = exit_toward(city, Limits {}, tap_at(city, "E1@8:00"), goal)
+  only_tap = tap_at(city, "E1@8:00")
+  exit = exit_toward(city, Limits {}, only_tap, only_tap, goal)
   city.stops.all[city.arrival(try exit.call()).stop].code
 }
 

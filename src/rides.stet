@@ -1,10 +1,9 @@
 // Turns one card's taps into rides, each with its exit.
-import ./exits {
-  Exit, Goal, infer_exit, is_owed_exit, is_plausible, is_tapped_exit, leaves_time, tapped_exit,
-}
+import ./exit_checks { are_in_order, is_possible }
+import ./exits { Exit, infer_exit }
 import ./limits { Limits }
 import ./network { Call, Network }
-import ./taps { Pickup, Tap }
+import ./taps { Pickup, Tap, follow_on_one_run }
 
 // A card is tapped more than once on a ride if it pays for a companion, or by mistake.
 pub type RideTaps = List<Tap> where it.size > 0
@@ -13,58 +12,12 @@ pub data Ride { taps: RideTaps, exit: Exit }
 
 pub fn Ride.first_tap(self) -> Tap { @taps[0] }
 
-// A ride has a plausible exit after its last tap if there is one, or else at that tap, or else
-// none.
-spec fn is_sound(city: Network, limits: Limits, ride: Ride, following: Tap?) -> Bool {
-  tap = ride.taps[ride.taps.size - 1]
-  goal = Goal.of_boarding(city, following) else return ride.exit is :unknown(_)
-  has_none_after = every exit: Call { not is_plausible(city, limits, tap, goal, exit) }
-  match ride.exit {
-    :at(exit) => is_plausible(city, limits, tap, goal, exit)
-      or (has_none_after and is_tapped_exit(city, limits, ride.taps[0], tap, goal, exit))
-    :unknown(_) => has_none_after and every exit: Call {
-      not is_tapped_exit(city, limits, ride.taps[0], tap, goal, exit)
-    }
-  }
-}
-
-// Whether `exit` is a recorded arrival of the run boarded, after the ride's first tap and its stop,
-// and leaves time to walk to the next boarding.
-pub spec fn is_possible(
-  city: Network,
-  limits: Limits,
-  first: Tap,
-  following: Tap?,
-  exit: Call,
-) -> Bool {
-  first.pickup(city) is some(start)
-    and city.has(exit)
-    and exit.run == start.run
-    and exit.position >= start.ahead
-    and city.arrival(exit).time > max(first.time, start.time)
-    and if following is some(next) { leaves_time(city, limits, exit, next) }
-}
-
 // Whether each tap repeats the one before, so that all are on the last one's run and no further on.
 spec fn is_one_boarding(city: Network, limits: Limits, taps: [Tap]) -> Bool {
   every i in 1..taps.size {
     is_repeat(city, limits, taps[i - 1], taps[i])
       and follow_on_one_run(city, taps[i - 1], taps[taps.size - 1])
   }
-}
-
-spec fn follow_on_one_run(city: Network, first: Tap, second: Tap) -> Bool {
-  first.pickup(city) is some(start)
-    and second.pickup(city) is some(again)
-    and again.run == start.run
-    and again.behind >= start.behind
-    and again.ahead >= start.ahead
-}
-
-// Whether a ride's last tap is no earlier than its first, in time or along its run.
-pub spec fn are_in_order(city: Network, taps: RideTaps) -> Bool {
-  (first, last) = (taps[0], taps[taps.size - 1])
-  first == last or (first.time <= last.time and follow_on_one_run(city, first, last))
 }
 
 spec fn is_by_time(taps: [Tap]) -> Bool {
@@ -93,7 +46,7 @@ spec fn is_repeat(city: Network, limits: Limits, first: Tap, second: Tap) -> Boo
 
 // To a proof, this is none if `infer_exit` doesn't return, so a spec function can call it.
 fn known_exit(city: Network, limits: Limits, tap: Tap, next: Tap) -> Exit? {
-  infer_exit(city, limits, tap, next)
+  infer_exit(city, limits, tap, tap, next)
 }
 
 spec fn can_board_after(city: Network, exit: Exit, next: Tap) -> Bool {
@@ -134,7 +87,9 @@ pub fn rides_of(city: Network, limits: Limits, taps: [Tap]) -> List<Ride> {
   }
 
   claim if is_by_time(taps) {
-    every ride in result { are_in_order(city, ride.taps) }
+    every ride in result {
+      are_in_order(city, ride.taps[0], ride.taps[ride.taps.size - 1])
+    }
   }
 
   // Taps share a ride exactly when they're repeats.
@@ -187,11 +142,7 @@ pub fn rides_of(city: Network, limits: Limits, taps: [Tap]) -> List<Ride> {
 }
 
 fn exit_of(city: Network, limits: Limits, taps: RideTaps, following: Tap?) -> Exit {
-  claim is_sound(city, limits, Ride { taps, exit: result }, following)
-
-  // Unless the second try finds an exit, all that's claimed of `infer_exit` holds.
-  spec first_try = infer_exit(city, limits, taps[taps.size - 1], following)
-  claim result == first_try or (first_try is :unknown(_) and result is :at(_))
+  claim result == infer_exit(city, limits, taps[0], taps[taps.size - 1], following)
 
   // A rider who's next seen on the same bus left it at an earlier call, and didn't just outwalk it.
   claim if following is some(next) and not is_repeat(city, limits, taps[taps.size - 1], next) {
@@ -200,25 +151,11 @@ fn exit_of(city: Network, limits: Limits, taps: RideTaps, following: Tap?) -> Ex
   }
 
   // Whichever try finds it, nobody gets off before they got on, or too late for their next bus.
-  claim if result is :at(exit) and are_in_order(city, taps) {
-    is_possible(city, limits, taps[0], following, exit)
+  claim if result is :at(exit) {
+    is_possible(city, limits, taps[0], taps[taps.size - 1], following, exit)
   }
 
-  // Tapping again doesn't cost a rider their exit.
-  claim if Goal.of_boarding(city, following) is some(goal)
-      and is_owed_exit(city, limits, taps[0], taps[taps.size - 1], goal) {
-    result is :at(_)
-  }
-
-  last = taps[taps.size - 1]
-  after_last = infer_exit(city, limits, last, following)
-  if after_last is :unknown(_)
-      and Goal.of_boarding(city, following) is some(goal)
-      and tapped_exit(city, limits, taps[0], last, goal) is some(exit) {
-    :at(exit)
-  } else {
-    after_last
-  }
+  infer_exit(city, limits, taps[0], taps[taps.size - 1], following)
 }
 
 fn group_repeats(city: Network, limits: Limits, taps: [Tap]) -> List<RideTaps> {
@@ -261,7 +198,7 @@ fn stayed_aboard(city: Network, limits: Limits, tap: Tap, next: Tap) -> Bool {
   if again.run != start.run or again.progress() < start.progress() { return false }
 
   is_soon = next.time - tap.time <= limits.max_ride
-  match infer_exit(city, limits, tap, next) {
+  match infer_exit(city, limits, tap, tap, next) {
     :at(exit) => exit.position >= again.behind or (is_soon and not loops(city, limits, exit, again))
     :unknown(_) => is_soon and (again.progress() == start.progress() or again.stop != start.stop)
   }

@@ -63,6 +63,15 @@ pub fn Tap.pickup(self, city: Network) -> Pickup? {
   }
 }
 
+// Whether the second tap is on the first one's run, and no further back along it.
+pub spec fn follow_on_one_run(city: Network, first: Tap, second: Tap) -> Bool {
+  first.pickup(city) is some(start)
+    and second.pickup(city) is some(again)
+    and again.run == start.run
+    and again.behind >= start.behind
+    and again.ahead >= start.ahead
+}
+
 pub fn Tap.stop(self, city: Network) -> StopId? {
   match @boarding {
     :on_run(call) => city.arrival(call).stop
