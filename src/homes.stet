@@ -23,8 +23,8 @@ spec fn is_home_goal(city: Network, rides: [Ride], days: [Int], i: Int, goal: Go
   }
 
   first = days.find(days[i]) else return false
-  home = rides[first].taps[0].stop(city) else return goal is none
-  goal == Goal { stop: home, next_tap: rides.get(i + 1).map(next => next.taps[0]) }
+  home = rides[first].first_tap().stop(city) else return goal is none
+  goal == Goal { stop: home, next_tap: rides.get(i + 1).map(next => next.first_tap()) }
 }
 
 // The exit that's assumed for each of a card's rides, if any. They have to be in order of time.
@@ -33,9 +33,10 @@ pub fn home_exits(city: Network, limits: Limits, calendar: Calendar, rides: [Rid
 
   // All that's claimed of `exit_toward` holds for each ride that's bound for home.
   claim every i, assumed in result {
-    taps = rides[i].taps
+    ride = rides[i]
     match home_goals(city, calendar, rides)[i] {
-      some(goal) => assumed == exit_toward(city, limits, taps[0], taps[taps.size - 1], goal).call()
+      some(goal) =>
+        assumed == exit_toward(city, limits, ride.first_tap(), ride.last_tap(), goal).call()
       none => assumed is none
     }
   }
@@ -46,21 +47,21 @@ pub fn home_exits(city: Network, limits: Limits, calendar: Calendar, rides: [Rid
   // Nor does it take a rider off another bus, or off their own too early or too late.
   claim every i, assumed in result {
     if assumed is some(exit) {
-      (taps, next_tap) = (rides[i].taps, rides.get(i + 1).map(next => next.taps[0]))
-      is_possible(city, limits, taps[0], taps[taps.size - 1], next_tap, exit)
+      next_tap = rides.get(i + 1).map(next => next.first_tap())
+      is_possible(city, limits, rides[i].first_tap(), rides[i].last_tap(), next_tap, exit)
     }
   }
 
   goals = home_goals(city, calendar, rides)
   List.filled_by(rides.size, i => {
-    taps = rides[i].taps
-    exit_toward(city, limits, taps[0], taps[taps.size - 1], try goals[i]).call()
+    ride = rides[i]
+    exit_toward(city, limits, ride.first_tap(), ride.last_tap(), try goals[i]).call()
   })
 }
 
 // The goal of each ride that's bound for home.
 fn home_goals(city: Network, calendar: Calendar, rides: [Ride]) -> List<Goal?> {
-  spec service_days = rides.map(ride => calendar.local_time(ride.taps[0].time).service_day)
+  spec service_days = rides.map(ride => calendar.local_time(ride.first_tap().time).service_day)
   claim result.size == rides.size
   claim every i, goal in result { is_home_goal(city, rides, service_days, i, goal) }
 

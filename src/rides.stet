@@ -8,15 +8,29 @@ import ./taps { Pickup, Tap, follow_on_one_run }
 // A card is tapped more than once on a ride if it pays for a companion, or by mistake.
 pub type RideTaps = List<Tap> where it.size > 0
 
+fn RideTaps.first_tap(self) -> Tap { self[0] }
+
+fn RideTaps.last_tap(self) -> Tap { self[@size - 1] }
+
 pub data Ride { taps: RideTaps, exit: Exit }
 
-pub fn Ride.first_tap(self) -> Tap { @taps[0] }
+pub fn Ride.first_tap(self) -> Tap {
+  claim result == @taps.first()
+
+  @taps.first_tap()
+}
+
+pub fn Ride.last_tap(self) -> Tap {
+  claim result == @taps.last()
+
+  @taps.last_tap()
+}
 
 // Whether each tap repeats the one before, so that all are on the last one's run and no further on.
-spec fn is_one_boarding(city: Network, limits: Limits, taps: [Tap]) -> Bool {
+spec fn is_one_boarding(city: Network, limits: Limits, taps: RideTaps) -> Bool {
   every i in 1..taps.size {
     is_repeat(city, limits, taps[i - 1], taps[i])
-      and follow_on_one_run(city, taps[i - 1], taps[taps.size - 1])
+      and follow_on_one_run(city, taps[i - 1], taps.last_tap())
   }
 }
 
@@ -61,7 +75,7 @@ spec fn outwalks_bus(city: Network, limits: Limits, ride: Ride, next: Tap) -> Bo
   ride.exit is :at(off)
     and next.pickup(city) is some(on)
     and on.run == off.run
-    and next.time - ride.taps[ride.taps.size - 1].time <= limits.max_ride
+    and next.time - ride.last_tap().time <= limits.max_ride
     and every position, arrival in city.runs[on.run].arrivals {
       if off.position <= position < on.ahead {
         city.stops.meters_between(arrival.stop, on.stop) <= limits.max_walk
@@ -83,29 +97,28 @@ pub fn rides_of(city: Network, limits: Limits, taps: [Tap]) -> List<Ride> {
 
   // All that's claimed of `exit_of` holds for each ride.
   claim every i, ride in result {
-    ride.exit == exit_of(city, limits, ride.taps, result.get(i + 1).map(next => next.taps[0]))
+    ride.exit == exit_of(city, limits, ride.taps, result.get(i + 1).map(next => next.first_tap()))
   }
 
   claim if is_by_time(taps) {
-    every ride in result {
-      are_in_order(city, ride.taps[0], ride.taps[ride.taps.size - 1])
-    }
+    every ride in result { are_in_order(city, ride.first_tap(), ride.last_tap()) }
   }
 
   // Taps share a ride exactly when they're repeats.
   claim every ride in result { is_one_boarding(city, limits, ride.taps) }
   claim every i in 1..result.size {
-    before = result[i - 1].taps
-    not is_repeat(city, limits, before[before.size - 1], result[i].taps[0])
+    not is_repeat(city, limits, result[i - 1].last_tap(), result[i].first_tap())
   }
 
   // Whatever counts as a repeat, nobody is said to leave a bus that they're next seen on, unless
   // it's at a later call.
-  claim every i in 1..result.size { can_board_after(city, result[i - 1].exit, result[i].taps[0]) }
+  claim every i in 1..result.size {
+    can_board_after(city, result[i - 1].exit, result[i].first_tap())
+  }
 
   // Nor do they get ahead of it on foot, unless it went out of its way.
   claim every i in 1..result.size {
-    not outwalks_bus(city, limits, result[i - 1], result[i].taps[0])
+    not outwalks_bus(city, limits, result[i - 1], result[i].first_tap())
   }
 
   // Nor is anybody said to stay on a bus from one tap to another that's more than a ride away.
@@ -117,45 +130,45 @@ pub fn rides_of(city: Network, limits: Limits, taps: [Tap]) -> List<Ride> {
     invariant rides.size == i
     invariant every done, ride in rides {
       ride.exit
-        == exit_of(city, limits, ride.taps, boardings.get(done + 1).map(following => following[0]))
+        == exit_of(city, limits, ride.taps, boardings.get(done + 1).map(next => next.first_tap()))
     }
 
     invariant every done, ride in rides {
       if boardings.get(done + 1) is some(after) {
-        can_board_after(city, ride.exit, after[0])
-          and not outwalks_bus(city, limits, ride, after[0])
+        can_board_after(city, ride.exit, after.first_tap())
+          and not outwalks_bus(city, limits, ride, after.first_tap())
       }
     }
 
-    next = boardings.get(i + 1).map(following => following[0])
-    rides.push(Ride { taps: group, exit: exit_of(city, limits, group, next) })
+    next_tap = boardings.get(i + 1).map(next => next.first_tap())
+    rides.push(Ride { taps: group, exit: exit_of(city, limits, group, next_tap) })
   }
 
   // This shows that the claims' next tap is the one that the loop used.
   prove every i in 0..rides.size {
-    rides.get(i + 1).map(next => next.taps[0])
-      == boardings.get(i + 1).map(following => following[0])
+    rides.get(i + 1).map(next => next.first_tap())
+      == boardings.get(i + 1).map(next => next.first_tap())
   }
 
   proof flat_map_same(rides, ride => ride.taps, boardings, group => group)
   rides
 }
 
-fn exit_of(city: Network, limits: Limits, taps: RideTaps, following: Tap?) -> Exit {
-  claim result == infer_exit(city, limits, taps[0], taps[taps.size - 1], following)
+fn exit_of(city: Network, limits: Limits, taps: RideTaps, next_tap: Tap?) -> Exit {
+  claim result == infer_exit(city, limits, taps.first_tap(), taps.last_tap(), next_tap)
 
   // A rider who's next seen on the same bus left it at an earlier call, and didn't just outwalk it.
-  claim if following is some(next) and not is_repeat(city, limits, taps[taps.size - 1], next) {
+  claim if next_tap is some(next) and not is_repeat(city, limits, taps.last_tap(), next) {
     can_board_after(city, result, next)
       and not outwalks_bus(city, limits, Ride { taps, exit: result }, next)
   }
 
   // Whichever try finds it, nobody gets off before they got on, or too late for their next bus.
   claim if result is :at(exit) {
-    is_possible(city, limits, taps[0], taps[taps.size - 1], following, exit)
+    is_possible(city, limits, taps.first_tap(), taps.last_tap(), next_tap, exit)
   }
 
-  infer_exit(city, limits, taps[0], taps[taps.size - 1], following)
+  infer_exit(city, limits, taps.first_tap(), taps.last_tap(), next_tap)
 }
 
 fn group_repeats(city: Network, limits: Limits, taps: [Tap]) -> List<RideTaps> {
@@ -163,21 +176,19 @@ fn group_repeats(city: Network, limits: Limits, taps: [Tap]) -> List<RideTaps> {
   claim every group in result { is_one_boarding(city, limits, group) }
   claim every group in result { has_no_long_gap(city, limits, group) }
   claim if is_by_time(taps) {
-    every group in result { group[0].time <= group[group.size - 1].time }
+    every group in result { group.first_tap().time <= group.last_tap().time }
   }
 
   claim every i in 1..result.size {
-    (last, next) = (result[i - 1][result[i - 1].size - 1], result[i][0])
-    not is_repeat(city, limits, last, next)
+    not is_repeat(city, limits, result[i - 1].last_tap(), result[i].first_tap())
   }
 
   var groups = List<RideTaps>()
   for i, tap in taps {
     invariant groups.flat_map(group => group) == taps[..i]
-    invariant if groups.last() is some(group) { i > 0 and group[group.size - 1] == taps[i - 1] }
+    invariant if groups.last() is some(group) { i > 0 and group.last_tap() == taps[i - 1] }
 
-    if edit groups.last() is some(group)
-        and stayed_aboard(city, limits, group[group.size - 1], tap) {
+    if edit groups.last() is some(group) and stayed_aboard(city, limits, group.last_tap(), tap) {
       group.push(tap)
     } else {
       groups.push([tap])
