@@ -6,7 +6,7 @@ import ./taps { Pickup }
 
 pub data Connection {
   exit: Call,
-  boarding: Pickup,
+  pickup: Pickup,
   walk: Span,
   wait: Span,
   passed: List<Call>,  // The buses that the rider let pass, in order of time.
@@ -24,19 +24,19 @@ spec fn could_have_caught(
   other: Call,
 ) -> Bool {
   city.has(other)
-    and city.arrival(other).stop == connection.boarding.stop
+    and city.arrival(other).stop == connection.pickup.stop
     and city.arrival(connection.exit).time + connection.walk + limits.margin
       <= city.arrival(other).time
     and city.arrival(other).time <= next.taps[0].time
 }
 
 // README.md's rule for a bus that was worth catching, which `would_have_served` has to follow.
-spec fn was_useful(city: Network, other: Call, boarding: Pickup, exit: Call?) -> Bool {
-  if other.run == boarding.run or city.arrival(other).time >= boarding.time { return false }
+spec fn was_useful(city: Network, other: Call, pickup: Pickup, exit: Call?) -> Bool {
+  if other.run == pickup.run or city.arrival(other).time >= pickup.time { return false }
 
-  own = city.runs[boarding.run]
+  own = city.runs[pickup.run]
   rival = city.runs[other.run]
-  if exit is none and (rival.route != own.route or boarding.ahead == own.arrivals.size) {
+  if exit is none and (rival.route != own.route or pickup.ahead == own.arrivals.size) {
     return false
   }
 
@@ -50,15 +50,15 @@ pub fn connect(city: Network, limits: Limits, ride: Ride, next: Ride) -> Gap {
   claim (result is :unknown) == (ride.exit is :unknown(_) or next.taps[0].pickup(city) is none)
 
   // The time from the exit to the next tap is a walk and then a wait, which may be a long one.
-  claim if ride.exit is :at(exit) and next.taps[0].pickup(city) is some(boarding) {
-    walk = limits.walk_time(city.stops.meters_between(city.arrival(exit).stop, boarding.stop))
+  claim if ride.exit is :at(exit) and next.taps[0].pickup(city) is some(pickup) {
+    walk = limits.walk_time(city.stops.meters_between(city.arrival(exit).stop, pickup.stop))
     wait = next.taps[0].time - (city.arrival(exit).time + walk)
     if wait > limits.max_wait {
       result is :long
     } else {
       result is :short(connection)
         and connection.exit == exit
-        and connection.boarding == boarding
+        and connection.pickup == pickup
         and connection.walk == walk
         and connection.wait == wait
     }
@@ -69,7 +69,7 @@ pub fn connect(city: Network, limits: Limits, ride: Ride, next: Ride) -> Gap {
     every other: Call {
       connection.passed.has(other)
         == (could_have_caught(city, limits, connection, next, other)
-          and was_useful(city, other, connection.boarding, next.exit.call()))
+          and was_useful(city, other, connection.pickup, next.exit.call()))
     }
   }
 
@@ -81,31 +81,31 @@ pub fn connect(city: Network, limits: Limits, ride: Ride, next: Ride) -> Gap {
   }
 
   exit = ride.exit.call() else return :unknown
-  boarding = next.first_tap().pickup(city) else return :unknown
+  pickup = next.first_tap().pickup(city) else return :unknown
   got_off = city.arrival(exit)
-  walk = limits.walk_time(city.stops.meters_between(got_off.stop, boarding.stop))
+  walk = limits.walk_time(city.stops.meters_between(got_off.stop, pickup.stop))
   ready = got_off.time + walk
   tapped = next.first_tap().time
 
   // This comes before the search below, since a stay can span weeks of buses.
   if tapped - ready > limits.max_wait { return :long }
 
-  passed = city.calls_at(boarding.stop, ready + limits.margin, tapped)
-    .filter(other => would_have_served(city, other, boarding, next.exit.call()))
-  :short(Connection { exit, boarding, walk, wait: tapped - ready, passed })
+  passed = city.calls_at(pickup.stop, ready + limits.margin, tapped)
+    .filter(other => would_have_served(city, other, pickup, next.exit.call()))
+  :short(Connection { exit, pickup, walk, wait: tapped - ready, passed })
 }
 
 // Whether another bus came first, and would have got the rider there sooner. If their exit is
 // unknown, it has to be on the same route and go all the way to where theirs did.
-fn would_have_served(city: Network, other: Call, boarding: Pickup, exit: Call?) -> Bool {
-  require Int(boarding.run) < city.runs.size
-  claim result == was_useful(city, other, boarding, exit)
+fn would_have_served(city: Network, other: Call, pickup: Pickup, exit: Call?) -> Bool {
+  require Int(pickup.run) < city.runs.size
+  claim result == was_useful(city, other, pickup, exit)
 
-  if other.run == boarding.run { return false }
-  if city.arrival(other).time >= boarding.time { return false }
-  if exit is none and city.route(other) != boarding.route(city) { return false }
+  if other.run == pickup.run { return false }
+  if city.arrival(other).time >= pickup.time { return false }
+  if exit is none and city.route(other) != pickup.route(city) { return false }
 
   goal =
-    exit.map(call => city.arrival(call)) else boarding.arrivals_ahead(city).last() else return false
+    exit.map(call => city.arrival(call)) else pickup.arrivals_ahead(city).last() else return false
   city.arrivals_after(other).any(arrival => arrival.stop == goal.stop and arrival.time < goal.time)
 }

@@ -59,26 +59,26 @@ pub spec fn is_plausible(city: Network, limits: Limits, tap: Tap, goal: Goal, ex
 // All that makes an exit plausible, apart from the ride's length. It's later on the run boarded,
 // within a walk of the goal and closer to it, and early enough for the next tap.
 spec fn leads_to(city: Network, limits: Limits, tap: Tap, goal: Goal, exit: Call) -> Bool {
-  boarded = tap.pickup(city) else return false
-  if exit.run != boarded.run or exit.position < boarded.ahead { return false }
+  pickup = tap.pickup(city) else return false
+  if exit.run != pickup.run or exit.position < pickup.ahead { return false }
   if not city.has(exit) { return false }
 
   arrival = city.arrival(exit)
   meters = city.stops.meters_between(arrival.stop, goal.stop)
   arrival.time > tap.time
-    and arrival.time > boarded.time
+    and arrival.time > pickup.time
     and meters <= limits.max_walk
-    and meters < city.stops.meters_between(boarded.stop, goal.stop)
+    and meters < city.stops.meters_between(pickup.stop, goal.stop)
     and if goal.next_tap is some(next) {
-      leaves_time(city, limits, exit, next) and not is_back_along_run(city, boarded, next)
+      leaves_time(city, limits, exit, next) and not is_back_along_run(city, pickup, next)
     }
 }
 
 // Nobody gets off a bus and then catches it at a stop that it had left before they boarded. The
 // times usually rule that out. They don't if the rider boarded at an unrecorded arrival, `next` is
 // a late tap that names the stop before that, and the exit is in the same place as that stop.
-spec fn is_back_along_run(city: Network, boarded: Pickup, next: Tap) -> Bool {
-  next.pickup(city) is some(again) and again.run == boarded.run and again.ahead <= boarded.behind
+spec fn is_back_along_run(city: Network, pickup: Pickup, next: Tap) -> Bool {
+  next.pickup(city) is some(again) and again.run == pickup.run and again.ahead <= pickup.behind
 }
 
 // Whether the rider could have walked from `exit` to make `next`.

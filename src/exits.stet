@@ -79,10 +79,10 @@ fn best_exit(city: Network, limits: Limits, tap: Tap, goal: Goal) -> Exit {
   claim (result == :unknown(:too_long))
     == (result is :unknown(_) and any exit: Call { leads_to(city, limits, tap, goal, exit) })
 
-  boarded = tap.pickup(city) else return :unknown(:no_run)
+  pickup = tap.pickup(city) else return :unknown(:no_run)
   var best: (Call, Moment)? = none, reason = Reason.too_far
-  arrivals = city.runs[boarded.run].arrivals[..]
-  for position in boarded.ahead..arrivals.size {
+  arrivals = city.runs[pickup.run].arrivals[..]
+  for position in pickup.ahead..arrivals.size {
     invariant if best is none {
       every exit: Call {
         exit.position >= position or not leads_to(city, limits, tap, goal, exit)
@@ -100,7 +100,7 @@ fn best_exit(city: Network, limits: Limits, tap: Tap, goal: Goal) -> Exit {
     }
 
     arrival = arrivals[position]
-    if objection(city, limits, tap, boarded, goal, arrival) is some(why) {
+    if objection(city, limits, tap, pickup, goal, arrival) is some(why) {
       if why is not :too_far { reason = why }
 
       // The run's later arrivals are past the limit too.
@@ -112,7 +112,7 @@ fn best_exit(city: Network, limits: Limits, tap: Tap, goal: Goal) -> Exit {
     walk = limits.walk_time(city.stops.meters_between(arrival.stop, goal.stop))
     felt_arrival = arrival.time + walk * walking_weight
     if best is some((_, earliest)) and earliest <= felt_arrival { continue }
-    best = (Call { run: boarded.run, position }, felt_arrival)
+    best = (Call { run: pickup.run, position }, felt_arrival)
   }
 
   if best is some((exit, _)) { :at(exit) } else { :unknown(reason) }
@@ -125,15 +125,11 @@ fn tapped_exit(city: Network, limits: Limits, first: Tap, last: Tap, goal: Goal)
   }
 
   :on_run(exit) = last.boarding else return none
-  boarded = try first.pickup(city)
-  if exit.run != boarded.run or exit.position < boarded.ahead { return none }
+  pickup = try first.pickup(city)
+  if exit.run != pickup.run or exit.position < pickup.ahead { return none }
   if goal.next_tap?.pickup(city)?.run == exit.run { return none }
 
-  if objection(city, limits, first, boarded, goal, city.arrival(exit)) is none {
-    exit
-  } else {
-    none
-  }
+  if objection(city, limits, first, pickup, goal, city.arrival(exit)) is none { exit } else { none }
 }
 
 // Why a later arrival of the run that was boarded isn't a plausible exit, if it isn't.
@@ -141,31 +137,29 @@ fn objection(
   city: Network,
   limits: Limits,
   tap: Tap,
-  boarded: Pickup,
+  pickup: Pickup,
   goal: Goal,
   exit: Arrival,
 ) -> Reason? {
-  if exit.time <= max(tap.time, boarded.time) { return :too_far }
+  if exit.time <= max(tap.time, pickup.time) { return :too_far }
 
   // Someone who boards at the same stop each morning didn't ride one stop and walk back.
   meters = city.stops.meters_between(exit.stop, goal.stop)
-  if meters > limits.max_walk or meters >= city.stops.meters_between(boarded.stop, goal.stop) {
+  if meters > limits.max_walk or meters >= city.stops.meters_between(pickup.stop, goal.stop) {
     return :too_far
   }
 
-  if goal.next_tap is some(next) and is_too_late(city, limits, boarded, exit, next) {
+  if goal.next_tap is some(next) and is_too_late(city, limits, pickup, exit, next) {
     return :too_late
   }
 
   if exit.time - tap.time > limits.max_ride { :too_long } else { none }
 }
 
-fn is_too_late(city: Network, limits: Limits, boarded: Pickup, exit: Arrival, next: Tap) -> Bool {
+fn is_too_late(city: Network, limits: Limits, pickup: Pickup, exit: Arrival, next: Tap) -> Bool {
   // Nobody catches their own bus at a stop that it had left before they boarded. The recorded times
   // needn't show that, if they boarded at an unrecorded arrival.
-  if next.pickup(city) is some(again)
-      and again.run == boarded.run
-      and again.ahead <= boarded.behind {
+  if next.pickup(city) is some(again) and again.run == pickup.run and again.ahead <= pickup.behind {
     return true
   }
 

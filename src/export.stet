@@ -95,9 +95,9 @@ pub fn transfers(city: Network, costs: Costs) -> Text {
   for (transfer, cost) in costs.ranked(city) {
     record = TransferRecord {
       from_route_id: transfer.from_route,
-      exit_stop_id: code(city, transfer.exit),
+      exit_stop_id: code(city, transfer.exit_stop),
       to_route_id: transfer.to_route,
-      boarding_stop_id: code(city, transfer.boarding),
+      boarding_stop_id: code(city, transfer.boarding_stop),
       transfers: cost.count,
       total_seconds: cost.total().seconds(),
       walk_seconds: cost.walk.seconds(),

@@ -50,7 +50,7 @@ spec fn is_errand(
   goes_back(city, limits, ride, next)
     or (any each in earlier { goes_back(city, limits, each, next) })
     or not is_prompt(city, limits, connection, next.taps[0].time)
-    or (left.route == city.runs[connection.boarding.run].route
+    or (left.route == city.runs[connection.pickup.run].route
       and connection.exit.position < left.arrivals.size - 1
       and if next.exit is :at(end) {
         any arrival in left.arrivals {
@@ -61,14 +61,14 @@ spec fn is_errand(
 
 spec fn goes_back(city: Network, limits: Limits, ride: Ride, next: Ride) -> Bool {
   start = ride.taps[0].stop(city) else return false
-  boarding = next.taps[0].pickup(city) else return false
-  arrivals = city.runs[boarding.run].arrivals
-  turn = boarding.stop
+  pickup = next.taps[0].pickup(city) else return false
+  arrivals = city.runs[pickup.run].arrivals
+  turn = pickup.stop
   if next.exit is :at(exit) {
     return is_roundabout(city, start, turn, city.arrival(exit).stop)
   }
 
-  any arrival in arrivals[boarding.ahead..] {
+  any arrival in arrivals[pickup.ahead..] {
     city.stops.meters_between(start, arrival.stop) <= limits.max_walk
       and is_roundabout(city, start, turn, arrival.stop)
   }
@@ -85,7 +85,7 @@ pub fn link(city: Network, limits: Limits, earlier: [Ride], ride: Ride, next: Ri
 
   // A transfer starts at the ride's exit, and ends at the next boarding.
   claim if result is :transfer(connection) {
-    ride.exit == :at(connection.exit) and next.taps[0].pickup(city) == connection.boarding
+    ride.exit == :at(connection.exit) and next.taps[0].pickup(city) == connection.pickup
   }
 
   // A long wait, or one that went on well after a useful bus had come, is never a transfer's cost.
@@ -131,7 +131,7 @@ fn lingered(city: Network, limits: Limits, connection: Connection, tapped: Momen
 // The rider had to change if the first bus went no further, or if they were bound for another
 // branch, which it never came near.
 fn left_own_route(city: Network, limits: Limits, connection: Connection, next: Ride) -> Bool {
-  if city.route(connection.exit) != connection.boarding.route(city) { return false }
+  if city.route(connection.exit) != connection.pickup.route(city) { return false }
   if city.arrivals_after(connection.exit).is_empty() { return false }
 
   end = next.exit.call() else return true
@@ -144,11 +144,11 @@ fn left_own_route(city: Network, limits: Limits, connection: Connection, next: R
 // ride, it does if it could have taken the rider back to within a walk of there.
 fn turns_back(city: Network, limits: Limits, ride: Ride, next: Ride) -> Bool {
   start = ride.first_tap().stop(city) else panic("a ride with an exit has a stop")
-  boarding = next.first_tap().pickup(city) else panic("a connection leads to a run")
-  turn = boarding.stop
+  pickup = next.first_tap().pickup(city) else panic("a connection leads to a run")
+  turn = pickup.stop
   match next.exit {
     :at(exit) => is_detour(city, start, turn, city.arrival(exit).stop)
-    :unknown(_) => boarding.arrivals_ahead(city).any(arrival => {
+    :unknown(_) => pickup.arrivals_ahead(city).any(arrival => {
       city.stops.meters_between(start, arrival.stop) <= limits.max_walk
         and is_detour(city, start, turn, arrival.stop)
     })

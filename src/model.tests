@@ -224,7 +224,7 @@ fn model_link(city: Network, limits: Limits, starts: [StopId], exit: Call, onwar
   passed = model_passed(city, ready + limits.margin, next, boarded, next_exit)
   connection = Connection {
     exit,
-    boarding: Pickup {
+    pickup: Pickup {
       run: boarded.run,
       stop: turn,
       time: boarded.time,
@@ -393,9 +393,9 @@ fn kinds_of(city: Network, leg: Leg) -> List<Text> {
   }
 
   then = match leg.then {
-    :transfer(connection) if connection.boarding.behind == connection.boarding.ahead => "unrecorded"
+    :transfer(connection) if connection.pickup.behind == connection.pickup.ahead => "unrecorded"
     :transfer(connection)
-      if city.route(connection.exit) == connection.boarding.route(city)
+      if city.route(connection.exit) == connection.pickup.route(city)
         and later_calls(city, connection.exit).size > 0 => "branch"
     :transfer(connection) => if connection.passed.is_empty() { "first_bus" } else { "later_bus" }
     :errand(_, sign) => sign.name

@@ -154,8 +154,8 @@ fn Expected.transfers(self) -> List<(List<Text>, List<Connection>)> {
     place: List<Text> = [
       @city.route(made.exit),
       @stop_code(made.exit),
-      @city.runs[made.boarding.run].route,
-      @city.stops.all[made.boarding.stop].code,
+      @city.runs[made.pickup.run].route,
+      @city.stops.all[made.pickup.stop].code,
     ]
     by_place.get_or_insert(place, []).push(made)
   }

@@ -145,8 +145,8 @@ fn transfer_rows(city: Network, costs: Costs, top: Size) -> List<Row<Cost>> {
 
   ranked = costs.ranked(city)
   var rows = ranked.first_items(top).map(((transfer, cost)) => Row {
-    from: route_at(city, transfer.from_route, transfer.exit),
-    to: route_at(city, transfer.to_route, transfer.boarding),
+    from: route_at(city, transfer.from_route, transfer.exit_stop),
+    to: route_at(city, transfer.to_route, transfer.boarding_stop),
     amount: cost,
   })
 

@@ -27,7 +27,7 @@ pub fn Ride.last_tap(self) -> Tap {
 }
 
 // Whether each tap repeats the one before, so that all are on the last one's run and no further on.
-spec fn is_one_boarding(city: Network, limits: Limits, taps: RideTaps) -> Bool {
+spec fn is_one_ride(city: Network, limits: Limits, taps: RideTaps) -> Bool {
   every i in 1..taps.size {
     is_repeat(city, limits, taps[i - 1], taps[i])
       and follow_on_one_run(city, taps[i - 1], taps.last_tap())
@@ -105,7 +105,7 @@ pub fn rides_of(city: Network, limits: Limits, taps: [Tap]) -> List<Ride> {
   }
 
   // Taps share a ride exactly when they're repeats.
-  claim every ride in result { is_one_boarding(city, limits, ride.taps) }
+  claim every ride in result { is_one_ride(city, limits, ride.taps) }
   claim every i in 1..result.size {
     not is_repeat(city, limits, result[i - 1].last_tap(), result[i].first_tap())
   }
@@ -124,33 +124,33 @@ pub fn rides_of(city: Network, limits: Limits, taps: [Tap]) -> List<Ride> {
   // Nor is anybody said to stay on a bus from one tap to another that's more than a ride away.
   claim every ride in result { has_no_long_gap(city, limits, ride.taps) }
 
-  boardings = group_repeats(city, limits, taps)
+  groups = group_repeats(city, limits, taps)
   var rides = List<Ride>()
-  for i, group in boardings {
+  for i, group in groups {
     invariant rides.size == i
     invariant every done, ride in rides {
       ride.exit
-        == exit_of(city, limits, ride.taps, boardings.get(done + 1).map(next => next.first_tap()))
+        == exit_of(city, limits, ride.taps, groups.get(done + 1).map(next => next.first_tap()))
     }
 
     invariant every done, ride in rides {
-      if boardings.get(done + 1) is some(after) {
+      if groups.get(done + 1) is some(after) {
         can_board_after(city, ride.exit, after.first_tap())
           and not outwalks_bus(city, limits, ride, after.first_tap())
       }
     }
 
-    next_tap = boardings.get(i + 1).map(next => next.first_tap())
+    next_tap = groups.get(i + 1).map(next => next.first_tap())
     rides.push(Ride { taps: group, exit: exit_of(city, limits, group, next_tap) })
   }
 
   // This shows that the claims' next tap is the one that the loop used.
   prove every i in 0..rides.size {
     rides.get(i + 1).map(next => next.first_tap())
-      == boardings.get(i + 1).map(next => next.first_tap())
+      == groups.get(i + 1).map(next => next.first_tap())
   }
 
-  proof flat_map_same(rides, ride => ride.taps, boardings, group => group)
+  proof flat_map_same(rides, ride => ride.taps, groups, group => group)
   rides
 }
 
@@ -173,7 +173,7 @@ fn exit_of(city: Network, limits: Limits, taps: RideTaps, next_tap: Tap?) -> Exi
 
 fn group_repeats(city: Network, limits: Limits, taps: [Tap]) -> List<RideTaps> {
   claim result.flat_map(group => group) == taps
-  claim every group in result { is_one_boarding(city, limits, group) }
+  claim every group in result { is_one_ride(city, limits, group) }
   claim every group in result { has_no_long_gap(city, limits, group) }
   claim if is_by_time(taps) {
     every group in result { group.first_tap().time <= group.last_tap().time }

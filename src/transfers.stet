@@ -3,7 +3,7 @@ import ./links { Link }
 import ./network { Call, Network }
 import ./stops { StopId }
 
-pub data Transfer { from_route: Text, exit: StopId, to_route: Text, boarding: StopId }
+pub data Transfer { from_route: Text, exit_stop: StopId, to_route: Text, boarding_stop: StopId }
 
 // `let_pass` counts the transfers on which the rider let at least one connection pass.
 pub data Cost { count: Int = 0, walk: Duration = 0s, wait: Duration = 0s, let_pass: Int = 0 }
@@ -62,9 +62,9 @@ pub proof fn gains_add_up(
 // What a link should add to a transfer's row.
 pub spec fn share(city: Network, link: Link, transfer: Transfer) -> Cost {
   if link is :transfer(made)
-      and is_at(city, made.exit, transfer.from_route, transfer.exit)
-      and city.runs.get(Int(made.boarding.run))?.route == transfer.to_route
-      and made.boarding.stop == transfer.boarding {
+      and is_at(city, made.exit, transfer.from_route, transfer.exit_stop)
+      and city.runs.get(Int(made.pickup.run))?.route == transfer.to_route
+      and made.pickup.stop == transfer.boarding_stop {
     Cost { count: 1, walk: made.walk, wait: made.wait, let_pass: min(made.passed.size, 1) }
   } else {
     Cost {}
@@ -93,9 +93,9 @@ pub fn Costs.add(edit self, city: Network, link: Link) {
   :transfer(connection) = link else return
   transfer = Transfer {
     from_route: city.route(connection.exit),
-    exit: city.arrival(connection.exit).stop,
-    to_route: connection.boarding.route(city),
-    boarding: connection.boarding.stop,
+    exit_stop: city.arrival(connection.exit).stop,
+    to_route: connection.pickup.route(city),
+    boarding_stop: connection.pickup.stop,
   }
 
   let_pass = if connection.passed.is_empty() { 0 } else { 1 }
@@ -121,9 +121,9 @@ pub fn Costs.ranked(self, city: Network) -> List<(Transfer, Cost)> {
       ((transfer, cost)) => (
         -cost.total(),
         transfer.from_route[..],
-        city.stops.all[transfer.exit].code[..],
+        city.stops.all[transfer.exit_stop].code[..],
         transfer.to_route[..],
-        city.stops.all[transfer.boarding].code[..],
+        city.stops.all[transfer.boarding_stop].code[..],
       )
     )
 }
