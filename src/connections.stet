@@ -1,8 +1,8 @@
 // What happened between getting off one bus and boarding the next.
 import ./limits { Limits, Span }
 import ./network { Call, Network }
+import ./pickups { Pickup }
 import ./rides { Ride }
-import ./taps { Pickup }
 
 pub data Connection {
   exit: Call,

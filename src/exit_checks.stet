@@ -35,8 +35,7 @@ pub spec fn are_in_order(city: Network, first: Tap, last: Tap) -> Bool {
 spec fn comes_after(city: Network, tap: Tap, exit: Call) -> Bool {
   tap.pickup(city) is some(start)
     and city.has(exit)
-    and exit.run == start.run
-    and exit.position >= start.ahead
+    and start.is_before(exit)
     and city.arrival(exit).time > max(tap.time, start.time)
 }
 

@@ -60,8 +60,7 @@ pub spec fn is_plausible(city: Network, limits: Limits, tap: Tap, goal: Goal, ex
 // within a walk of the goal and closer to it, and early enough for the next tap.
 spec fn leads_to(city: Network, limits: Limits, tap: Tap, goal: Goal, exit: Call) -> Bool {
   pickup = tap.pickup(city) else return false
-  if exit.run != pickup.run or exit.position < pickup.ahead { return false }
-  if not city.has(exit) { return false }
+  if not pickup.is_before(exit) or not city.has(exit) { return false }
 
   arrival = city.arrival(exit)
   meters = city.stops.meters_between(arrival.stop, goal.stop)
@@ -78,7 +77,7 @@ spec fn leads_to(city: Network, limits: Limits, tap: Tap, goal: Goal, exit: Call
 // times usually rule that out. They don't if the rider boarded at an unrecorded arrival, `next` is
 // a late tap that names the stop before that, and the exit is in the same place as that stop.
 spec fn is_back_along_run(city: Network, pickup: Pickup, next: Tap) -> Bool {
-  next.pickup(city) is some(again) and again.run == pickup.run and again.ahead <= pickup.behind
+  next.pickup(city) is some(again) and again.is_earlier_than(pickup)
 }
 
 // Whether the rider could have walked from `exit` to make `next`.

@@ -7,8 +7,9 @@ part exit_rule
 import ./exit_checks { is_possible }
 import ./limits { Limits }
 import ./network { Arrival, Call, Network }
+import ./pickups { Pickup }
 import ./stops { StopId }
-import ./taps { Pickup, Tap }
+import ./taps { Tap }
 
 // Riders mind a minute on foot about twice as much as a minute on the bus.
 const walking_weight = 2
@@ -126,7 +127,7 @@ fn tapped_exit(city: Network, limits: Limits, first: Tap, last: Tap, goal: Goal)
 
   :on_run(exit) = last.boarding else return none
   pickup = try first.pickup(city)
-  if exit.run != pickup.run or exit.position < pickup.ahead { return none }
+  if not pickup.is_before(exit) { return none }
   if goal.next_tap?.pickup(city)?.run == exit.run { return none }
 
   if objection(city, limits, first, pickup, goal, city.arrival(exit)) is none { exit } else { none }
@@ -159,9 +160,7 @@ fn objection(
 fn is_too_late(city: Network, limits: Limits, pickup: Pickup, exit: Arrival, next: Tap) -> Bool {
   // Nobody catches their own bus at a stop that it had left before they boarded. The recorded times
   // needn't show that, if they boarded at an unrecorded arrival.
-  if next.pickup(city) is some(again) and again.run == pickup.run and again.ahead <= pickup.behind {
-    return true
-  }
+  if next.pickup(city) is some(again) and again.is_earlier_than(pickup) { return true }
 
   // A tap whose stop is unknown may have been made at the exit itself.
   meters = if next.stop(city) is some(stop) {

@@ -9,10 +9,11 @@ import ./limits { Limits }
 import ./links { Link }
 import ./model_period { ModelPeriod, random_period }
 import ./network { Arrival, ArrivalRow, Builder, Call, Network, Run, RunId }
+import ./pickups { Pickup }
 import ./random_town { Sample, random_town }
 import ./rides { Ride }
 import ./stops { StopId }
-import ./taps { Boarding, Cards, Pickup, Tap, TapRow }
+import ./taps { Boarding, Cards, Tap, TapRow }
 import ./town { calendar_in, town_stops }
 
 fn listed_stop(city: Network, code: Str) -> StopId? {

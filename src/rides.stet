@@ -3,7 +3,8 @@ import ./exit_checks { are_in_order, is_possible }
 import ./exits { Exit, infer_exit }
 import ./limits { Limits }
 import ./network { Call, Network }
-import ./taps { Pickup, Tap, follow_on_one_run }
+import ./pickups { Pickup }
+import ./taps { Tap, follow_on_one_run }
 
 // A card is tapped more than once on a ride if it pays for a companion, or by mistake.
 pub type RideTaps = List<Tap> where it.size > 0
@@ -38,7 +39,7 @@ spec fn is_by_time(taps: [Tap]) -> Bool {
   every i in 1..taps.size { taps[i - 1].time <= taps[i].time }
 }
 
-// NOTES.md's rule for a repeat, which `stayed_aboard` has to follow.
+// The rule for a repeat, from README.md and NOTES.md, which `stayed_aboard` has to follow.
 spec fn is_repeat(city: Network, limits: Limits, first: Tap, second: Tap) -> Bool {
   if not follow_on_one_run(city, first, second) { return false }
 
@@ -46,15 +47,13 @@ spec fn is_repeat(city: Network, limits: Limits, first: Tap, second: Tap) -> Boo
   again = second.pickup(city) else return false
   inferred = known_exit(city, limits, first, second) else return true
   match inferred {
-    :at(exit) => exit.position >= again.behind
+    :at(exit) => not again.is_after(exit)
       or (second.time - first.time <= limits.max_ride
-        and every position in exit.position + 1..again.behind {
-          city.stops.meters_between(city.runs[again.run].arrivals[position].stop, again.stop)
-            <= limits.max_walk
+        and every arrival in again.arrivals_since(city, exit) {
+          city.stops.meters_between(arrival.stop, again.stop) <= limits.max_walk
         })
     :unknown(_) => second.time - first.time <= limits.max_ride
-      and (start.stop != again.stop
-        or (start.behind == again.behind and start.ahead == again.ahead))
+      and (start.stop != again.stop or start.is_level_with(again))
   }
 }
 
@@ -64,9 +63,7 @@ fn known_exit(city: Network, limits: Limits, tap: Tap, next: Tap) -> Exit? {
 }
 
 spec fn can_board_after(city: Network, exit: Exit, next: Tap) -> Bool {
-  if exit is :at(off) and next.pickup(city) is some(on) {
-    on.run != off.run or on.behind > off.position
-  }
+  if exit is :at(off) and next.pickup(city) is some(on) { on.run != off.run or on.is_after(off) }
 }
 
 // Whether the rider is said to leave a bus and board it again, though it never went over a walk
@@ -77,7 +74,7 @@ spec fn outwalks_bus(city: Network, limits: Limits, ride: Ride, next: Tap) -> Bo
     and on.run == off.run
     and next.time - ride.last_tap().time <= limits.max_ride
     and every position, arrival in city.runs[on.run].arrivals {
-      if off.position <= position < on.ahead {
+      if position >= off.position and not on.is_before(Call { run: on.run, position }) {
         city.stops.meters_between(arrival.stop, on.stop) <= limits.max_walk
       }
     }
@@ -206,18 +203,18 @@ fn stayed_aboard(city: Network, limits: Limits, tap: Tap, next: Tap) -> Bool {
 
   start = tap.pickup(city) else return false
   again = next.pickup(city) else return false
-  if again.run != start.run or again.progress() < start.progress() { return false }
+  if again.run != start.run or again.is_earlier_than(start) { return false }
 
   is_soon = next.time - tap.time <= limits.max_ride
   match infer_exit(city, limits, tap, tap, next) {
-    :at(exit) => exit.position >= again.behind or (is_soon and not loops(city, limits, exit, again))
-    :unknown(_) => is_soon and (again.progress() == start.progress() or again.stop != start.stop)
+    :at(exit) => not again.is_after(exit) or (is_soon and not loops(city, limits, exit, again))
+    :unknown(_) => is_soon and (again.is_level_with(start) or again.stop != start.stop)
   }
 }
 
 // A bus that stayed within a walk of where it was going may just have been slow.
 fn loops(city: Network, limits: Limits, from: Call, to: Pickup) -> Bool {
-  city.runs[to.run].arrivals[from.position + 1..to.behind].any(arrival => {
+  to.arrivals_since(city, from).any(arrival => {
     city.stops.meters_between(arrival.stop, to.stop) > limits.max_walk
   })
 }

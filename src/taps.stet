@@ -2,6 +2,7 @@
 import csv
 import ./limits { Slack }
 import ./network { Arrival, Call, Network, RunId, has_route_at }
+import ./pickups { Pickup }
 import ./stops { Code, StopId }
 
 // A tap can be this far from its bus's arrival, since a bus may stand at a terminal.
@@ -18,20 +19,7 @@ pub type Boarding = on_run(Call) | unrecorded(RunId, StopId) | at_stop(StopId) |
 // `line` is the tap's line in its file.
 pub data Tap { line: Int, time: Moment, boarding: Boarding }
 
-// The arrival at which a rider tapped, whether or not it was recorded. Of the run's recorded ones,
-// those in `..behind` came before it, and those in `ahead..` came after it.
-pub data Pickup { run: RunId, stop: StopId, time: Moment, behind: Size, ahead: Size }
-
-// Orders the pickups on one run. Unrecorded ones tie unless there's a recorded arrival between
-// them.
-pub fn Pickup.progress(self) -> (Size, Size) { (@behind, @ahead) }
-
-pub fn Pickup.route(self, city: Network) -> Str { city.runs[@run].route }
-
-pub fn Pickup.arrivals_ahead(self, city: Network) -> [Arrival] {
-  city.runs[@run].arrivals[@ahead..]
-}
-
+// Where the tap's `Boarding` falls along its run, if it has one.
 pub fn Tap.pickup(self, city: Network) -> Pickup? {
   claim (result is none) == (@boarding is :at_stop(_) | :unknown)
   claim if @boarding is :on_run(call) and result is some(pickup) {
@@ -48,6 +36,20 @@ pub fn Tap.pickup(self, city: Network) -> Pickup? {
       and every i, arrival in city.runs[run].arrivals {
         (i < pickup.ahead) == (arrival.time <= @time)
       }
+  }
+
+  // A call is before or after a recorded pickup by its order, and an unrecorded one by its time.
+  claim if result is some(pickup) {
+    every other: Call {
+      sides = (pickup.is_after(other), pickup.is_before(other))
+      if other.run != pickup.run {
+        sides == (false, false)
+      } else if @boarding is :on_run(call) {
+        sides == (other.position < call.position, other.position > call.position)
+      } else if city.has(other) {
+        sides == (city.arrival(other).time <= @time, city.arrival(other).time > @time)
+      }
+    }
   }
 
   match @boarding {
@@ -68,8 +70,7 @@ pub spec fn follow_on_one_run(city: Network, first: Tap, second: Tap) -> Bool {
   first.pickup(city) is some(start)
     and second.pickup(city) is some(again)
     and again.run == start.run
-    and again.behind >= start.behind
-    and again.ahead >= start.ahead
+    and not again.is_earlier_than(start)
 }
 
 pub fn Tap.stop(self, city: Network) -> StopId? {
