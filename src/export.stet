@@ -6,10 +6,11 @@ import time
 import ./connections { Connection }
 import ./districts { Flows }
 import ./estimates { estimate }
+import ./homes { AssumeHome }
 import ./journeys { Leg, journeys_with_homes }
 import ./limits { Limits }
 import ./network { Network }
-import ./period { Calendar, Period }
+import ./period { Period }
 import ./stops { StopId }
 import ./taps { Cards, Tap }
 import ./transfers { Costs }
@@ -116,7 +117,7 @@ pub fn transfers(city: Network, costs: Costs) -> Text {
 pub fn each_tap(
   city: Network,
   limits: Limits,
-  home_days: Calendar?,
+  assume_home: AssumeHome,
   cards: Cards,
   period: Period?,
   add: fn([u8]) fails io.Error,
@@ -124,7 +125,7 @@ pub fn each_tap(
   var out = writer<TapRecord>(), journey_number = 0
   add(out.take_text())
   for card, taps in cards.taps {
-    for journey in journeys_with_homes(city, limits, home_days, taps) {
+    for journey in journeys_with_homes(city, limits, assume_home, taps) {
       journey_number += 1
       if not journey.counts_in(period) { continue }
 

@@ -6,6 +6,9 @@ import ./network { Call, Network }
 import ./period { Calendar }
 import ./rides { Ride }
 
+// Whether to assume that, and if so, the calendar that gives the service days.
+pub type AssumeHome = no | yes(Calendar)
+
 // The positions of a service day's first and last rides.
 data Ends { first: Size, last: Size }
 

@@ -1,9 +1,9 @@
 // Links one card's rides into journeys.
-import ./homes { home_exits }
+import ./homes { AssumeHome, home_exits }
 import ./limits { Limits }
 import ./links { Link, link }
 import ./network { Call, Network }
-import ./period { Calendar, Period }
+import ./period { Period }
 import ./rides { Ride, rides_of }
 import ./stops { StopId }
 import ./taps { Tap }
@@ -101,29 +101,29 @@ spec fn have_exits(legs: [Leg], before: [Leg], exits: [Call?]) -> Bool {
   }
 }
 
-// With a calendar, each of its days' last rides is assumed to go home. That comes after the rides
-// are linked, since a ride's exit is evidence of whether the wait before it was an errand.
+// Any exits for home are added after the rides are linked, since a ride's exit is evidence of
+// whether the wait before it was an errand.
 pub fn journeys_with_homes(
   city: Network,
   limits: Limits,
-  home_days: Calendar?,
+  assume_home: AssumeHome,
   taps: [Tap],
 ) -> List<Journey> {
   spec plain = journeys_of(city, limits, taps)
-  claim if home_days is none { result == plain }
+  claim if assume_home is :no { result == plain }
 
   // No known exit changes, and nor do a journey's taps, a transfer or an errand.
   claim result.size == plain.size and every n, journey in result { journey.keeps(plain[n]) }
   claim is_permutation(result.flat_map(journey => journey.taps()), taps)
 
   // What's claimed of `home_exits` holds for the journeys too.
-  claim if home_days is some(days) {
-    assumed = home_exits(city, limits, days, rides_of(city, limits, in_time_order(taps)))
+  claim if assume_home is :yes(calendar) {
+    assumed = home_exits(city, limits, calendar, rides_of(city, limits, in_time_order(taps)))
     have_exits(legs_of(result), legs_of(plain), assumed)
   }
 
   var journeys = journeys_of(city, limits, taps)
-  if home_days is some(calendar) {
+  if assume_home is :yes(calendar) {
     rides = journeys.flat_map(journey => journey.legs.map(leg => leg.ride))
     proof rides_match_legs(journeys)
     end_at_homes(edit journeys, home_exits(city, limits, calendar, rides))

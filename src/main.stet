@@ -7,6 +7,7 @@ import system
 import tzdata
 import ./export
 import ./geo { Meters }
+import ./homes { AssumeHome }
 import ./input { BadInput, read_network, read_taps }
 import ./limits { Limits, MetersPerMinute, Slack, Span }
 import ./period { Calendar, ClockTime, Dates, Days, Hours, Period }
@@ -87,10 +88,10 @@ fn Options.period(self, given: Calendar?) -> Period? {
   Period { calendar, dates: @dates, days: @days, hours: @hours }
 }
 
-fn Options.home_days(self, given: Calendar?) -> Calendar? {
-  if not @assume_home { return none }
+fn Options.home_assumption(self, given: Calendar?) -> AssumeHome {
+  if not @assume_home { return :no }
 
-  given else fail cli.invalid("riders", "--zone is needed with --assume-home")
+  :yes(given else fail cli.invalid("riders", "--zone is needed with --assume-home"))
 }
 
 // std/cli keeps a repeated option's last value, which would drop part of a period. It can only
@@ -107,7 +108,7 @@ fn check_period_given_once() {
 
 type OutputLost { reason: Text }
 
-fn run(options: Options, period: Period?, home_days: Calendar?) {
+fn run(options: Options, period: Period?, assume_home: AssumeHome) {
   city = read_network(options.stops.path(), options.arrivals.path())
   limits = options.limits()
   cards = read_taps(city, limits.tap_slack, options.taps.path())
@@ -119,13 +120,14 @@ fn run(options: Options, period: Period?, home_days: Calendar?) {
   }
 
   io.with_stdout(add => match options.csv {
-    none => add(report.text(city, add_up(city, limits, home_days, cards, period), layout))
+    none => add(report.text(city, add_up(city, limits, assume_home, cards, period), layout))
     some(:districts) if options.estimate =>
-      add(export.estimated_districts(add_up(city, limits, home_days, cards, period).flows))
-    some(:districts) => add(export.districts(add_up(city, limits, home_days, cards, period).flows))
+      add(export.estimated_districts(add_up(city, limits, assume_home, cards, period).flows))
+    some(:districts) =>
+      add(export.districts(add_up(city, limits, assume_home, cards, period).flows))
     some(:transfers) =>
-      add(export.transfers(city, add_up(city, limits, home_days, cards, period).costs))
-    some(:taps) => export.each_tap(city, limits, home_days, cards, period, add)
+      add(export.transfers(city, add_up(city, limits, assume_home, cards, period).costs))
+    some(:taps) => export.each_tap(city, limits, assume_home, cards, period, add)
   }) catch e {
     fail OutputLost { reason: "{e}" }
   }
@@ -141,8 +143,8 @@ fn main() -> u8 {
   check_period_given_once() catch e { return cli.report(e) }
   calendar = options.calendar() catch e { return cli.report(e) }
   period = options.period(calendar) catch e { return cli.report(e) }
-  home_days = options.home_days(calendar) catch e { return cli.report(e) }
-  run(options, period, home_days) catch failure {
+  assume_home = options.home_assumption(calendar) catch e { return cli.report(e) }
+  run(options, period, assume_home) catch failure {
     return match failure {
       BadInput(bad) => report_error(1, "{bad.file}: {bad.message}")
       io.Error(reason) => report_error(2, "{reason}")

@@ -185,7 +185,7 @@ test "--assume-home matches the model, with periods and estimates" (seed: u32) w
   sample = random_town(edit rng)
   period = random_period(edit rng, sample.taps.map(row => row.tap_time))
   top = rng.below(12)
-  var expected = Expected(sample, home_days: period).in_period(period)
+  var expected = Expected(sample, assume_home_in: period).in_period(period)
   expected.has_estimates = true
   scenarios.run(main, autostart: false, () => {
     expect_output("{write_town(sample)} {period.options()} --assume-home --estimate", top, expected)

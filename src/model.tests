@@ -443,7 +443,7 @@ test "exits for home match the model, on rides that had none for various reasons
       calendar = calendar_in(days.name, days.day_start else "04:00")
       plain = model_journeys(city, sample.limits, taps)
       journeys =
-        journeys_with_homes(city, sample.limits, calendar, taps).map(each => copy each.legs)
+        journeys_with_homes(city, sample.limits, :yes(calendar), taps).map(each => copy each.legs)
       expect journeys == model_homes(city, sample.limits, days, plain)
       for n, legs in plain {
         if journeys[n] != legs and legs[legs.size - 1].ride.exit is :unknown(reason) {

@@ -20,12 +20,12 @@ pub type Expected {
   pub has_estimates: Bool = false,
 }
 
-pub fn Expected.new(sample: Sample, home_days: ModelPeriod? = none) -> Expected {
+pub fn Expected.new(sample: Sample, assume_home_in: ModelPeriod? = none) -> Expected {
   city = checked_network(sample)
   var journeys = List<(Text, List<Leg>)>()
   for card, taps in model_cards(city, sample) {
     var own = model_journeys(city, sample.limits, taps)
-    if home_days is some(days) { own = model_homes(city, sample.limits, days, own) }
+    if assume_home_in is some(days) { own = model_homes(city, sample.limits, days, own) }
     for legs in own { journeys.push((card, legs)) }
   }
 
@@ -33,7 +33,7 @@ pub fn Expected.new(sample: Sample, home_days: ModelPeriod? = none) -> Expected 
     city,
     numbers: List.filled_by(journeys.size, i => i + 1),
     journeys,
-    assumes_home: home_days is not none,
+    assumes_home: assume_home_in is not none,
   }
 }
 

@@ -3,11 +3,12 @@ part totals_by_period
 
 import ./districts { Flow, Flows, Pair }
 import ./exits { Reason }
+import ./homes { AssumeHome }
 import ./journeys { Journey, Leg, journeys_with_homes }
 import ./limits { Limits }
 import ./links { Link, Sign }
 import ./network { Network }
-import ./period { Calendar, Period }
+import ./period { Period }
 import ./taps { Cards, Tap }
 import ./transfers { Costs, Transfer, gains_add_up }
 
@@ -29,20 +30,20 @@ spec fn links_of(journeys: [Journey]) -> [Link] {
 spec fn all_journeys(
   city: Network,
   limits: Limits,
-  home_days: Calendar?,
+  assume_home: AssumeHome,
   cards: [List<Tap>],
 ) -> [Journey] {
-  cards.flat_map(taps => known_journeys(city, limits, home_days, taps) else [])
+  cards.flat_map(taps => known_journeys(city, limits, assume_home, taps) else [])
 }
 
 // To a proof, this is none if `journeys_with_homes` doesn't return, so a spec function can call it.
 fn known_journeys(
   city: Network,
   limits: Limits,
-  home_days: Calendar?,
+  assume_home: AssumeHome,
   taps: [Tap],
 ) -> List<Journey>? {
-  journeys_with_homes(city, limits, home_days, taps)
+  journeys_with_homes(city, limits, assume_home, taps)
 }
 
 spec fn begun_in(period: Period?, journeys: [Journey]) -> [Journey] {
@@ -53,7 +54,7 @@ spec fn begun_in(period: Period?, journeys: [Journey]) -> [Journey] {
 pub fn add_up(
   city: Network,
   limits: Limits,
-  home_days: Calendar?,
+  assume_home: AssumeHome,
   cards: Cards,
   period: Period?,
 ) -> Totals {
@@ -63,20 +64,20 @@ pub fn add_up(
 
   // So is every journey.
   claim result.flows.journey_count() + result.outside.journeys
-    == all_journeys(city, limits, home_days, cards.taps.values()).size
+    == all_journeys(city, limits, assume_home, cards.taps.values()).size
 
   // The district totals have all the period's journeys, each under its own pair of districts.
   claim result.flows.has_gained(
     city,
     Flows(),
-    begun_in(period, all_journeys(city, limits, home_days, cards.taps.values())),
+    begun_in(period, all_journeys(city, limits, assume_home, cards.taps.values())),
   )
 
   // The transfer totals have the time of every transfer in those journeys, and no other time.
   claim result.costs.has_gained(
     city,
     Costs(),
-    links_of(begun_in(period, all_journeys(city, limits, home_days, cards.taps.values()))),
+    links_of(begun_in(period, all_journeys(city, limits, assume_home, cards.taps.values()))),
   )
 
   var totals = Totals {
@@ -96,7 +97,7 @@ pub fn add_up(
         all_journeys(
           city,
           limits,
-          home_days,
+          assume_home,
           cards.taps.values()[..cards.taps.size - _rest.size()],
         ),
       ),
@@ -105,15 +106,15 @@ pub fn add_up(
       == all_journeys(
         city,
         limits,
-        home_days,
+        assume_home,
         cards.taps.values()[..cards.taps.size - _rest.size()],
       ).size
     invariant totals.flows.has_gained(city, Flows(), added)
     invariant totals.costs.has_gained(city, Costs(), links_of(added))
 
     spec before = totals
-    totals.add_card(city, period, journeys_with_homes(city, limits, home_days, taps))
-    spec more = begun_in(period, known_journeys(city, limits, home_days, taps) else [])
+    totals.add_card(city, period, journeys_with_homes(city, limits, assume_home, taps))
+    spec more = begun_in(period, known_journeys(city, limits, assume_home, taps) else [])
     proof districts.gains_add_up(city, Flows(), added, before.flows, more, totals.flows)
     proof gains_add_up(city, Costs(), links_of(added), before.costs, links_of(more), totals.costs)
     prove identical(links_of(added + more), links_of(added) + links_of(more))

@@ -15,7 +15,7 @@ fn totals_of(city: Network, riders: [List<Text>]) -> Totals {
     for tap in taps { cards.add(city, usual_slack, tap_row("{card}", tap), 0) }
   }
 
-  add_up(city, Limits {}, none, cards, none)
+  add_up(city, Limits {}, :no, cards, none)
 }
 
 test "transfers are ranked by all their riders' time, and errands are left out" {
