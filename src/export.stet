@@ -5,7 +5,7 @@ import io
 import time
 import ./connections { Connection }
 import ./districts { Flows }
-import ./estimates { estimate }
+import ./estimates { Estimate, estimate }
 import ./homes { AssumeHome }
 import ./journeys { Leg, journeys_with_homes }
 import ./limits { Limits }
@@ -14,16 +14,6 @@ import ./period { Period }
 import ./stops { StopId }
 import ./taps { Cards, Tap }
 import ./transfers { Costs }
-
-data DistrictRecord { from_district: Text?, to_district: Text?, journeys: Int, taps: Int }
-
-data EstimateRecord {
-  from_district: Text?,
-  to_district: Text?,
-  journeys: Int,
-  taps: Int,
-  estimated_journeys: Int,
-}
 
 data TransferRecord {
   from_route_id: Text,
@@ -55,37 +45,25 @@ data TapRecord {
   runs_let_pass: Text? = none,
 }
 
-DistrictRecord is csv.Csv
-EstimateRecord is csv.Csv
 TransferRecord is csv.Csv
 TapRecord is csv.Csv
 
-pub fn districts(flows: Flows) -> Text {
-  var out = writer<DistrictRecord>()
-  for (pair, flow) in flows.ranked() {
-    write(edit out, DistrictRecord {
-      from_district: pair.from,
-      to_district: pair.to,
-      journeys: flow.journeys,
-      taps: flow.taps,
-    })
-  }
-
-  out.take_text()
-}
-
-pub fn estimated_districts(flows: Flows) -> Text {
-  var out = writer<EstimateRecord>()
+// This table has no record type, since its last column is optional.
+pub fn districts(flows: Flows, has_estimates: Bool) -> Text {
   ranked = flows.ranked()
-  estimates = estimate(ranked)
+  estimates: List<Estimate>? = if has_estimates { estimate(ranked) } else { none }
+  var header: List<Text> = ["from_district", "to_district", "journeys", "taps"]
+  if has_estimates { header.push("estimated_journeys") }
+
+  var out = empty_writer()
+  out.write_row(header)
   for i, (pair, flow) in ranked {
-    write(edit out, EstimateRecord {
-      from_district: pair.from,
-      to_district: pair.to,
-      journeys: flow.journeys,
-      taps: flow.taps,
-      estimated_journeys: estimates[i].estimated,
-    })
+    out.write_cell(pair.from else "")
+    out.write_cell(pair.to else "")
+    out.write_cell("{flow.journeys}")
+    out.write_cell("{flow.taps}")
+    if estimates is some(column) { out.write_cell("{column[i].estimated}") }
+    out.end_row()
   }
 
   out.take_text()
@@ -189,8 +167,10 @@ fn TapRecord.set_connection(edit self, city: Network, connection: Connection) {
 
 fn code(city: Network, stop: StopId) -> Text { city.stops.all[stop].code }
 
+fn empty_writer() -> csv.Writer { csv.Writer.for_programs(',', line_ending: :lf) }
+
 fn writer<T: csv.Csv>() -> csv.Writer {
-  var out = csv.Writer.for_programs(',', line_ending: :lf)
+  var out = empty_writer()
   out.write_header<T>()
   out
 }

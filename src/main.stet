@@ -10,9 +10,10 @@ import ./geo { Meters }
 import ./homes { AssumeHome }
 import ./input { BadInput, read_network, read_taps }
 import ./limits { Limits, MetersPerMinute, Slack, Span }
+import ./network { Network }
 import ./period { Calendar, ClockTime, Dates, Days, Hours, Period }
 import ./report
-import ./totals { add_up }
+import ./totals { Totals, add_up }
 
 const usual = Limits {}
 
@@ -80,8 +81,12 @@ fn Options.calendar(self) -> Calendar? {
   Calendar { zone, day_start: @day_start }
 }
 
+fn Options.has_period(self) -> Bool {
+  @dates is not none or @days is not none or @hours is not none
+}
+
 fn Options.period(self, given: Calendar?) -> Period? {
-  if @dates is none and @days is none and @hours is none { return none }
+  if not @has_period() { return none }
 
   calendar =
     given else fail cli.invalid("riders", "--zone is needed with --dates, --days or --hours")
@@ -92,6 +97,15 @@ fn Options.home_assumption(self, given: Calendar?) -> AssumeHome {
   if not @assume_home { return :no }
 
   :yes(given else fail cli.invalid("riders", "--zone is needed with --assume-home"))
+}
+
+fn Options.layout(self) -> report.Layout {
+  report.Layout {
+    top: @top,
+    has_period: @has_period(),
+    has_estimates: @estimate,
+    assumes_home: @assume_home,
+  }
 }
 
 // std/cli keeps a repeated option's last value, which would drop part of a period. It can only
@@ -112,24 +126,21 @@ fn run(options: Options, period: Period?, assume_home: AssumeHome) {
   city = read_network(options.stops.path(), options.arrivals.path())
   limits = options.limits()
   cards = read_taps(city, limits.tap_slack, options.taps.path())
-  layout = report.Layout {
-    top: options.top,
-    has_period: period is not none,
-    has_estimates: options.estimate,
-    assumes_home: options.assume_home,
-  }
-
-  io.with_stdout(add => match options.csv {
-    none => add(report.text(city, add_up(city, limits, assume_home, cards, period), layout))
-    some(:districts) if options.estimate =>
-      add(export.estimated_districts(add_up(city, limits, assume_home, cards, period).flows))
-    some(:districts) =>
-      add(export.districts(add_up(city, limits, assume_home, cards, period).flows))
-    some(:transfers) =>
-      add(export.transfers(city, add_up(city, limits, assume_home, cards, period).costs))
-    some(:taps) => export.each_tap(city, limits, assume_home, cards, period, add)
+  io.with_stdout(add => if options.csv is some(:taps) {
+    export.each_tap(city, limits, assume_home, cards, period, add)
+  } else {
+    add(totals_text(city, add_up(city, limits, assume_home, cards, period), options))
   }) catch e {
     fail OutputLost { reason: "{e}" }
+  }
+}
+
+fn totals_text(city: Network, totals: Totals, options: Options) -> Text {
+  match options.csv {
+    none => report.text(city, totals, options.layout())
+    some(:districts) => export.districts(totals.flows, has_estimates: options.estimate)
+    some(:transfers) => export.transfers(city, totals.costs)
+    some(:taps) => panic("the taps are written without being added up")
   }
 }
 
