@@ -4,21 +4,50 @@ import time
 import server/scenarios { CommandResult, run_command, start_command, write_file }
 import ./model_output { Expected }
 import ./model_period { random_period }
+import ./network { ArrivalRow }
 import ./random_town { Sample, random_town }
-import ./town { at, stop_rows }
+import ./taps { TapRow }
+import ./town { arrival_rows, at, stop_rows, tap_rows }
 
-const stops: [u8] = embed "../example/stops.csv"
-const arrivals: [u8] = embed "../example/arrivals.csv"
-const taps: [u8] = embed "../example/taps.csv"
+const example_stops: [u8] = embed "../example/stops.csv"
+const example_arrivals: [u8] = embed "../example/arrivals.csv"
+const example_taps: [u8] = embed "../example/taps.csv"
 
-fn with_example(scene: fn()) {
+// Plays a scene on a machine that has the files "stops", "arrivals" and "taps".
+fn with_files(stops_file: [u8], arrivals_file: [u8], taps_file: [u8], scene: fn()) {
   scenarios.run(main, autostart: false, () => {
-    write_file("stops", stops)
-    write_file("arrivals", arrivals)
-    write_file("taps", taps)
+    write_file("stops", stops_file)
+    write_file("arrivals", arrivals_file)
+    write_file("taps", taps_file)
     scene()
   })
 }
+
+fn with_example(scene: fn()) {
+  with_files(example_stops, example_arrivals, example_taps, scene)
+}
+
+fn with_rows(stops_file: Str, arrivals: [ArrivalRow], taps: [TapRow], scene: fn()) {
+  arrivals_file = csv_text("run_id,route_id,stop_id,arrival_time", arrivals.map(row => {
+    "{row.run_id},{row.route_id},{row.stop_id},{time.format(row.arrival_time)}"
+  }))
+
+  taps_file = csv_text("card_id,tap_time,run_id,stop_id", taps.map(row => {
+    "{row.card_id},{time.format(row.tap_time)},{row.run_id else ""},{row.stop_id else ""}"
+  }))
+
+  with_files(stops_file, arrivals_file, taps_file, scene)
+}
+
+// The runs and riders are in the notation of town.tests.
+fn with_riders(stops_file: Str, runs: [Str], riders: [Str], scene: fn()) {
+  arrivals = runs.flat_map(run => arrival_rows(run))
+  with_rows(stops_file, arrivals, riders.flat_map(rider => tap_rows(rider)), scene)
+}
+
+fn csv_text(header: Str, rows: [Text]) -> Text { "{header}\n{rows.join("\n")}\n" }
+
+fn write_csv(file: Str, header: Str, rows: [Text]) { write_file(file, csv_text(header, rows)) }
 
 test "a reader that goes away ends the tool with 141" with scenarios {
   with_example(() => {
@@ -122,23 +151,13 @@ test "every tap is written with its journey" with scenarios {
   })
 }
 
-fn write_csv(file: Str, header: Str, rows: [Text]) {
-  write_file(file, "{header}\n{rows.join("\n")}\n")
+fn with_town(sample: Sample, scene: fn()) {
+  rows = stop_rows().map(row => "{row.stop_id},{row.stop_lat},{row.stop_lon},{row.district}")
+  stops_file = csv_text("stop_id,stop_lat,stop_lon,district", rows)
+  with_rows(stops_file, sample.arrivals, sample.taps, scene)
 }
 
-// Writes a town's three files, and returns the options that set its limits.
-fn write_town(sample: Sample) -> Text {
-  write_csv("stops", "stop_id,stop_lat,stop_lon,district", stop_rows()
-    .map(row => { "{row.stop_id},{row.stop_lat},{row.stop_lon},{row.district}" }))
-  write_csv("arrivals", "run_id,route_id,stop_id,arrival_time", sample.arrivals.map(row => {
-    "{row.run_id},{row.route_id},{row.stop_id},{time.format(row.arrival_time)}"
-  }))
-
-  write_csv("taps", "card_id,tap_time,run_id,stop_id", sample.taps.map(row => {
-    "{row.card_id},{time.format(row.tap_time)},{row.run_id else ""},{row.stop_id else ""}"
-  }))
-
-  limits = sample.limits
+fn options_for(limits: Limits) -> Text {
   "--max-walk {limits.max_walk} --walk-speed {limits.walk_speed} --max-wait {limits.max_wait}"
     + " --margin {limits.margin} --patience {limits.patience} --max-ride {limits.max_ride}"
     + " --tap-slack {limits.tap_slack}"
@@ -163,7 +182,7 @@ test "all that's printed for a random town matches the model" (seed: u32) with s
   sample = random_town(edit rng)
   top = rng.below(12)
   expected = Expected(sample)
-  scenarios.run(main, autostart: false, () => expect_output(write_town(sample), top, expected))
+  with_town(sample, () => expect_output(options_for(sample.limits), top, expected))
 }
 
 test "a random period matches the model, and so do its estimates" (seed: u32) with scenarios {
@@ -172,8 +191,8 @@ test "a random period matches the model, and so do its estimates" (seed: u32) wi
   period = random_period(edit rng, sample.taps.map(row => row.tap_time))
   top = rng.below(12)
   var expected = Expected(sample).in_period(period)
-  scenarios.run(main, autostart: false, () => {
-    options = "{write_town(sample)} {period.options()}"
+  with_town(sample, () => {
+    options = "{options_for(sample.limits)} {period.options()}"
     expect_output(options, top, expected)
     expected.has_estimates = true
     expect_output("{options} --estimate", top, expected)
@@ -187,8 +206,12 @@ test "--assume-home matches the model, with periods and estimates" (seed: u32) w
   top = rng.below(12)
   var expected = Expected(sample, assume_home_in: period).in_period(period)
   expected.has_estimates = true
-  scenarios.run(main, autostart: false, () => {
-    expect_output("{write_town(sample)} {period.options()} --assume-home --estimate", top, expected)
+  with_town(sample, () => {
+    expect_output(
+      "{options_for(sample.limits)} {period.options()} --assume-home --estimate",
+      top,
+      expected,
+    )
   })
 }
 
@@ -217,8 +240,8 @@ const all_time_once = [
 test "periods that cover all time once add up to the whole, row by row" (seed: u32) with scenarios {
   var rng = random.new(seed)
   sample = random_town(edit rng)
-  scenarios.run(main, autostart: false, () => {
-    options = "{write_town(sample)} --zone America/Toronto --day-start 03:10"
+  with_town(sample, () => {
+    options = "{options_for(sample.limits)} --zone America/Toronto --day-start 03:10"
     for (table, name_count) in [("districts", 2), ("transfers", 4)] {
       parts = all_time_once.flat_map(period => csv_lines("{options} {period} --csv {table}"))
       whole = csv_lines("{options} --csv {table}")
@@ -243,43 +266,10 @@ const fork_stops = """
   s,44.9800,7.0800,South
   """
 
-// A run is its id, route and arrivals, as in "r 1 a@8:00 b@8:10". A rider is a card and its taps,
-// which may name a stop, as in "ann r@8:00:10 home@17:00:10/n".
-fn with_riders(stops_file: Str, runs: [Str], riders: [Str], scene: fn()) {
-  var arrival_rows = List<Text>(), tap_rows = List<Text>()
-  for run in runs {
-    words = run.words().list()
-    for word in words[2..] {
-      (stop, some(clock)) = word.cut('@') else panic("not an arrival: {word}")
-      arrival_rows.push("{words[0]},{words[1]},{stop},{time.format(at(clock))}")
-    }
-  }
-
-  for rider in riders {
-    words = rider.words().list()
-    for word in words[1..] {
-      (tap, stop) = word.cut('/')
-      (run, some(clock)) = tap.cut('@') else panic("not a tap: {word}")
-      tap_rows.push("{words[0]},{time.format(at(clock))},{run},{stop else ""}")
-    }
-  }
-
-  scenarios.run(main, autostart: false, () => {
-    write_file("stops", stops_file)
-    write_csv("arrivals", "run_id,route_id,stop_id,arrival_time", arrival_rows)
-    write_csv("taps", "card_id,tap_time,run_id,stop_id", tap_rows)
-    scene()
-  })
-}
-
-fn with_fork(runs: [Str], riders: [Str], scene: fn()) {
-  with_riders(fork_stops, runs, riders, scene)
-}
-
 const reused_id = ["r 1 a@8:00 b@8:10 fork@10:20 n@10:30", "home 2 n@17:00 a@17:30"]
 
 test "a rider isn't carried into a later trip that has the same id" with scenarios {
-  with_fork(reused_id, ["ann r@8:00:10 home@17:00:10"], () => {
+  with_riders(fork_stops, reused_id, ["ann: r@8:00:10, home@17:00:10"], () => {
     expect csv_lines("--csv taps") == [
       "2,ann,2027-01-04T08:00:10.000Z,1,1,r,a,,,too_long,unknown,,,,",
       "3,ann,2027-01-04T17:00:10.000Z,2,1,home,n,,,last_tap,unknown,,,,",
@@ -308,7 +298,7 @@ test "a rider isn't carried into a later trip that has the same id" with scenari
 }
 
 test "--max-ride allows a longer ride, and has to be a time" with scenarios {
-  with_fork(reused_id, ["ann r@8:00:10 home@17:00:10"], () => {
+  with_riders(fork_stops, reused_id, ["ann: r@8:00:10, home@17:00:10"], () => {
     expect csv_lines("--csv taps --max-ride 3h") == [
       "2,ann,2027-01-04T08:00:10.000Z,1,1,r,a,n,2027-01-04T10:30:00.000Z,,stay,,,,",
       "3,ann,2027-01-04T17:00:10.000Z,2,1,home,n,,,last_tap,unknown,,,,",
@@ -321,11 +311,11 @@ test "--max-ride allows a longer ride, and has to be a time" with scenarios {
 test "the exit is the best of those within two hours of the tap, to the second" with scenarios {
   runs = ["r 1 a@8:00 n2@9:59:30 n@10:00:10", "home 2 n@17:00 a@17:30", "q 3 a@8:00 n@10:00:10"]
   riders = [
-    "ann r@8:00:10 home@17:00:10",
-    "bo r@8:00:09 home@17:00:10",
-    "cy q@8:00:09 home@17:00:10",
+    "ann: r@8:00:10, home@17:00:10",
+    "bo: r@8:00:09, home@17:00:10",
+    "cy: q@8:00:09, home@17:00:10",
   ]
-  with_fork(runs, riders, () => {
+  with_riders(fork_stops, runs, riders, () => {
     expect csv_lines("--csv taps") == [
       "2,ann,2027-01-04T08:00:10.000Z,1,1,r,a,n,2027-01-04T10:00:10.000Z,,stay,,,,",
       "3,ann,2027-01-04T17:00:10.000Z,2,1,home,n,,,last_tap,unknown,,,,",
@@ -342,8 +332,8 @@ test "nobody stays on a bus that reports two bays all night" with scenarios {
     "r 1 a@21:00 b@21:10 c@21:20 c2@23:30 c@26:00 c2@28:30 fork@31:00 n@31:10",
     "home 2 n@41:00 a@41:30",
   ]
-  riders = ["ann r@21:00:10 home@41:00:10", "bo r@21:10:10 r@31:00:10 home@41:00:10"]
-  with_fork(runs, riders, () => {
+  riders = ["ann: r@21:00:10, home@41:00:10", "bo: r@21:10:10, r@31:00:10, home@41:00:10"]
+  with_riders(fork_stops, runs, riders, () => {
     expect csv_lines("--csv taps") == [
       "2,ann,2027-01-04T21:00:10.000Z,1,1,r,a,,,too_long,unknown,,,,",
       "3,ann,2027-01-05T17:00:10.000Z,2,1,home,n,,,last_tap,unknown,,,,",
@@ -365,7 +355,7 @@ const branches = [
 ]
 
 test "a change to another branch of a route is a transfer, and is priced" with scenarios {
-  with_fork(branches, ["ann north@8:00:10 south@8:30:10 eve-s@17:00:10"], () => {
+  with_riders(fork_stops, branches, ["ann: north@8:00:10, south@8:30:10, eve-s@17:00:10"], () => {
     expect csv_lines("--csv taps") == [
       "2,ann,2027-01-04T08:00:10.000Z,1,1,north,a,fork,2027-01-04T08:15:00.000Z,,transfer,,0,910,",
       "3,ann,2027-01-04T08:30:10.000Z,1,2,south,fork,s,2027-01-04T08:40:00.000Z,,stay,,,,",
@@ -378,11 +368,11 @@ test "a change to another branch of a route is a transfer, and is priced" with s
 
 test "it's still an errand if the next exit is unknown, or near the first bus" with scenarios {
   riders = [
-    "bo north@8:00:10 north2@8:45:10 eve-n@17:00:10",
-    "cy north@8:00:10 back@8:30:10 eve-c@18:00:10",
-    "di north@8:00:10 south@8:30:10",
+    "bo: north@8:00:10, north2@8:45:10, eve-n@17:00:10",
+    "cy: north@8:00:10, back@8:30:10, eve-c@18:00:10",
+    "di: north@8:00:10, south@8:30:10",
   ]
-  with_fork(branches, riders, () => {
+  with_riders(fork_stops, branches, riders, () => {
     errand = "north,a,fork,2027-01-04T08:15:00.000Z,,errand,same_route"
     expect csv_lines("--csv taps") == [
       "2,bo,2027-01-04T08:00:10.000Z,1,1,{errand},0,1810,",
@@ -565,7 +555,7 @@ test "no part of a period can be given twice, however it's written" with scenari
 
 test "a file that's named like an option isn't taken for one" with scenarios {
   with_example(() => {
-    write_file("--days", taps)
+    write_file("--days", example_taps)
     expect run_command("--zone UTC --days mon -- stops arrivals --days")
       == run_command("--zone UTC --days mon stops arrivals taps")
   })
@@ -578,47 +568,44 @@ test "any other option that's given twice has its last value" with scenarios {
   })
 }
 
-// One route calls at four districts. A rider boards once, and may tap at a stop that evening, which
-// gives their journey a destination.
-fn with_four_districts(scene: fn()) {
-  runs = [("am", "8:00", "wcns"), ("back", "9:00", "sncw"), ("pm", "14:00", "wcns")]
-  boardings = [
-    ("am", "8:00:10", "cnnn??"),
-    ("am", "8:10:10", "nss??"),
-    ("back", "9:10:10", "w"),
-    ("am", "8:20:10", "s?"),
-    ("back", "9:00:10", "?"),
-    ("", "8:00:10", "?"),
-    ("pm", "14:00:10", "ss"),
-  ]
-  var arrival_rows = List<Text>(), tap_rows = List<Text>(), card = 0
-  for (run, start, path) in runs {
-    for i, stop in path.char_list() { arrival_rows.push("{run},1,{stop},{at(start) + 10m * i}") }
-  }
+const district_stops = """
+  stop_id,stop_lat,stop_lon,district
+  w,45.00,7.00,West
+  c,45.00,7.04,Center
+  n,45.02,7.08,North
+  s,44.98,7.08,South
+  """
 
-  for (run, clock, evening_stops) in boardings {
-    for stop in evening_stops.chars {
-      card += 1
-      tap_rows.push("k{card},{at(clock)},{run},")
-      if stop != '?' { tap_rows.push("k{card},{at("20:00")},,{stop}") }
-    }
-  }
+const district_runs = [
+  "am 1 w@8:00 c@8:10 n@8:20 s@8:30",
+  "back 1 s@9:00 n@9:10 c@9:20 w@9:30",
+  "pm 1 w@14:00 c@14:10 n@14:20 s@14:30",
+]
 
-  scenarios.run(main, autostart: false, () => {
-    write_csv("stops", "stop_id,stop_lat,stop_lon,district", [
-      "w,45.00,7.00,West",
-      "c,45.00,7.04,Center",
-      "n,45.02,7.08,North",
-      "s,44.98,7.08,South",
-    ])
-    write_csv("arrivals", "run_id,route_id,stop_id,arrival_time", arrival_rows)
-    write_csv("taps", "card_id,tap_time,run_id,stop_id", tap_rows)
-    scene()
-  })
-}
+// Each rider boards once, and may tap at a stop that evening, which gives them a destination.
+const district_riders = [
+  "k1: am@8:00:10, @20:00 c",
+  "k2: am@8:00:10, @20:00 n",
+  "k3: am@8:00:10, @20:00 n",
+  "k4: am@8:00:10, @20:00 n",
+  "k5: am@8:00:10",
+  "k6: am@8:00:10",
+  "k7: am@8:10:10, @20:00 n",
+  "k8: am@8:10:10, @20:00 s",
+  "k9: am@8:10:10, @20:00 s",
+  "k10: am@8:10:10",
+  "k11: am@8:10:10",
+  "k12: back@9:10:10, @20:00 w",
+  "k13: am@8:20:10, @20:00 s",
+  "k14: am@8:20:10",
+  "k15: back@9:00:10",
+  "k16: @8:00:10",
+  "k17: pm@14:00:10, @20:00 s",
+  "k18: pm@14:00:10, @20:00 s",
+]
 
 test "estimates go by the period's journeys, and ties by journeys and then name" with scenarios {
-  with_four_districts(() => {
+  with_riders(district_stops, district_runs, district_riders, () => {
     options = "--zone UTC --days tue,mon --hours 07:00-10:00 --estimate --csv districts"
     expect run_command("stops arrivals taps {options}").stdout.lines() == [
       "from_district,to_district,journeys,taps,estimated_journeys",
@@ -638,7 +625,7 @@ test "estimates go by the period's journeys, and ties by journeys and then name"
 }
 
 test "the report's row for the rest adds up its estimates" with scenarios {
-  with_four_districts(() => {
+  with_riders(district_stops, district_runs, district_riders, () => {
     expected = """
       18  cards
       29  taps
@@ -694,11 +681,11 @@ const commute_runs = [
 ]
 
 const one_day = [
-  "ann 1e-mon-0800@13:00:10 2n-mon-0816@13:16:10 2s-mon-1700@22:00:10 1w-mon-1718@22:18:10",
-  "bo 1e-mon-0800@13:05:10 1w-mon-1718@22:18:10 1w-mon-1718@22:18:14",
-  "cy 1w-mon-1718@22:18:10",
-  "di 1e-mon-0800@13:00:10 2n-mon-1730@22:30:10",
-  "ed 1e-mon-0800@13:05:10 1w-mon-1718@22:18:10",
+  "ann: 1e-mon-0800@13:00:10, 2n-mon-0816@13:16:10, 2s-mon-1700@22:00:10, 1w-mon-1718@22:18:10",
+  "bo: 1e-mon-0800@13:05:10, 1w-mon-1718@22:18:10, 1w-mon-1718@22:18:14",
+  "cy: 1w-mon-1718@22:18:10",
+  "di: 1e-mon-0800@13:00:10, 2n-mon-1730@22:30:10",
+  "ed: 1e-mon-0800@13:05:10, 1w-mon-1718@22:18:10",
 ]
 
 const assume_home = "--assume-home --zone America/Toronto"
@@ -764,9 +751,9 @@ test "an exit for home is a destination in periods and estimates" with scenarios
 
 test "each day has its own home, and a known exit is kept" with scenarios {
   riders = [
-    "fay 1e-mon-0800@13:00:10 1w-mon-1718@22:18:10 1e-tue-0800@37:05:10",
-    "gus 1e-mon-0800@13:00:10 1w-mon-1718@22:18:10 2s-tue-0800@37:00:10 2n-tue-1730@46:30:10",
-    "hal 1e-mon-0800@13:00:10 1w-mon-1200@17:00:10 2s-mon-1700@22:00:10",
+    "fay: 1e-mon-0800@13:00:10, 1w-mon-1718@22:18:10, 1e-tue-0800@37:05:10",
+    "gus: 1e-mon-0800@13:00:10, 1w-mon-1718@22:18:10, 2s-tue-0800@37:00:10, 2n-tue-1730@46:30:10",
+    "hal: 1e-mon-0800@13:00:10, 1w-mon-1200@17:00:10, 2s-mon-1700@22:00:10",
   ]
   with_riders(commute_stops, commute_runs, riders, () => {
     expect csv_lines("{assume_home} --csv taps") == [
@@ -788,7 +775,7 @@ test "a ride after midnight goes home unless it's past --day-start" with scenari
   with_riders(
     commute_stops,
     commute_runs,
-    ["ivy 1e-mon-1900@24:00:10 1w-tue-0100@30:00:10"],
+    ["ivy: 1e-mon-1900@24:00:10, 1w-tue-0100@30:00:10"],
     () => {
       expect csv_lines("{assume_home} --csv taps") == [
         "2,ivy,2027-01-05T00:00:10.000Z,1,1,1e-mon-1900,elm,market,2027-01-05T00:10:00.000Z,,stay,,,,",
@@ -831,7 +818,7 @@ test "--assume-home is refused without --zone" with scenarios {
 
 test "an exit for home on another branch doesn't turn an errand into a transfer" with scenarios {
   runs = branches[..] + ["early 2 s@6:00"]
-  with_fork(runs, ["di early@6:00:10 north@8:00:10 south@8:30:10"], () => {
+  with_riders(fork_stops, runs, ["di: early@6:00:10, north@8:00:10, south@8:30:10"], () => {
     expect csv_lines("--assume-home --zone UTC --csv taps")[1..] == [
       "3,di,2027-01-04T08:00:10.000Z,2,1,north,a,fork,2027-01-04T08:15:00.000Z,,errand,same_route,0,910,",
       "4,di,2027-01-04T08:30:10.000Z,3,1,south,fork,s,2027-01-04T08:40:00.000Z,,home,,,,",
@@ -856,7 +843,7 @@ test "a rider can change to a bus whose arrival at their stop was lost" with sce
     "x 2 a@8:04 d@8:20 n@8:30",
     "w 2 n@17:00 a@17:30",
   ]
-  riders = ["ann r@8:00:05/a x@8:10/b x@8:10:03/b w@17:00:05/n"]
+  riders = ["ann: r@8:00:05 a, x@8:10 b, x@8:10:03 b, w@17:00:05 n"]
   with_riders(line_stops, runs, riders, () => {
     expect csv_lines("--csv taps") == [
       "2,ann,2027-01-04T08:00:05.000Z,1,1,r,a,b,2027-01-04T08:05:00.000Z,,transfer,,0,300,p",
@@ -875,10 +862,10 @@ test "a lost arrival is on its run's route, near its times, and no exit" with sc
     "w 2 n@17:00 a@17:30",
   ]
   riders = [
-    "bob x@8:10/c w@17:00:05/n",
-    "cy x@9:00:01/b",
-    "di p@9:02/a w@17:00:05/n",
-    "ed x@8:04:05/a x@8:10/b p@9:08:05/b",
+    "bob: x@8:10 c, w@17:00:05 n",
+    "cy: x@9:00:01 b",
+    "di: p@9:02 a, w@17:00:05 n",
+    "ed: x@8:04:05 a, x@8:10 b, p@9:08:05 b",
   ]
   with_riders(line_stops, runs, riders, () => {
     expect csv_lines("--csv taps") == [
@@ -897,7 +884,7 @@ test "a lost arrival is on its run's route, near its times, and no exit" with sc
 test "nobody leaves a bus and catches it at a stop before their lost arrival" with scenarios {
   // The late tap is at a, and a2 is another bay in the same place.
   runs = ["r 1 a@8:00 a2@8:20", "q 1 b@7:00"]
-  with_riders("{line_stops}\na2,0,0,West", runs, ["ann r@8:05/b r@8:22/a"], () => {
+  with_riders("{line_stops}\na2,0,0,West", runs, ["ann: r@8:05 b, r@8:22 a"], () => {
     expect csv_lines("--csv taps")[0]
       == "2,ann,2027-01-04T08:05:00.000Z,1,1,r,b,,,too_late,unknown,,,,"
   })
@@ -905,7 +892,7 @@ test "nobody leaves a bus and catches it at a stop before their lost arrival" wi
 
 test "with --tap-slack 59s, taps that are cut to the minute are at their own stops" with scenarios {
   runs = ["r 1 a@8:00:40 b@8:05:20", "x 2 a@8:04:10 b@8:10:59 d@8:20 n@8:30", "w 2 n@17:00 a@17:30"]
-  riders = ["ann r@8:00 x@8:10 w@17:00", "bob x@8:19"]
+  riders = ["ann: r@8:00, x@8:10, w@17:00", "bob: x@8:19"]
   with_riders(line_stops, runs, riders, () => {
     expect csv_lines("--csv taps --tap-slack 59s") == [
       "2,ann,2027-01-04T08:00:00.000Z,1,1,r,a,b,2027-01-04T08:05:20.000Z,,transfer,,0,280,",
@@ -936,7 +923,7 @@ test "a slow tap is at its own stop just when the slack covers it, and keeps its
   drawn: Seconds,
 ) with scenarios {
   slow = each(drawn, slack, slack + 1)
-  with_riders(line_stops, ["r 1 a@8:00 b@8:10 d@8:20"], ["ann r@8:00:{600 - slow}"], () => {
+  with_riders(line_stops, ["r 1 a@8:00 b@8:10 d@8:20"], ["ann: r@8:00:{600 - slow}"], () => {
     (tapped, stop) = (time.format(at("8:10") - 1s * slow), if slow <= slack { "b" } else { "a" })
     expect csv_lines("--csv taps --tap-slack {slack}s")
       == ["2,ann,{tapped},1,1,r,{stop},,,last_tap,unknown,,,,"]
@@ -949,7 +936,7 @@ test "a rider doesn't outwalk a slow bus, but can cut across a loop" with scenar
     "loop 3 a@8:00 b@8:05 n@8:20 c@8:35 d@8:45",
     "w 1 d@17:00 a@17:20",
   ]
-  riders = ["ann r@8:00:05 r@8:09:05 w@17:00:05", "bob loop@8:00:05 loop@8:35:05 w@17:00:05"]
+  riders = ["ann: r@8:00:05, r@8:09:05, w@17:00:05", "bob: loop@8:00:05, loop@8:35:05, w@17:00:05"]
   with_riders(line_stops, runs, riders, () => {
     expect csv_lines("--csv taps") == [
       "2,ann,2027-01-04T08:00:05.000Z,1,1,r,a,,,,repeat,,,,",
@@ -965,9 +952,9 @@ test "a rider doesn't outwalk a slow bus, but can cut across a loop" with scenar
 test "a rider who taps again on the way off keeps their exit" with scenarios {
   runs = ["r 1 a@8:00 b@8:05 d@8:20", "x 2 d@8:25 n@8:40", "w 2 n@17:00 a@17:30"]
   riders = [
-    "ann r@8:00:05 r@8:19:50 x@8:25:05",
-    "bob r@8:00:05 r@8:20:10 x@8:25:05",
-    "cy r@8:00:05 r@8:20:10 w@17:00:05",
+    "ann: r@8:00:05, r@8:19:50, x@8:25:05",
+    "bob: r@8:00:05, r@8:20:10, x@8:25:05",
+    "cy: r@8:00:05, r@8:20:10, w@17:00:05",
   ]
   with_riders(line_stops, runs, riders, () => {
     expect csv_lines("--csv taps") == [
@@ -986,7 +973,7 @@ test "a rider who taps again on the way off keeps their exit" with scenarios {
 
 test "so does one who's going home" with scenarios {
   runs = ["r 1 a@8:00 b@8:05 d@8:20", "w 1 d@17:00 b@17:15 a@17:20"]
-  riders = ["ann r@8:00:05 r@8:20:10 w@17:00:05 w@17:20:10"]
+  riders = ["ann: r@8:00:05, r@8:20:10, w@17:00:05, w@17:20:10"]
   with_riders(line_stops, runs, riders, () => {
     expect csv_lines("--csv taps --assume-home --zone UTC") == [
       "2,ann,2027-01-04T08:00:05.000Z,1,1,r,a,,,,repeat,,,,",
@@ -1081,9 +1068,9 @@ test "damaged input is either refused with a reason or counted" (
   new_byte: u8?,
 ) with scenarios {
   var damaged = copy match input {
-    :stops => stops
-    :arrivals => arrivals
-    :taps => taps
+    :stops => example_stops
+    :arrivals => example_arrivals
+    :taps => example_taps
   }
 
   index = Int(position) % damaged.size
@@ -1092,7 +1079,7 @@ test "damaged input is either refused with a reason or counted" (
     write_file(input.name, damaged)
     result = run_command("stops arrivals taps --csv taps")
     if result.exit_code == 0 {
-      rows = (if input is :taps { damaged[..] } else { taps }).split('\n')
+      rows = (if input is :taps { damaged[..] } else { example_taps }).split('\n')
         .filter(line => not line.is_empty() and line != "\r")
       expect result.stdout.lines().size == rows.size and result.stderr == ""
     } else {

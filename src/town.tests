@@ -1,5 +1,7 @@
 // A town for tests, laid out like a chessboard with 500 m between corners. Stop b1 is east of a1,
 // a2 is north of it, and a1x is 30 m north of it, across the street.
+//
+// The notation for runs and taps is here too, and works with any stops.
 import time
 import tzdata
 import ./limits { Limits }
@@ -53,22 +55,25 @@ pub fn calendar_in(name: Str, day_start: Str = "04:00") -> Calendar {
   }
 }
 
-// Each run is its code, and then its arrivals, as in "E1 a1@8:00 b1@8:02". Its route is the first
-// letter of its code.
+// A run is its id, its route and its arrivals, as in "r 1 a@8:00 b@8:02". If the route is left out,
+// as in "E1 a1@8:00 b1@8:02", it's the id's first letter.
+pub fn arrival_rows(run: Str) -> List<ArrivalRow> {
+  words = run.words().list()
+  (route_id, arrivals) = if words[1].contains("@") {
+    (words[0][..1], words[1..])
+  } else {
+    (words[1], words[2..])
+  }
+
+  arrivals.map(word => {
+    (stop_id, some(clock)) = word.cut('@') else panic("not an arrival: {word}")
+    ArrivalRow { run_id: words[0], route_id, stop_id, arrival_time: at(clock) }
+  })
+}
+
 pub fn town(runs: [Str]) -> Network {
   var builder = Builder(town_stops())
-  for run in runs {
-    words = run.words().list()
-    for word in words[1..] {
-      (stop_id, some(clock)) = word.cut('@') else panic("not an arrival: {word}")
-      builder.add(ArrivalRow {
-        run_id: words[0],
-        route_id: words[0][..1],
-        stop_id,
-        arrival_time: at(clock),
-      })
-    }
-  }
+  for row in runs.flat_map(run => arrival_rows(run)) { builder.add(row) }
 
   builder.finish()
 }
@@ -82,6 +87,12 @@ pub fn tap_row(card_id: Str, tap: Str) -> TapRow {
   (boarding, stop_id) = tap.cut(' ')
   (run_id, some(clock)) = boarding.cut('@') else panic("not a tap: {tap}")
   TapRow { card_id, tap_time: at(clock), run_id, stop_id }
+}
+
+// A rider is a card and its taps, as in "ann: E1@8:00, W1@17:00 c1x".
+pub fn tap_rows(rider: Str) -> List<TapRow> {
+  (card_id, some(taps)) = rider.cut_text(": ") else panic("not a rider: {rider}")
+  taps.split(',').map(tap => tap_row(card_id, tap.trim()))
 }
 
 pub fn tap_at(city: Network, tap: Str, line: Int = 0) -> Tap {
