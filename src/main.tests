@@ -58,11 +58,19 @@ test "a reader that goes away ends the tool with 141" with scenarios {
 }
 
 // Runs the example with one of its files replaced, and returns the complaint.
-fn refusal(file: Str, contents: [u8]) -> Text {
+fn refused_file(file: Str, contents: [u8]) -> Text {
   write_file("bad", contents)
   result = run_command("stops arrivals taps".replace(file, "bad"))
   expect result.exit_code == 1 and result.stdout == ""
   result.stderr.trim_prefix("riders: bad: ").trim_end()
+}
+
+// Runs a command line that has to be refused, and returns the option that the message blames.
+fn refused_option(arguments: Str) -> Text {
+  result = run_command(arguments)
+  expect result.exit_code == 2 and result.stdout == ""
+  message = result.stderr.strip_prefix("riders: ") else panic("not a refusal: {result.stderr}")
+  message.cut(' ').0.trim_suffix(":")
 }
 
 test "the example is reported" with scenarios {
@@ -303,8 +311,7 @@ test "--max-ride allows a longer ride, and has to be a time" with scenarios {
       "2,ann,2027-01-04T08:00:10.000Z,1,1,r,a,n,2027-01-04T10:30:00.000Z,,stay,,,,",
       "3,ann,2027-01-04T17:00:10.000Z,2,1,home,n,,,last_tap,unknown,,,,",
     ]
-    result = run_command("stops arrivals taps --max-ride {each("soon", "-1s")}")
-    expect result.exit_code == 2 and result.stdout == "" and result.stderr.contains("--max-ride")
+    expect refused_option("stops arrivals taps --max-ride {each("soon", "-1s")}") == "--max-ride"
   })
 }
 
@@ -532,9 +539,7 @@ table BadPeriod | options: Str                                         | named: 
 test "a period that's wrong is refused, with the option at fault" with scenarios {
   with_example(() => {
     for case in BadPeriod.all {
-      result = run_command("stops arrivals taps {case.options}")
-      expect result.exit_code == 2 and result.stdout == ""
-      expect result.stderr.starts_with("riders: {case.named}")
+      expect refused_option("stops arrivals taps {case.options}") == case.named
     }
   })
 }
@@ -547,9 +552,7 @@ test "no part of a period can be given twice, however it's written" with scenari
   )
   again = "{name}{each(" ", "=")}{each(first, other)}"
   with_example(() => {
-    result = run_command("{name} {first} stops arrivals taps --zone UTC {again}")
-    expect result.exit_code == 2 and result.stdout == ""
-    expect result.stderr.starts_with("riders: {name}")
+    expect refused_option("{name} {first} stops arrivals taps --zone UTC {again}") == name
   })
 }
 
@@ -810,9 +813,7 @@ test "a home needs a stop but no run, and its exit is within --max-ride" with sc
 
 test "--assume-home is refused without --zone" with scenarios {
   with_example(() => {
-    result = run_command("stops arrivals taps --assume-home")
-    expect result.exit_code == 2 and result.stdout == ""
-    expect result.stderr.starts_with("riders: --zone")
+    expect refused_option("stops arrivals taps --assume-home") == "--zone"
   })
 }
 
@@ -909,10 +910,8 @@ test "--tap-slack is from 0s to 5m" with scenarios {
       expect run_command("stops arrivals taps --tap-slack {slack}").exit_code == 0
     }
 
-    result =
-      run_command("stops arrivals taps --tap-slack {each("301s", "300001ms", "-1s", "soon")}")
-    expect result.exit_code == 2 and result.stdout == ""
-    expect result.stderr.starts_with("riders: --tap-slack")
+    wrong = each("301s", "300001ms", "-1s", "soon")
+    expect refused_option("stops arrivals taps --tap-slack {wrong}") == "--tap-slack"
   })
 }
 
@@ -1004,19 +1003,20 @@ test "a file with only a header has no taps" with scenarios {
 test "a bad stop is refused with its line" with scenarios {
   with_example(() => {
     header = "stop_id,stop_lat,stop_lon,district\n"
-    expect refusal("stops", "{header}a,0,0,X\na,1,1,X\n") == "line 3: stop a is listed twice"
-    expect refusal("stops", "{header}a,91,0,X\n") == "line 2: stop_lat must be from -90 to 90"
-    expect refusal("stops", "{header}a,0,NaN,X\n") == "line 2: stop_lon must be from -180 to 180"
-    expect refusal("stops", "{header}a,0,0,\n") == "line 2: district can't be blank"
+    expect refused_file("stops", "{header}a,0,0,X\na,1,1,X\n") == "line 3: stop a is listed twice"
+    expect refused_file("stops", "{header}a,91,0,X\n") == "line 2: stop_lat must be from -90 to 90"
+    expect refused_file("stops", "{header}a,0,NaN,X\n")
+      == "line 2: stop_lon must be from -180 to 180"
+    expect refused_file("stops", "{header}a,0,0,\n") == "line 2: district can't be blank"
   })
 }
 
 test "a bad arrival is refused with its line" with scenarios {
   with_example(() => {
     start = "run_id,route_id,stop_id,arrival_time\nr,1,elm,2027-01-04T08:00:00Z\n"
-    expect refusal("arrivals", "{start}r,1,oak,2027-01-04T08:05:00Z\n")
+    expect refused_file("arrivals", "{start}r,1,oak,2027-01-04T08:05:00Z\n")
       == "line 3: stop oak isn't in the list of stops"
-    expect refusal("arrivals", "{start}r,2,mill,2027-01-04T08:05:00Z\n")
+    expect refused_file("arrivals", "{start}r,2,mill,2027-01-04T08:05:00Z\n")
       == "line 3: run r is on both route 1 and route 2"
   })
 }
@@ -1024,14 +1024,16 @@ test "a bad arrival is refused with its line" with scenarios {
 test "a tap that can't be read is refused, and not left out" with scenarios {
   with_example(() => {
     header = "card_id,tap_time,run_id\n"
-    expect refusal("taps", "{header}a,2027-01-04T08:00:00,r\n")
+    expect refused_file("taps", "{header}a,2027-01-04T08:00:00,r\n")
       == "line 2: tap_time must be a date and time, such as 2026-01-02T03:04:05Z"
-    expect refusal("taps", "{header},2027-01-04T08:00:00Z,r\n") == "line 2: card_id can't be blank"
-    expect refusal("taps", "{header}a,2027-01-04T08:00:00Z\n")
+    expect refused_file("taps", "{header},2027-01-04T08:00:00Z,r\n")
+      == "line 2: card_id can't be blank"
+    expect refused_file("taps", "{header}a,2027-01-04T08:00:00Z\n")
       == "line 2: a row has a different number of cells than the header"
-    expect refusal("taps", "{header}a,2027-01-04T08:00:00Z,\"r\n") == "line 2: a quote isn't closed"
-    expect refusal("taps", "a,2027-01-04T08:00:00Z,r\n") == "there's no column named card_id"
-    expect refusal("taps", "") == "there's no header"
+    expect refused_file("taps", "{header}a,2027-01-04T08:00:00Z,\"r\n")
+      == "line 2: a quote isn't closed"
+    expect refused_file("taps", "a,2027-01-04T08:00:00Z,r\n") == "there's no column named card_id"
+    expect refused_file("taps", "") == "there's no header"
   })
 }
 
@@ -1039,8 +1041,8 @@ test "a missing file or a wrong option exits with 2" with scenarios {
   with_example(() => {
     expect run_command("stops arrivals x")
       == CommandResult { exit_code: 2, stderr: "riders: \"x\": no such file or folder\n" }
-    expect run_command("stops arrivals taps --walk-speed 0").exit_code == 2
-    expect run_command("stops arrivals taps --margin=-1s").exit_code == 2
+    expect refused_option("stops arrivals taps --walk-speed 0") == "--walk-speed"
+    expect refused_option("stops arrivals taps --margin=-1s") == "--margin"
   })
 }
 
