@@ -1,17 +1,13 @@
 // These tests run the real main on a simulated machine.
-import random
 import time
 import server/scenarios { CommandResult, run_command, start_command, write_file }
-import ./model_output { Expected }
-import ./model_period { random_period }
 import ./network { ArrivalRow }
-import ./random_town { Sample, random_town }
 import ./taps { TapRow }
 import ./town { arrival_rows, at, stop_rows, tap_rows }
 
-const example_stops: [u8] = embed "../example/stops.csv"
-const example_arrivals: [u8] = embed "../example/arrivals.csv"
-const example_taps: [u8] = embed "../example/taps.csv"
+pub const example_stops: [u8] = embed "../example/stops.csv"
+pub const example_arrivals: [u8] = embed "../example/arrivals.csv"
+pub const example_taps: [u8] = embed "../example/taps.csv"
 
 // Plays a scene on a machine that has the files "stops", "arrivals" and "taps".
 fn with_files(stops_file: [u8], arrivals_file: [u8], taps_file: [u8], scene: fn()) {
@@ -23,11 +19,11 @@ fn with_files(stops_file: [u8], arrivals_file: [u8], taps_file: [u8], scene: fn(
   })
 }
 
-fn with_example(scene: fn()) {
+pub fn with_example(scene: fn()) {
   with_files(example_stops, example_arrivals, example_taps, scene)
 }
 
-fn with_rows(stops_file: Str, arrivals: [ArrivalRow], taps: [TapRow], scene: fn()) {
+pub fn with_rows(stops_file: Str, arrivals: [ArrivalRow], taps: [TapRow], scene: fn()) {
   arrivals_file = csv_text("run_id,route_id,stop_id,arrival_time", arrivals.map(row => {
     "{row.run_id},{row.route_id},{row.stop_id},{time.format(row.arrival_time)}"
   }))
@@ -40,14 +36,14 @@ fn with_rows(stops_file: Str, arrivals: [ArrivalRow], taps: [TapRow], scene: fn(
 }
 
 // The runs and riders are in the notation of town.tests.
-fn with_riders(stops_file: Str, runs: [Str], riders: [Str], scene: fn()) {
+pub fn with_riders(stops_file: Str, runs: [Str], riders: [Str], scene: fn()) {
   arrivals = runs.flat_map(run => arrival_rows(run))
   with_rows(stops_file, arrivals, riders.flat_map(rider => tap_rows(rider)), scene)
 }
 
-fn csv_text(header: Str, rows: [Text]) -> Text { "{header}\n{rows.join("\n")}\n" }
+pub fn csv_text(header: Str, rows: [Text]) -> Text { "{header}\n{rows.join("\n")}\n" }
 
-fn write_csv(file: Str, header: Str, rows: [Text]) { write_file(file, csv_text(header, rows)) }
+pub fn write_csv(file: Str, header: Str, rows: [Text]) { write_file(file, csv_text(header, rows)) }
 
 test "a reader that goes away ends the tool with 141" with scenarios {
   with_example(() => {
@@ -57,16 +53,8 @@ test "a reader that goes away ends the tool with 141" with scenarios {
   })
 }
 
-// Runs the example with one of its files replaced, and returns the complaint.
-fn refused_file(file: Str, contents: [u8]) -> Text {
-  write_file("bad", contents)
-  result = run_command("stops arrivals taps".replace(file, "bad"))
-  expect result.exit_code == 1 and result.stdout == ""
-  result.stderr.trim_prefix("riders: bad: ").trim_end()
-}
-
 // Runs a command line that has to be refused, and returns the option that the message blames.
-fn refused_option(arguments: Str) -> Text {
+pub fn refused_option(arguments: Str) -> Text {
   result = run_command(arguments)
   expect result.exit_code == 2 and result.stdout == ""
   message = result.stderr.strip_prefix("riders: ") else panic("not a refusal: {result.stderr}")
@@ -106,7 +94,7 @@ test "the example is reported" with scenarios {
 }
 
 // The report's lines, without their padding.
-fn report_lines(options: Str) -> List<Text> {
+pub fn report_lines(options: Str) -> List<Text> {
   output = run_command("stops arrivals taps {options}").stdout
   output.lines().map(line => line.words().list().join(" "))
 }
@@ -159,106 +147,11 @@ test "every tap is written with its journey" with scenarios {
   })
 }
 
-fn with_town(sample: Sample, scene: fn()) {
-  rows = stop_rows().map(row => "{row.stop_id},{row.stop_lat},{row.stop_lon},{row.district}")
-  stops_file = csv_text("stop_id,stop_lat,stop_lon,district", rows)
-  with_rows(stops_file, sample.arrivals, sample.taps, scene)
-}
-
-fn options_for(limits: Limits) -> Text {
-  "--max-walk {limits.max_walk} --walk-speed {limits.walk_speed} --max-wait {limits.max_wait}"
-    + " --margin {limits.margin} --patience {limits.patience} --max-ride {limits.max_ride}"
-    + " --tap-slack {limits.tap_slack}"
-}
-
 // The lines below the header.
-fn csv_lines(options: Str) -> List<Text> {
+pub fn csv_lines(options: Str) -> List<Text> {
   result = run_command("stops arrivals taps {options}")
   expect result.exit_code == 0 and result.stderr == ""
   result.stdout.lines()[1..].map(line => copy line)
-}
-
-fn expect_output(options: Str, top: Size, expected: Expected) {
-  expect csv_lines("{options} --csv taps") == expected.tap_lines()
-  expect csv_lines("{options} --csv districts") == expected.district_lines()
-  expect csv_lines("{options} --csv transfers") == expected.transfer_lines()
-  expect report_lines("{options} --top {top}") == expected.report_lines(top)
-}
-
-test "all that's printed for a random town matches the model" (seed: u32) with scenarios {
-  var rng = random.new(seed)
-  sample = random_town(edit rng)
-  top = rng.below(12)
-  expected = Expected(sample)
-  with_town(sample, () => expect_output(options_for(sample.limits), top, expected))
-}
-
-test "a random period matches the model, and so do its estimates" (seed: u32) with scenarios {
-  var rng = random.new(seed)
-  sample = random_town(edit rng)
-  period = random_period(edit rng, sample.taps.map(row => row.tap_time))
-  top = rng.below(12)
-  var expected = Expected(sample).in_period(period)
-  with_town(sample, () => {
-    options = "{options_for(sample.limits)} {period.options()}"
-    expect_output(options, top, expected)
-    expected.has_estimates = true
-    expect_output("{options} --estimate", top, expected)
-  })
-}
-
-test "--assume-home matches the model, with periods and estimates" (seed: u32) with scenarios {
-  var rng = random.new(seed)
-  sample = random_town(edit rng)
-  period = random_period(edit rng, sample.taps.map(row => row.tap_time))
-  top = rng.below(12)
-  var expected = Expected(sample, assume_home_in: period).in_period(period)
-  expected.has_estimates = true
-  with_town(sample, () => {
-    expect_output(
-      "{options_for(sample.limits)} {period.options()} --assume-home --estimate",
-      top,
-      expected,
-    )
-  })
-}
-
-// Adds up the numbers of the rows that have the same names, which are their first cells.
-fn added_up(lines: [Text], name_count: Size) -> Map<Text, Int> {
-  var sums = Map<Text, Int>()
-  for line in lines {
-    cells = line.split(',').list()
-    for column, cell in cells[name_count..] {
-      number = cell.to_int() else panic("not a number: {cell}")
-      sums.get_or_insert("{cells[..name_count]} {column}", 0) += number
-    }
-  }
-
-  sums
-}
-
-const all_time_once = [
-  "--dates 0000-01-01..2027-01-03",
-  "--dates 2027-01-04 --hours 03:20-03:45",
-  "--dates 2027-01-04 --hours 03:45-03:20",
-  "--dates 2027-01-05..9999-12-31 --days tue",
-  "--dates 2027-01-05..9999-12-31 --days wed,thu,fri,sat,sun,mon",
-]
-
-test "periods that cover all time once add up to the whole, row by row" (seed: u32) with scenarios {
-  var rng = random.new(seed)
-  sample = random_town(edit rng)
-  with_town(sample, () => {
-    options = "{options_for(sample.limits)} --zone America/Toronto --day-start 03:10"
-    for (table, name_count) in [("districts", 2), ("transfers", 4)] {
-      parts = all_time_once.flat_map(period => csv_lines("{options} {period} --csv {table}"))
-      whole = csv_lines("{options} --csv {table}")
-      expect added_up(parts, name_count) == added_up(whole, name_count)
-    }
-
-    rows = all_time_once.flat_map(period => csv_lines("{options} {period} --csv taps"))
-    expect rows.sorted() == csv_lines("{options} --csv taps").sorted()
-  })
 }
 
 // A road from the west that splits at `fork`. Stops c2 and n2 are a short walk from c and n.
@@ -983,109 +876,11 @@ test "so does one who's going home" with scenarios {
   })
 }
 
-test "a file from a spreadsheet is read, with its columns in any order" with scenarios {
-  with_example(() => {
-    write_file(
-      "sheet",
-      "\u{feff}fare,run_id, stop_id,tap_time,card_id\r\n2,, elm,2027-01-04 13:00:00Z,\"a,b\"\r\n\r\n",
-    )
-    expect run_command("stops arrivals sheet").stdout.contains("1  journeys\n")
-  })
-}
-
-test "a file with only a header has no taps" with scenarios {
-  with_example(() => {
-    write_file("empty", "card_id,tap_time,run_id\n")
-    expect run_command("stops arrivals empty").stdout.contains("0  journeys\n")
-  })
-}
-
-test "a bad stop is refused with its line" with scenarios {
-  with_example(() => {
-    header = "stop_id,stop_lat,stop_lon,district\n"
-    expect refused_file("stops", "{header}a,0,0,X\na,1,1,X\n") == "line 3: stop a is listed twice"
-    expect refused_file("stops", "{header}a,91,0,X\n") == "line 2: stop_lat must be from -90 to 90"
-    expect refused_file("stops", "{header}a,0,NaN,X\n")
-      == "line 2: stop_lon must be from -180 to 180"
-    expect refused_file("stops", "{header}a,0,0,\n") == "line 2: district can't be blank"
-  })
-}
-
-test "a bad arrival is refused with its line" with scenarios {
-  with_example(() => {
-    start = "run_id,route_id,stop_id,arrival_time\nr,1,elm,2027-01-04T08:00:00Z\n"
-    expect refused_file("arrivals", "{start}r,1,oak,2027-01-04T08:05:00Z\n")
-      == "line 3: stop oak isn't in the list of stops"
-    expect refused_file("arrivals", "{start}r,2,mill,2027-01-04T08:05:00Z\n")
-      == "line 3: run r is on both route 1 and route 2"
-  })
-}
-
-test "a tap that can't be read is refused, and not left out" with scenarios {
-  with_example(() => {
-    header = "card_id,tap_time,run_id\n"
-    expect refused_file("taps", "{header}a,2027-01-04T08:00:00,r\n")
-      == "line 2: tap_time must be a date and time, such as 2026-01-02T03:04:05Z"
-    expect refused_file("taps", "{header},2027-01-04T08:00:00Z,r\n")
-      == "line 2: card_id can't be blank"
-    expect refused_file("taps", "{header}a,2027-01-04T08:00:00Z\n")
-      == "line 2: a row has a different number of cells than the header"
-    expect refused_file("taps", "{header}a,2027-01-04T08:00:00Z,\"r\n")
-      == "line 2: a quote isn't closed"
-    expect refused_file("taps", "a,2027-01-04T08:00:00Z,r\n") == "there's no column named card_id"
-    expect refused_file("taps", "") == "there's no header"
-  })
-}
-
 test "a missing file or a wrong option exits with 2" with scenarios {
   with_example(() => {
     expect run_command("stops arrivals x")
       == CommandResult { exit_code: 2, stderr: "riders: \"x\": no such file or folder\n" }
     expect refused_option("stops arrivals taps --walk-speed 0") == "--walk-speed"
     expect refused_option("stops arrivals taps --margin=-1s") == "--margin"
-  })
-}
-
-test "the ends of the calendar and of each limit are handled" with scenarios {
-  with_example(() => {
-    (first, last) = ("0000-01-01T00:00:00Z", "9999-12-31T23:59:59Z")
-    write_file(
-      "runs",
-      "run_id,route_id,stop_id,arrival_time\na,1,elm,{first}\na,1,market,0000-01-01T00:10:00Z\nb,2,station,{last}\n",
-    )
-    write_file("far", "card_id,tap_time,run_id\nann,{last},b\nann,{first},a\n")
-    limits = "--max-walk 13000000 --walk-speed {Int.max_value()} --max-wait 100000000h"
-    result = run_command("stops runs far --csv taps {limits} --max-ride 100000000h")
-    expect result.exit_code == 0
-      and result.stdout.contains(",market,0000-01-01T00:10:00.000Z,,transfer,")
-  })
-}
-
-type Input = stops | arrivals | taps
-
-// Changes one byte of an input, or cuts the input off there.
-test "damaged input is either refused with a reason or counted" (
-  input: Input,
-  position: u16,
-  new_byte: u8?,
-) with scenarios {
-  var damaged = copy match input {
-    :stops => example_stops
-    :arrivals => example_arrivals
-    :taps => example_taps
-  }
-
-  index = Int(position) % damaged.size
-  if new_byte is some(byte) { damaged[index] = byte } else { damaged.truncate(index) }
-  with_example(() => {
-    write_file(input.name, damaged)
-    result = run_command("stops arrivals taps --csv taps")
-    if result.exit_code == 0 {
-      rows = (if input is :taps { damaged[..] } else { example_taps }).split('\n')
-        .filter(line => not line.is_empty() and line != "\r")
-      expect result.stdout.lines().size == rows.size and result.stderr == ""
-    } else {
-      expect result.exit_code == 1 and result.stdout == "" and result.stderr.starts_with("riders: ")
-    }
   })
 }
