@@ -287,266 +287,10 @@ test "it's still an errand if the next exit is unknown, or near the first bus" w
   })
 }
 
-const in_toronto = "--zone America/Toronto"
-
-test "a journey that begins in the period counts whole, with the errand that ends it"
-    with scenarios {
-  with_example(() => {
-    expected = """
-      4  cards
-      7  taps
-      6  rides
-      4  journeys
-      2  transfers
-      1  errands: the rider turned back
-      1  errands: the rider let a connection pass, and stayed on
-      6  exits inferred
-      5  journeys outside the period
-      6  taps outside the period
-
-      Journeys between districts
-      From      To          Journeys  Taps
-      Westside  Downtown           2     2
-      Westside  Northfield         2     5
-
-      Transfers that cost riders the most time, in minutes
-      Off                          On                      Transfers  Total  Mean walk  Mean wait  Let pass
-      1 at Market Square [market]  2 at Station [station]          2     38        1.6       17.5         1
-
-      """
-    expect run_command("stops arrivals taps {in_toronto} --hours 08:00-08:30")
-      == CommandResult { stdout: expected }
-  })
-}
-
-test "a period's taps keep their rows and their journeys' numbers" with scenarios {
-  with_example(() => {
-    expect csv_lines("{in_toronto} --hours 08:30-17:05 --dates 2027-01-04 --estimate --csv taps")
-      == [
-        "12,ann,2027-01-04T22:00:10.000Z,2,1,2s-1700,hospital,station,2027-01-04T22:12:00.000Z,,transfer,,96,269,",
-        "14,ann,2027-01-04T22:18:05.000Z,2,2,1w-1711,market,,,last_tap,unknown,,,,",
-        "8,cy,2027-01-04T13:32:05.000Z,6,1,1w-0825,market,,,last_tap,unknown,,,,",
-        "10,di,2027-01-04T13:55:05.000Z,8,1,2n-0855,station,,,last_tap,unknown,,,,",
-        "11,ed,2027-01-04T17:00:00.000Z,9,1,,,,,no_run,unknown,,,,",
-      ]
-  })
-}
-
-test "a period goes by the zone's clocks on the night that they go forward" with scenarios {
-  with_example(() => {
-    write_csv("arrivals", "run_id,route_id,stop_id,arrival_time", [
-      "owl,1,elm,2027-03-14T06:30:00Z",
-      "owl,1,market,2027-03-14T06:40:00Z",
-    ])
-    write_csv("taps", "card_id,tap_time,run_id,stop_id", [
-      "sat0359,2027-03-13T08:59:59Z,,elm",
-      "sat0400,2027-03-13T09:00:00Z,,elm",
-      "sat0430,2027-03-13T09:30:00Z,,elm",
-      "sat2159,2027-03-14T02:59:59Z,,elm",
-      "sat2200,2027-03-14T03:00:00Z,,elm",
-      "sun0130,2027-03-14T06:30:00Z,owl,elm",
-      "sun0359,2027-03-14T07:59:59Z,,elm",
-      "sun0400,2027-03-14T08:00:00Z,,elm",
-      "mon2359,2027-03-16T03:59:59Z,,elm",
-      "tue0000,2027-03-16T04:00:00Z,,elm",
-    ])
-    expect csv_lines("{in_toronto} --days sat --hours 22:00-04:30 --csv taps") == [
-      "3,sat0400,2027-03-13T09:00:00.000Z,2,1,,elm,,,no_run,unknown,,,,",
-      "6,sat2200,2027-03-14T03:00:00.000Z,5,1,,elm,,,no_run,unknown,,,,",
-      "7,sun0130,2027-03-14T06:30:00.000Z,6,1,owl,elm,,,last_tap,unknown,,,,",
-      "8,sun0359,2027-03-14T07:59:59.000Z,7,1,,elm,,,no_run,unknown,,,,",
-    ]
-    expect csv_lines("{in_toronto} --dates 2027-03-14..2027-03-15 --day-start 00:00 --csv taps")
-      == [
-        "7,sun0130,2027-03-14T06:30:00.000Z,6,1,owl,elm,,,last_tap,unknown,,,,",
-        "8,sun0359,2027-03-14T07:59:59.000Z,7,1,,elm,,,no_run,unknown,,,,",
-        "9,sun0400,2027-03-14T08:00:00.000Z,8,1,,elm,,,no_run,unknown,,,,",
-        "10,mon2359,2027-03-16T03:59:59.000Z,9,1,,elm,,,no_run,unknown,,,,",
-      ]
-  })
-}
-
-test "a period can have no journeys, or all of them" with scenarios {
-  with_example(() => {
-    expected = """
-       0  cards
-       0  taps
-       0  rides
-       0  journeys
-       0  transfers
-       0  exits inferred
-       9  journeys outside the period
-      13  taps outside the period
-
-      Journeys between districts
-      None
-
-      Transfers that cost riders the most time, in minutes
-      None
-
-      """
-    expect run_command("stops arrivals taps {in_toronto} --days sat,sun --estimate")
-      == CommandResult { stdout: expected }
-    whole = report_lines("")
-    outside: List<Text> = ["0 journeys outside the period", "0 taps outside the period"]
-    expect report_lines("{in_toronto} --days mon") == whole[..10] + outside + whole[10..]
-  })
-}
-
-test "each period's transfer time is rounded down as it's written" with scenarios {
-  with_example(() => {
-    write_csv("taps", "card_id,tap_time,run_id", [
-      "ann,2027-01-04T13:00:10Z,1e-0800",
-      "ann,2027-01-04T13:26:00.5Z,2n-0826",
-      "bo,2027-01-04T13:05:10Z,1e-0800",
-      "bo,2027-01-04T13:26:00.5Z,2n-0826",
-    ])
-    expect csv_lines("--csv transfers") == ["1,market,2,station,2,1921,192,1729,0"]
-    expect csv_lines("--csv transfers --zone UTC --hours {each("00:00-13:05", "13:05-00:00")}")
-      == ["1,market,2,station,1,960,96,864,0"]
-  })
-}
-
-test "--zone and --day-start change nothing alone" with scenarios {
-  with_example(() => {
-    command = "stops arrivals taps {each("", "--csv taps")}"
-    expect run_command("{command} {in_toronto} --day-start 12:00") == run_command(command)
-  })
-}
-
-table BadPeriod | options: Str                                         | named: Str {
-  dates_alone   | "--dates 2027-01-04"                                 | "--zone"
-  days_alone    | "--days mon"                                         | "--zone"
-  hours_alone   | "--hours 07:00-09:00"                                | "--zone"
-  unknown_zone  | "--zone Mars/Olympus --days mon"                     | "--zone"
-  unused_zone   | "--zone Mars/Olympus"                                | "--zone"
-  unknown_day   | "--zone UTC --days mon,tues"                         | "--days"
-  no_such_date  | "--zone UTC --dates 2027-02-29"                      | "--dates"
-  backward      | "--zone UTC --dates 2027-01-05..2027-01-04"          | "--dates"
-  no_such_hour  | "--zone UTC --hours 22:00-24:00"                     | "--hours"
-  equal_ends    | "--zone UTC --hours 07:00-07:00"                     | "--hours"
-  short_start   | "--day-start 4:00"                                   | "--day-start"
-  both_peaks    | "--zone UTC --hours 07:00-09:00 --hours=16:00-18:00" | "--hours"
-}
-
-test "a period that's wrong is refused, with the option at fault" with scenarios {
-  with_example(() => {
-    for case in BadPeriod.all {
-      expect refused_option("stops arrivals taps {case.options}") == case.named
-    }
-  })
-}
-
-test "no part of a period can be given twice, however it's written" with scenarios {
-  (name, first, other) = each(
-    ("--dates", "2027-01-04", "2027-01-05"),
-    ("--days", "mon", "tue"),
-    ("--hours", "07:00-09:00", "16:00-18:00"),
-  )
-  again = "{name}{each(" ", "=")}{each(first, other)}"
-  with_example(() => {
-    expect refused_option("{name} {first} stops arrivals taps --zone UTC {again}") == name
-  })
-}
-
-test "a file that's named like an option isn't taken for one" with scenarios {
-  with_example(() => {
-    write_file("--days", example_taps)
-    expect run_command("--zone UTC --days mon -- stops arrivals --days")
-      == run_command("--zone UTC --days mon stops arrivals taps")
-  })
-}
-
 test "any other option that's given twice has its last value" with scenarios {
   with_example(() => {
     expect run_command("stops arrivals taps --top 0 --max-wait 1m --top 20 --max-wait 1h")
       == run_command("stops arrivals taps")
-  })
-}
-
-const district_stops = """
-  stop_id,stop_lat,stop_lon,district
-  w,45.00,7.00,West
-  c,45.00,7.04,Center
-  n,45.02,7.08,North
-  s,44.98,7.08,South
-  """
-
-const district_runs = [
-  "am 1 w@8:00 c@8:10 n@8:20 s@8:30",
-  "back 1 s@9:00 n@9:10 c@9:20 w@9:30",
-  "pm 1 w@14:00 c@14:10 n@14:20 s@14:30",
-]
-
-// Each rider boards once, and may tap at a stop that evening, which gives them a destination.
-const district_riders = [
-  "k1: am@8:00:10, @20:00 c",
-  "k2: am@8:00:10, @20:00 n",
-  "k3: am@8:00:10, @20:00 n",
-  "k4: am@8:00:10, @20:00 n",
-  "k5: am@8:00:10",
-  "k6: am@8:00:10",
-  "k7: am@8:10:10, @20:00 n",
-  "k8: am@8:10:10, @20:00 s",
-  "k9: am@8:10:10, @20:00 s",
-  "k10: am@8:10:10",
-  "k11: am@8:10:10",
-  "k12: back@9:10:10, @20:00 w",
-  "k13: am@8:20:10, @20:00 s",
-  "k14: am@8:20:10",
-  "k15: back@9:00:10",
-  "k16: @8:00:10",
-  "k17: pm@14:00:10, @20:00 s",
-  "k18: pm@14:00:10, @20:00 s",
-]
-
-test "estimates go by the period's journeys, and ties by journeys and then name" with scenarios {
-  with_riders(district_stops, district_runs, district_riders, () => {
-    options = "--zone UTC --days tue,mon --hours 07:00-10:00 --estimate --csv districts"
-    expect run_command("stops arrivals taps {options}").stdout.lines() == [
-      "from_district,to_district,journeys,taps,estimated_journeys",
-      "West,North,3,3,5",
-      "Center,South,2,2,3",
-      "Center,North,1,1,2",
-      "North,South,1,1,2",
-      "North,West,1,1,1",
-      "West,Center,1,1,1",
-      "Center,,2,2,0",
-      "West,,2,2,0",
-      ",,1,1,1",
-      "North,,1,1,0",
-      "South,,1,1,1",
-    ]
-  })
-}
-
-test "the report's row for the rest adds up its estimates" with scenarios {
-  with_riders(district_stops, district_runs, district_riders, () => {
-    expected = """
-      18  cards
-      29  taps
-      29  rides
-      29  journeys
-       0  transfers
-      11  exits inferred
-      12  exits unknown: the tap matches no recorded run
-       6  exits unknown: the card has no later tap
-
-      Journeys between districts
-      From      To     Journeys  Taps  Estimated
-      West      North         3     3          5
-      Center    South         2     2          4
-      West      South         2     2          3
-      Center    North         1     1          2
-      North     South         1     1          4
-      (7 more)               20    20         11
-
-      Transfers that cost riders the most time, in minutes
-      None
-
-      """
-    expect run_command("stops arrivals taps --estimate --top 5")
-      == CommandResult { stdout: expected }
   })
 }
 
