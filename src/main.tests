@@ -1,6 +1,7 @@
 // These tests run the real main on a simulated machine.
 import time
 import server/scenarios { CommandResult, run_command, start_command, write_file }
+import ./end_to_end/places { branches, fork_stops, line_stops }
 import ./network { ArrivalRow }
 import ./taps { TapRow }
 import ./town { arrival_rows, at, stop_rows, tap_rows }
@@ -152,139 +153,6 @@ pub fn csv_lines(options: Str) -> List<Text> {
   result = run_command("stops arrivals taps {options}")
   expect result.exit_code == 0 and result.stderr == ""
   result.stdout.lines()[1..].map(line => copy line)
-}
-
-// A road from the west that splits at `fork`. Stops c2 and n2 are a short walk from c and n.
-const fork_stops = """
-  stop_id,stop_lat,stop_lon,district
-  a,45.0000,7.0000,West
-  b,45.0000,7.0200,West
-  c,45.0000,7.0400,Center
-  c2,45.0003,7.0400,Center
-  fork,45.0000,7.0600,Center
-  n,45.0200,7.0800,North
-  n2,45.0230,7.0800,North
-  s,44.9800,7.0800,South
-  """
-
-const reused_id = ["r 1 a@8:00 b@8:10 fork@10:20 n@10:30", "home 2 n@17:00 a@17:30"]
-
-test "a rider isn't carried into a later trip that has the same id" with scenarios {
-  with_riders(fork_stops, reused_id, ["ann: r@8:00:10, home@17:00:10"], () => {
-    expect csv_lines("--csv taps") == [
-      "2,ann,2027-01-04T08:00:10.000Z,1,1,r,a,,,too_long,unknown,,,,",
-      "3,ann,2027-01-04T17:00:10.000Z,2,1,home,n,,,last_tap,unknown,,,,",
-    ]
-    expected = """
-      1  cards
-      2  taps
-      2  rides
-      2  journeys
-      0  transfers
-      0  exits inferred
-      1  exits unknown: the card has no later tap
-      1  exits unknown: the ride would have been too long
-
-      Journeys between districts
-      From   To         Journeys  Taps
-      North  (unknown)         1     1
-      West   (unknown)         1     1
-
-      Transfers that cost riders the most time, in minutes
-      None
-
-      """
-    expect run_command("stops arrivals taps") == CommandResult { stdout: expected }
-  })
-}
-
-test "--max-ride allows a longer ride, and has to be a time" with scenarios {
-  with_riders(fork_stops, reused_id, ["ann: r@8:00:10, home@17:00:10"], () => {
-    expect csv_lines("--csv taps --max-ride 3h") == [
-      "2,ann,2027-01-04T08:00:10.000Z,1,1,r,a,n,2027-01-04T10:30:00.000Z,,stay,,,,",
-      "3,ann,2027-01-04T17:00:10.000Z,2,1,home,n,,,last_tap,unknown,,,,",
-    ]
-    expect refused_option("stops arrivals taps --max-ride {each("soon", "-1s")}") == "--max-ride"
-  })
-}
-
-test "the exit is the best of those within two hours of the tap, to the second" with scenarios {
-  runs = ["r 1 a@8:00 n2@9:59:30 n@10:00:10", "home 2 n@17:00 a@17:30", "q 3 a@8:00 n@10:00:10"]
-  riders = [
-    "ann: r@8:00:10, home@17:00:10",
-    "bo: r@8:00:09, home@17:00:10",
-    "cy: q@8:00:09, home@17:00:10",
-  ]
-  with_riders(fork_stops, runs, riders, () => {
-    expect csv_lines("--csv taps") == [
-      "2,ann,2027-01-04T08:00:10.000Z,1,1,r,a,n,2027-01-04T10:00:10.000Z,,stay,,,,",
-      "3,ann,2027-01-04T17:00:10.000Z,2,1,home,n,,,last_tap,unknown,,,,",
-      "4,bo,2027-01-04T08:00:09.000Z,3,1,r,a,n2,2027-01-04T09:59:30.000Z,,stay,,,,",
-      "5,bo,2027-01-04T17:00:10.000Z,4,1,home,n,,,last_tap,unknown,,,,",
-      "6,cy,2027-01-04T08:00:09.000Z,5,1,q,a,,,too_long,unknown,,,,",
-      "7,cy,2027-01-04T17:00:10.000Z,6,1,home,n,,,last_tap,unknown,,,,",
-    ]
-  })
-}
-
-test "nobody stays on a bus that reports two bays all night" with scenarios {
-  runs = [
-    "r 1 a@21:00 b@21:10 c@21:20 c2@23:30 c@26:00 c2@28:30 fork@31:00 n@31:10",
-    "home 2 n@41:00 a@41:30",
-  ]
-  riders = ["ann: r@21:00:10, home@41:00:10", "bo: r@21:10:10, r@31:00:10, home@41:00:10"]
-  with_riders(fork_stops, runs, riders, () => {
-    expect csv_lines("--csv taps") == [
-      "2,ann,2027-01-04T21:00:10.000Z,1,1,r,a,,,too_long,unknown,,,,",
-      "3,ann,2027-01-05T17:00:10.000Z,2,1,home,n,,,last_tap,unknown,,,,",
-      "4,bo,2027-01-04T21:10:10.000Z,3,1,r,b,,,too_long,unknown,,,,",
-      "5,bo,2027-01-05T07:00:10.000Z,4,1,r,fork,n,2027-01-05T07:10:00.000Z,,stay,,,,",
-      "6,bo,2027-01-05T17:00:10.000Z,5,1,home,n,,,last_tap,unknown,,,,",
-    ]
-  })
-}
-
-const branches = [
-  "north 1 a@8:00 b@8:05 c@8:10 fork@8:15 n@8:25",
-  "south 1 a@8:15 b@8:20 c@8:25 fork@8:30 s@8:40",
-  "north2 1 a@8:30 b@8:35 c@8:40 fork@8:45 n2@8:56",
-  "back 1 n@8:20 fork@8:30 c2@8:35 b@8:40 a@8:45",
-  "eve-s 1 s@17:00 fork@17:10 c2@17:15",
-  "eve-n 1 n2@17:00 fork@17:10 c2@17:15",
-  "eve-c 1 c2@18:00 b@18:05",
-]
-
-test "a change to another branch of a route is a transfer, and is priced" with scenarios {
-  with_riders(fork_stops, branches, ["ann: north@8:00:10, south@8:30:10, eve-s@17:00:10"], () => {
-    expect csv_lines("--csv taps") == [
-      "2,ann,2027-01-04T08:00:10.000Z,1,1,north,a,fork,2027-01-04T08:15:00.000Z,,transfer,,0,910,",
-      "3,ann,2027-01-04T08:30:10.000Z,1,2,south,fork,s,2027-01-04T08:40:00.000Z,,stay,,,,",
-      "4,ann,2027-01-04T17:00:10.000Z,2,1,eve-s,s,,,last_tap,unknown,,,,",
-    ]
-    expect csv_lines("--csv districts") == ["West,South,1,2", "South,,1,1"]
-    expect csv_lines("--csv transfers") == ["1,fork,1,fork,1,910,0,910,0"]
-  })
-}
-
-test "it's still an errand if the next exit is unknown, or near the first bus" with scenarios {
-  riders = [
-    "bo: north@8:00:10, north2@8:45:10, eve-n@17:00:10",
-    "cy: north@8:00:10, back@8:30:10, eve-c@18:00:10",
-    "di: north@8:00:10, south@8:30:10",
-  ]
-  with_riders(fork_stops, branches, riders, () => {
-    errand = "north,a,fork,2027-01-04T08:15:00.000Z,,errand,same_route"
-    expect csv_lines("--csv taps") == [
-      "2,bo,2027-01-04T08:00:10.000Z,1,1,{errand},0,1810,",
-      "3,bo,2027-01-04T08:45:10.000Z,2,1,north2,fork,n2,2027-01-04T08:56:00.000Z,,stay,,,,",
-      "4,bo,2027-01-04T17:00:10.000Z,3,1,eve-n,n2,,,last_tap,unknown,,,,",
-      "5,cy,2027-01-04T08:00:10.000Z,4,1,{errand},0,910,",
-      "6,cy,2027-01-04T08:30:10.000Z,5,1,back,fork,c2,2027-01-04T08:35:00.000Z,,stay,,,,",
-      "7,cy,2027-01-04T18:00:10.000Z,6,1,eve-c,c2,,,last_tap,unknown,,,,",
-      "8,di,2027-01-04T08:00:10.000Z,7,1,{errand},0,910,",
-      "9,di,2027-01-04T08:30:10.000Z,8,1,south,fork,,,last_tap,unknown,,,,",
-    ]
-  })
 }
 
 test "any other option that's given twice has its last value" with scenarios {
@@ -460,149 +328,6 @@ test "an exit for home on another branch doesn't turn an errand into a transfer"
     expect csv_lines("--assume-home --zone UTC --csv taps")[1..] == [
       "3,di,2027-01-04T08:00:10.000Z,2,1,north,a,fork,2027-01-04T08:15:00.000Z,,errand,same_route,0,910,",
       "4,di,2027-01-04T08:30:10.000Z,3,1,south,fork,s,2027-01-04T08:40:00.000Z,,home,,,,",
-    ]
-  })
-}
-
-// Stops b and c are 112 m apart, and the others are far more than a walk from each other.
-const line_stops = """
-  stop_id,stop_lat,stop_lon,district
-  a,0,0,West
-  b,0,0.02,Mid
-  c,0,0.021,Mid
-  d,0,0.05,East
-  n,0.03,0.05,North
-  """
-
-test "a rider can change to a bus whose arrival at their stop was lost" with scenarios {
-  runs = [
-    "r 1 a@8:00 b@8:05",
-    "p 2 b@8:08 d@8:16 n@8:26",
-    "x 2 a@8:04 d@8:20 n@8:30",
-    "w 2 n@17:00 a@17:30",
-  ]
-  riders = ["ann: r@8:00:05 a, x@8:10 b, x@8:10:03 b, w@17:00:05 n"]
-  with_riders(line_stops, runs, riders, () => {
-    expect csv_lines("--csv taps") == [
-      "2,ann,2027-01-04T08:00:05.000Z,1,1,r,a,b,2027-01-04T08:05:00.000Z,,transfer,,0,300,p",
-      "3,ann,2027-01-04T08:10:00.000Z,1,2,x,b,,,,repeat,,,,",
-      "4,ann,2027-01-04T08:10:03.000Z,1,2,x,b,n,2027-01-04T08:30:00.000Z,,stay,,,,",
-      "5,ann,2027-01-04T17:00:05.000Z,2,1,w,n,,,last_tap,unknown,,,,",
-    ]
-  })
-}
-
-test "a lost arrival is on its run's route, near its times, and no exit" with scenarios {
-  runs = [
-    "r 1 a@8:00 b@8:05 c@8:06",
-    "p 2 b@9:08 d@9:16 n@9:26",
-    "x 2 a@8:04 d@8:20 n@8:30",
-    "w 2 n@17:00 a@17:30",
-  ]
-  riders = [
-    "bob: x@8:10 c, w@17:00:05 n",
-    "cy: x@9:00:01 b",
-    "di: p@9:02 a, w@17:00:05 n",
-    "ed: x@8:04:05 a, x@8:10 b, p@9:08:05 b",
-  ]
-  with_riders(line_stops, runs, riders, () => {
-    expect csv_lines("--csv taps") == [
-      "2,bob,2027-01-04T08:10:00.000Z,1,1,,c,,,no_run,unknown,,,,",
-      "3,bob,2027-01-04T17:00:05.000Z,2,1,w,n,,,last_tap,unknown,,,,",
-      "4,cy,2027-01-04T09:00:01.000Z,3,1,,b,,,no_run,unknown,,,,",
-      "5,di,2027-01-04T09:02:00.000Z,4,1,p,a,n,2027-01-04T09:26:00.000Z,,stay,,,,",
-      "6,di,2027-01-04T17:00:05.000Z,5,1,w,n,,,last_tap,unknown,,,,",
-      "7,ed,2027-01-04T08:04:05.000Z,6,1,x,a,,,,repeat,,,,",
-      "8,ed,2027-01-04T08:10:00.000Z,6,1,x,b,,,too_far,unknown,,,,",
-      "9,ed,2027-01-04T09:08:05.000Z,7,1,p,b,,,last_tap,unknown,,,,",
-    ]
-  })
-}
-
-test "nobody leaves a bus and catches it at a stop before their lost arrival" with scenarios {
-  // The late tap is at a, and a2 is another bay in the same place.
-  runs = ["r 1 a@8:00 a2@8:20", "q 1 b@7:00"]
-  with_riders("{line_stops}\na2,0,0,West", runs, ["ann: r@8:05 b, r@8:22 a"], () => {
-    expect csv_lines("--csv taps")[0]
-      == "2,ann,2027-01-04T08:05:00.000Z,1,1,r,b,,,too_late,unknown,,,,"
-  })
-}
-
-test "with --tap-slack 59s, taps that are cut to the minute are at their own stops" with scenarios {
-  runs = ["r 1 a@8:00:40 b@8:05:20", "x 2 a@8:04:10 b@8:10:59 d@8:20 n@8:30", "w 2 n@17:00 a@17:30"]
-  riders = ["ann: r@8:00, x@8:10, w@17:00", "bob: x@8:19"]
-  with_riders(line_stops, runs, riders, () => {
-    expect csv_lines("--csv taps --tap-slack 59s") == [
-      "2,ann,2027-01-04T08:00:00.000Z,1,1,r,a,b,2027-01-04T08:05:20.000Z,,transfer,,0,280,",
-      "3,ann,2027-01-04T08:10:00.000Z,1,2,x,b,n,2027-01-04T08:30:00.000Z,,stay,,,,",
-      "4,ann,2027-01-04T17:00:00.000Z,2,1,w,n,,,last_tap,unknown,,,,",
-      "5,bob,2027-01-04T08:19:00.000Z,3,1,x,b,,,last_tap,unknown,,,,",
-    ]
-  })
-}
-
-test "--tap-slack is from 0s to 5m" with scenarios {
-  with_example(() => {
-    for slack in ["0s", "5m"] {
-      expect run_command("stops arrivals taps --tap-slack {slack}").exit_code == 0
-    }
-
-    wrong = each("301s", "300001ms", "-1s", "soon")
-    expect refused_option("stops arrivals taps --tap-slack {wrong}") == "--tap-slack"
-  })
-}
-
-type Seconds = Int where 0 <= it <= 300
-
-test "a slow tap is at its own stop just when the slack covers it, and keeps its time" (
-  slack: Seconds,
-  drawn: Seconds,
-) with scenarios {
-  slow = each(drawn, slack, slack + 1)
-  with_riders(line_stops, ["r 1 a@8:00 b@8:10 d@8:20"], ["ann: r@8:00:{600 - slow}"], () => {
-    (tapped, stop) = (time.format(at("8:10") - 1s * slow), if slow <= slack { "b" } else { "a" })
-    expect csv_lines("--csv taps --tap-slack {slack}s")
-      == ["2,ann,{tapped},1,1,r,{stop},,,last_tap,unknown,,,,"]
-  })
-}
-
-test "a rider doesn't outwalk a slow bus, but can cut across a loop" with scenarios {
-  runs = [
-    "r 1 a@8:00 b@8:05 c@8:09 d@8:20",
-    "loop 3 a@8:00 b@8:05 n@8:20 c@8:35 d@8:45",
-    "w 1 d@17:00 a@17:20",
-  ]
-  riders = ["ann: r@8:00:05, r@8:09:05, w@17:00:05", "bob: loop@8:00:05, loop@8:35:05, w@17:00:05"]
-  with_riders(line_stops, runs, riders, () => {
-    expect csv_lines("--csv taps") == [
-      "2,ann,2027-01-04T08:00:05.000Z,1,1,r,a,,,,repeat,,,,",
-      "3,ann,2027-01-04T08:09:05.000Z,1,1,r,c,d,2027-01-04T08:20:00.000Z,,stay,,,,",
-      "4,ann,2027-01-04T17:00:05.000Z,2,1,w,d,,,last_tap,unknown,,,,",
-      "5,bob,2027-01-04T08:00:05.000Z,3,1,loop,a,b,2027-01-04T08:05:00.000Z,,errand,let_pass,96,1709,r",
-      "6,bob,2027-01-04T08:35:05.000Z,4,1,loop,c,d,2027-01-04T08:45:00.000Z,,stay,,,,",
-      "7,bob,2027-01-04T17:00:05.000Z,5,1,w,d,,,last_tap,unknown,,,,",
-    ]
-  })
-}
-
-test "a rider who taps again on the way off keeps their exit" with scenarios {
-  runs = ["r 1 a@8:00 b@8:05 d@8:20", "x 2 d@8:25 n@8:40", "w 2 n@17:00 a@17:30"]
-  riders = [
-    "ann: r@8:00:05, r@8:19:50, x@8:25:05",
-    "bob: r@8:00:05, r@8:20:10, x@8:25:05",
-    "cy: r@8:00:05, r@8:20:10, w@17:00:05",
-  ]
-  with_riders(line_stops, runs, riders, () => {
-    expect csv_lines("--csv taps") == [
-      "2,ann,2027-01-04T08:00:05.000Z,1,1,r,a,,,,repeat,,,,",
-      "3,ann,2027-01-04T08:19:50.000Z,1,1,r,d,d,2027-01-04T08:20:00.000Z,,transfer,,0,305,",
-      "4,ann,2027-01-04T08:25:05.000Z,1,2,x,d,,,last_tap,unknown,,,,",
-      "5,bob,2027-01-04T08:00:05.000Z,2,1,r,a,,,,repeat,,,,",
-      "6,bob,2027-01-04T08:20:10.000Z,2,1,r,d,d,2027-01-04T08:20:00.000Z,,transfer,,0,305,",
-      "7,bob,2027-01-04T08:25:05.000Z,2,2,x,d,,,last_tap,unknown,,,,",
-      "8,cy,2027-01-04T08:00:05.000Z,3,1,r,a,,,,repeat,,,,",
-      "9,cy,2027-01-04T08:20:10.000Z,3,1,r,d,,,too_far,unknown,,,,",
-      "10,cy,2027-01-04T17:00:05.000Z,4,1,w,n,,,last_tap,unknown,,,,",
     ]
   })
 }
