@@ -1,10 +1,10 @@
 // Helpers that run the real main on a simulated machine. The tests that use them are in
 // end_to_end/, with a file for each subject.
 import time
-import server/scenarios { CommandResult, run_command, start_command, write_file }
+import server/scenarios { run_command, write_file }
 import ./network { ArrivalRow }
 import ./taps { TapRow }
-import ./town { arrival_rows, at, stop_rows, tap_rows }
+import ./town { arrival_rows, tap_rows }
 
 pub const example_stops: [u8] = embed "../example/stops.csv"
 pub const example_arrivals: [u8] = embed "../example/arrivals.csv"

@@ -3,6 +3,28 @@ import server/scenarios { CommandResult, run_command }
 import /src/main { csv_lines, refused_option, with_riders }
 import ./places { fork_stops, line_stops }
 
+test "an exit needs a listed stop for the next tap, and time to walk there" with scenarios {
+  runs = ["r 1 a@8:00 b@8:05", "x 2 c@8:06:30 n@8:20", "back 3 b@8:20 a@8:25"]
+  riders = [
+    "ann: r@8:00:05, x@8:06:40 0",
+    "bob: r@8:00:05, x@8:06:35",
+    "cy: r@8:00:05, x@8:06:36",
+    "di: r@8:00:05, back@8:20:05",
+  ]
+  with_riders(line_stops, runs, riders, () => {
+    expect csv_lines("--csv taps") == [
+      "2,ann,2027-01-04T08:00:05.000Z,1,1,r,a,,,next_unplaced,unknown,,,,",
+      "3,ann,2027-01-04T08:06:40.000Z,2,1,,,,,no_run,unknown,,,,",
+      "4,bob,2027-01-04T08:00:05.000Z,3,1,r,a,,,too_late,unknown,,,,",
+      "5,bob,2027-01-04T08:06:35.000Z,4,1,x,c,,,last_tap,unknown,,,,",
+      "6,cy,2027-01-04T08:00:05.000Z,5,1,r,a,b,2027-01-04T08:05:00.000Z,,transfer,,96,0,",
+      "7,cy,2027-01-04T08:06:36.000Z,5,2,x,c,,,last_tap,unknown,,,,",
+      "8,di,2027-01-04T08:00:05.000Z,6,1,r,a,b,2027-01-04T08:05:00.000Z,,errand,turned_back,0,905,",
+      "9,di,2027-01-04T08:20:05.000Z,7,1,back,b,,,last_tap,unknown,,,,",
+    ]
+  })
+}
+
 const reused_id = ["r 1 a@8:00 b@8:10 fork@10:20 n@10:30", "home 2 n@17:00 a@17:30"]
 
 test "a rider isn't carried into a later trip that has the same id" with scenarios {
@@ -84,8 +106,10 @@ test "nobody leaves a bus and catches it at a stop before their lost arrival" wi
   // The late tap is at a, and a2 is another bay in the same place.
   runs = ["r 1 a@8:00 a2@8:20", "q 1 b@7:00"]
   with_riders("{line_stops}\na2,0,0,West", runs, ["ann: r@8:05 b, r@8:22 a"], () => {
-    expect csv_lines("--csv taps")[0]
-      == "2,ann,2027-01-04T08:05:00.000Z,1,1,r,b,,,too_late,unknown,,,,"
+    expect csv_lines("--csv taps") == [
+      "2,ann,2027-01-04T08:05:00.000Z,1,1,r,b,,,too_late,unknown,,,,",
+      "3,ann,2027-01-04T08:22:00.000Z,2,1,r,a,,,last_tap,unknown,,,,",
+    ]
   })
 }
 

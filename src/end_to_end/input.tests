@@ -60,6 +60,10 @@ test "a bad arrival is refused with its line" with scenarios {
       == "line 3: stop oak isn't in the list of stops"
     expect refused_file("arrivals", "{start}r,2,mill,2027-01-04T08:05:00Z\n")
       == "line 3: run r is on both route 1 and route 2"
+
+    next_month = "r,1,mill,2027-01-04T08:05:00Z\nr,2,market,2027-02-04T08:00:00Z\n"
+    expect refused_file("arrivals", "{start}{next_month}")
+      == "line 4: run r is on both route 1 and route 2"
   })
 }
 

@@ -1,6 +1,6 @@
 // The report and the CSV tables.
 import server/scenarios { CommandResult, run_command, start_command }
-import /src/main { report_lines, with_example }
+import /src/main { csv_lines, report_lines, with_example, with_riders }
 
 test "the example is reported" with scenarios {
   with_example(() => {
@@ -55,6 +55,13 @@ test "the totals are written as CSV" with scenarios {
     ]
     expect run_command("stops arrivals taps --csv transfers").stdout.lines()[1..]
       == ["1,market,2,station,2,2295,192,2103,1", "2,station,1,market,1,365,96,269,0"]
+  })
+}
+
+test "a district's name is quoted in CSV only where it has to be" with scenarios {
+  cell = each(`"Mill, East"`, `"The ""Old"" Town"`, "=1+1")
+  with_riders("stop_id,stop_lat,stop_lon,district\na,0,0,{cell}", [], ["ann: @8:00 a"], () => {
+    expect csv_lines("--csv districts") == ["{cell},,1,1"]
   })
 }
 
