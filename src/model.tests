@@ -160,10 +160,18 @@ fn way_off(city: Network, last: Tap, following: Tap?) -> List<Call> {
   if following is some(next) and tapped_run(city, next) == call.run { [] } else { [call] }
 }
 
-fn model_exit(city: Network, limits: Limits, tap: Tap, following: Tap?, choices: [Call]) -> Exit {
+// The best of `choices` for a rider who was bound for a stop, and next seen at `following`.
+fn model_try(
+  city: Network,
+  limits: Limits,
+  tap: Tap,
+  bound_for: StopId?,
+  following: Tap?,
+  choices: [Call],
+) -> Exit {
   boarded = aboard(city, tap) else return :unknown(:no_run)
-  next = following else return :unknown(:last_tap)
-  target = tapped_stop(city, next) else return :unknown(:next_unplaced)
+  target =
+    bound_for else return :unknown(if following is none { :last_tap } else { :next_unplaced })
   nearby = choices.filter(call => boarded.later.has(call)).filter(call => {
     meters = city.stops.meters_between(stop_of(city, call), target)
     time_of(city, call) > tap.time
@@ -174,12 +182,30 @@ fn model_exit(city: Network, limits: Limits, tap: Tap, following: Tap?, choices:
 
   if nearby.is_empty() { return :unknown(:too_far) }
 
-  in_time = nearby.filter(call => not would_miss(city, limits, boarded, call, next))
+  in_time = nearby.filter(call => not would_miss(city, limits, boarded, call, following))
   if in_time.is_empty() { return :unknown(:too_late) }
 
   plausible = in_time.filter(call => time_of(city, call) <= tap.time + limits.max_ride)
   best = plausible.min_by(call => time_of(city, call) + walk(city, limits, call, target) * 2)
   if best is some(exit) { :at(exit) } else { :unknown(:too_long) }
+}
+
+fn would_miss(city: Network, limits: Limits, boarded: Aboard, exit: Call, following: Tap?) -> Bool {
+  next = following else return false
+  if next.boarding is :on_run(call) and boarded.earlier.has(call) { return true }
+
+  stop = tapped_stop(city, next) else stop_of(city, exit)
+  ready = time_of(city, exit) + walk(city, limits, exit, stop)
+  onward: List<Call> = aboard(city, next)?.later else []
+  ready > next.time or onward.any(later => ready > time_of(city, later))
+}
+
+// Both tries, for a ride with these taps.
+fn model_exit(city: Network, limits: Limits, taps: [Tap], bound_for: StopId?, next: Tap?) -> Exit {
+  (first, last) = (taps[0], taps[taps.size - 1])
+  first_try = model_try(city, limits, last, bound_for, next, all_calls(city))
+  second_try = model_try(city, limits, first, bound_for, next, way_off(city, last, next))
+  [first_try, second_try].first_where(exit => exit is :at(_)) else first_try
 }
 
 fn model_passed(
@@ -259,7 +285,7 @@ fn model_is_repeat(city: Network, limits: Limits, tap: Tap, next: Tap) -> Bool {
   second = aboard(city, next) else return false
   if first.run != second.run { return false }
 
-  inferred = model_exit(city, limits, tap, next, all_calls(city))
+  inferred = model_try(city, limits, tap, second.stop, next, all_calls(city))
   if next.time > tap.time + limits.max_ride and inferred is :unknown(_) { return false }
   if first.stop == second.stop { return first == Aboard { ..second, time: first.time } }
 
@@ -285,15 +311,9 @@ pub fn model_journeys(city: Network, limits: Limits, taps: [Tap]) -> List<List<L
   }
 
   rides = List.filled_by(groups.size, i => {
-    group = groups[i]
     next = groups.get(i + 1).map(following => following[0])
-    last = group[group.size - 1]
-    first_try = model_exit(city, limits, last, next, all_calls(city))
-    second_try = model_exit(city, limits, group[0], next, way_off(city, last, next))
-    Ride {
-      taps: group,
-      exit: [first_try, second_try].first_where(exit => exit is :at(_)) else first_try,
-    }
+    next_stop = if next is some(tap) { tapped_stop(city, tap) } else { none }
+    Ride { taps: groups[i], exit: model_exit(city, limits, groups[i], next_stop, next) }
   })
 
   var journeys = List<List<Leg>>(), legs = List<Leg>(), starts = List<StopId>()
@@ -326,41 +346,8 @@ fn model_home_exit(
   if that_day.last() != ride or ride.exit is :at(_) { return none }
 
   home = try tapped_stop(city, that_day[0].taps[0])
-  last = ride.taps[ride.taps.size - 1]
   following = rides.get((try rides.find(ride)) + 1).map(next => next.taps[0])
-  best_for_home(city, limits, last, home, following, all_calls(city))
-    else best_for_home(city, limits, ride.taps[0], home, following, way_off(city, last, following))
-}
-
-fn best_for_home(
-  city: Network,
-  limits: Limits,
-  tap: Tap,
-  home: StopId,
-  following: Tap?,
-  choices: [Call],
-) -> Call? {
-  boarded = try aboard(city, tap)
-  choices
-    .filter(call => boarded.later.has(call))
-    .filter(call => {
-      meters = city.stops.meters_between(stop_of(city, call), home)
-      tap.time < time_of(city, call) <= tap.time + limits.max_ride
-        and time_of(city, call) > boarded.time
-        and meters <= limits.max_walk
-        and meters < city.stops.meters_between(boarded.stop, home)
-        and not (following is some(next) and would_miss(city, limits, boarded, call, next))
-    })
-    .min_by(call => (time_of(city, call) + walk(city, limits, call, home) * 2, call.position))
-}
-
-fn would_miss(city: Network, limits: Limits, boarded: Aboard, exit: Call, next: Tap) -> Bool {
-  if next.boarding is :on_run(call) and boarded.earlier.has(call) { return true }
-
-  stop = tapped_stop(city, next) else stop_of(city, exit)
-  ready = time_of(city, exit) + walk(city, limits, exit, stop)
-  onward: List<Call> = aboard(city, next)?.later else []
-  ready > next.time or onward.any(later => ready > time_of(city, later))
+  if model_exit(city, limits, ride.taps, home, following) is :at(exit) { exit } else { none }
 }
 
 // What `--assume-home` makes of one card's journeys. Only the zone and start of `days` matter.
