@@ -395,9 +395,24 @@ fn kinds_of(city: Network, leg: Leg) -> List<Text> {
   [exit, then]
 }
 
+// The two tests below compare at least 600 towns, and draw more until each rare kind has turned up.
+// If one is still missing at the end, the program did match the model in every town. That points to
+// random_town.tests, which no longer makes that kind often enough, and not to a bug in the program.
+fn needs_another_town(town_count: Int, seen: Set<Text>, wanted: Set<Text>) -> Bool {
+  town_count < 600 or (town_count < 3000 and not seen.has_all(wanted))
+}
+
+fn set_of_words(words: Str) -> Set<Text> { Set.of(words.words().map(word => copy word)) }
+
 test "journeys match the model, in towns that have every kind of exit and link" {
-  var rng = random.new(1), kinds = Set<Text>()
-  for _ in 0..600 {
+  set_time_limit(120s)
+  exits = "exit tapped no_run last_tap next_unplaced too_far too_late too_long"
+  transfers = "first_bus later_bus branch unrecorded"
+  ends = "turned_back let_pass same_route stay unknown"
+  wanted = set_of_words("{exits} {transfers} {ends}")
+  var rng = random.new(1), seen = Set<Text>(), town_count = 0
+  while needs_another_town(town_count, seen, wanted) {
+    town_count += 1
     sample = random_town(edit rng)
     city = checked_network(sample)
     var cards = Cards()
@@ -407,21 +422,21 @@ test "journeys match the model, in towns that have every kind of exit and link" 
     for _, taps in cards.taps {
       journeys = journeys_of(city, sample.limits, taps).map(journey => copy journey.legs)
       expect journeys == model_journeys(city, sample.limits, taps)
-      for legs in journeys { kinds.extend(legs.flat_map(leg => kinds_of(city, leg))) }
+      for legs in journeys { seen.extend(legs.flat_map(leg => kinds_of(city, leg))) }
     }
   }
 
-  exits = [
-    "exit", "tapped", "no_run", "last_tap", "next_unplaced", "too_far", "too_late", "too_long",
-  ]
-  transfers = ["first_bus", "later_bus", "branch", "unrecorded"]
-  ends = ["turned_back", "let_pass", "same_route", "stay", "unknown"]
-  expect kinds == Set.of((exits[..] + transfers + ends).map(kind => copy kind))
+  // This checks the random towns, and not the program. See `needs_another_town`.
+  expect seen == wanted
 }
 
 test "exits for home match the model, on rides that had none for various reasons" {
-  var rng = random.new(2), reasons = Set<Text>(), kinds = Set<Text>()
-  for _ in 0..600 {
+  set_time_limit(120s)
+  reasons = "was_last_tap was_next_unplaced was_too_far was_too_late was_too_long"
+  wanted = set_of_words("{reasons} exit tapped home")
+  var rng = random.new(2), seen = Set<Text>(), town_count = 0
+  while needs_another_town(town_count, seen, wanted) {
+    town_count += 1
     sample = random_town(edit rng)
     city = checked_network(sample)
     for _, taps in model_cards(city, sample) {
@@ -434,13 +449,13 @@ test "exits for home match the model, on rides that had none for various reasons
       expect journeys == model_homes(city, sample.limits, days, plain)
       for n, legs in plain {
         if journeys[n] != legs and legs[legs.size - 1].ride.exit is :unknown(reason) {
-          reasons.add(reason.name)
-          kinds.extend(kinds_of(city, journeys[n][legs.size - 1]))
+          seen.add("was_{reason.name}")
+          seen.extend(kinds_of(city, journeys[n][legs.size - 1]))
         }
       }
     }
   }
 
-  expect kinds.keys().sorted().join(" ") == "exit home tapped"
-  expect reasons.keys().sorted().join(" ") == "last_tap next_unplaced too_far too_late too_long"
+  // This checks the random towns, and not the program. See `needs_another_town`.
+  expect seen == wanted
 }
