@@ -3,6 +3,8 @@
 
 Checks the rules on every row of its output, and measures how often it's right. For a larger run:
 PROGRAM=... city.py RIDERS
+
+It leaves the city's stops.csv, arrivals.csv and taps.csv in the working folder, as sample data.
 """
 import bisect
 import csv
@@ -12,6 +14,7 @@ import os
 import random
 import subprocess
 import sys
+import tempfile
 import time
 from collections import Counter, namedtuple
 from datetime import datetime, timedelta, timezone
@@ -108,8 +111,8 @@ def write(name, header, rows):
         file.writelines(",".join(map(str, row)) + "\n" for row in rows)
 
 
-def infer(table, *options):
-    command = [os.environ["PROGRAM"], "stops.csv", "arrivals.csv", "taps.csv", "--csv", table, *options]
+def infer(table, *options, arrivals_file="arrivals.csv", taps_file="taps.csv"):
+    command = [os.environ["PROGRAM"], "stops.csv", arrivals_file, taps_file, "--csv", table, *options]
     output = subprocess.run(command, check=True, stdout=subprocess.PIPE, text=True).stdout
     return list(csv.DictReader(io.StringIO(output)))
 
@@ -195,6 +198,16 @@ def check_accuracy(rows):
         assert share >= least, name
 
 
+def infer_flawed(arrival_rows, taps, options):
+    """These records get files of their own, so the other checks still read the sound ones."""
+    with tempfile.TemporaryDirectory(dir=".") as folder:
+        arrivals_file, taps_file = f"{folder}/arrivals.csv", f"{folder}/taps.csv"
+        write(arrivals_file, "run_id,route_id,stop_id,arrival_time", arrival_rows)
+        write(taps_file, "card_id,tap_time,run_id,stop_id",
+              ((ride.card, stamp(when), ride.run.id, stop) for ride, when, stop in taps))
+        return infer("taps", *options, arrivals_file=arrivals_file, taps_file=taps_file)
+
+
 def check_flaws(rows):
     """Flawed records give nearly as many journeys as sound ones, and keep the rules on exits."""
     named = [(ride, ride.time, stop_id(ride.stop)) for ride in rides]
@@ -206,10 +219,7 @@ def check_flaws(rows):
         ("taps cut to the minute", arrivals, by_minute, ["--tap-slack", "59s"], 1.02),
         ("a tenth of riders tapping off", arrivals, tapped_off, [], 1.01),
     ]:
-        write("arrivals.csv", "run_id,route_id,stop_id,arrival_time", kept)
-        write("taps.csv", "card_id,tap_time,run_id,stop_id",
-              ((ride.card, stamp(when), ride.run.id, stop) for ride, when, stop in taps))
-        flawed = infer("taps", *options)
+        flawed = infer_flawed(kept, taps, options)
         assert sorted(int(row["line"]) for row in flawed) == list(range(2, len(taps) + 2))
         recorded = {(run, code, when[:-1] + ".000Z") for run, _, code, when in kept}
         for row in flawed:
