@@ -3,7 +3,7 @@
 ## Rules that must always hold
 1. An inferred exit, even one for home, is a recorded arrival of the run boarded, later than the
    ride's first tap and stop, and at most `--max-ride` after its last tap. It leaves time to walk to
-   the rider's next boarding, which is never on the same run at or before that arrival.
+   the rider's next boarding.
 2. A ride with no plausible exit stays unknown, and a ride that has one gets one.
 3. A tap that matches a recorded arrival is never put at an unrecorded one.
 4. Every tap is counted in exactly one journey, and no journey mixes two cards. The district totals
@@ -25,7 +25,7 @@ These are the ones that neither SPEC.md nor README.md gives.
 
 ### Reading the files
 - Spaces around a cell are dropped. A row of over 1 MiB is refused, as a quote that was never closed.
-- An id that's on two routes is refused, as is an arrival at an unlisted stop or a stop listed twice.
+- An arrival at an unlisted stop is refused, and so is a stop that's listed twice.
 - An arrival that's listed twice counts once, but a tap counts each time that it's listed.
 - A stop that a run reports several times in a row was reached at the first of those times. The 3
   hours after which its id starts another run count from then, even if the bus kept reporting the stop.
@@ -40,7 +40,7 @@ These are the ones that neither SPEC.md nor README.md gives.
   stop, with no recorded arrival between, are at the same arrival. Nothing else counts it as one, not
   even the signs of an errand.
 - A tap that matches no run is a journey of its own. If it names a listed stop, that gives it an
-  origin, and the ride before it an exit. A tap that names an unlisted stop matches nothing.
+  origin, and the ride before it an exit.
 
 ### Rides
 - A card's next tap on the same run, at the same arrival or a later one, repeats the one before. Apart
@@ -48,7 +48,7 @@ These are the ones that neither SPEC.md nor README.md gives.
   same stop. It's also one if it's over `--max-ride` later, and the likeliest exit is before it, or
   there's none.
 - A ride begins at its first tap. The next boarding is always the card's very next ride, however many
-  days later that is.
+  days later that is. If it's on the same run at an earlier arrival, no exit leaves time to walk to it.
 
 ### Periods and service days
 - A period goes by what the zone's clocks showed at the tap. So an hour that they repeat is in it
