@@ -48,7 +48,8 @@ data TapRecord {
 TransferRecord is csv.Csv
 TapRecord is csv.Csv
 
-// This table has no record type, since its last column is optional.
+// This table has no record type, since its last column is optional. It's written by whole rows,
+// because a call of `write_cell` makes the compiler build slower code for `each_tap`.
 pub fn districts(flows: Flows, has_estimates: Bool) -> Text {
   ranked = flows.ranked()
   estimates: List<Estimate>? = if has_estimates { estimate(ranked) } else { none }
@@ -58,12 +59,9 @@ pub fn districts(flows: Flows, has_estimates: Bool) -> Text {
   var out = empty_writer()
   out.write_row(header)
   for i, (pair, flow) in ranked {
-    out.write_cell(pair.from else "")
-    out.write_cell(pair.to else "")
-    out.write_cell("{flow.journeys}")
-    out.write_cell("{flow.taps}")
-    if estimates is some(column) { out.write_cell("{column[i].estimated}") }
-    out.end_row()
+    var cells: List<Text> = [pair.from else "", pair.to else "", "{flow.journeys}", "{flow.taps}"]
+    if estimates is some(column) { cells.push("{column[i].estimated}") }
+    out.write_row(cells)
   }
 
   out.take_text()
